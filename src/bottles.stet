@@ -1,0 +1,24 @@
+// A bottle of seawater, and when its holding time lapses.
+import bytes { Bytes }
+
+const max_name_size = 64
+
+// A bottle's label, or the name of a test or an analyst. It's always one word of a line.
+pub type Name = Text where is_name(it), "has to be 1 to 64 letters, digits or any of - _ . /"
+
+fn is_name(text: Str) -> Bool {
+  1 <= text.size <= max_name_size
+    and text.bytes.all(byte => byte is 'a'..='z' | 'A'..='Z' | '0'..='9' | '-' | '_' | '.' | '/')
+}
+
+pub type Kind = sample | blank
+
+pub data Bottle { label: Name, kind: Kind, test: Name, expires: Moment }
+pub Bottle is Bytes
+
+pub fn Bottle.has_lapsed(self, now: Moment) -> Bool { now >= @expires }
+
+// Returns the bottles with the one that expires soonest first. Ties go by label.
+pub fn by_expiry(bottles: [Bottle]) -> List<Bottle> {
+  bottles.sorted_by(bottle => (bottle.expires, bottle.label[..]))
+}

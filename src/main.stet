@@ -1,0 +1,48 @@
+// The queue server. README.md says how to run it, and describes its protocol.
+import cli
+import error
+import net
+import system
+import server/listener
+import server/state_machine
+import ./bottles { Name }
+import ./engine { Engine }
+import ./intake { HoldingTimes }
+import ./talk
+
+type HoldingTime = Duration where 0s < it <= 87_600h, "has to be above 0, and ten years at most"
+
+// Queues seawater samples, and sends them to analysts in batches.
+data Options {
+  listen: net.Address,               // where clients connect
+  data: cli.File,                    // the folder that holds the queue
+  tests: List<(Name, HoldingTime)>,  // a test and its holding time, as in nitrate=48h
+}
+  where tests.size > 0, "give at least one --test",
+    Set.of(tests.map(((name, _)) => name)).size == tests.size, "a --test is given twice"
+
+Options is cli.Cli { tests as "--test NAME=TIME" }
+
+// The exit code is 2 for a bad option, 3 if the data is in use, 4 if it's damaged, and 1 for any
+// other failure.
+fn main() {
+  system.private_file_modes()  // so that this machine's other users can't read what it saves
+  options = cli.read<Options>("holding-queue")
+  holding_times: HoldingTimes =
+    Map.of(options.tests, ((name, holding_time)) => (name, holding_time))
+  with Engine = state_machine.new() {
+    engine.run(options.data.path(), () => serve(options.listen, holding_times))
+  }
+}
+
+fn serve(address: net.Address, holding_times: HoldingTimes) {
+  has_listened = listener.serve(
+    address.host,
+    address.port,
+    talk.options,
+    port => Console.line("listening on {address.line_with_port(port)}"),
+    connection => talk.handle_connection(edit connection, holding_times),
+    talk.send_goodbye,
+  )
+  if not has_listened { fail error.other("the server couldn't listen") }
+}

@@ -1,0 +1,99 @@
+// Receiving deliveries, and the server's start and stop.
+import tasks
+import server/scenarios { checkpoint, power_loss, run_command, send_sigterm, start, write_bytes }
+import ./scene { deliver, delivery, send, with_server }
+
+with scenarios
+
+test "a holding time is counted from collection, and the soonest to expire is listed first" {
+  with_server(() => {
+    expect send("desk", "receive 1\nsample N1 nitrate 2027-02-28T23:30:00-08:00")
+      == ["OK 1", "sample N1 nitrate expires 2027-03-03T07:30:00Z"]
+    deliver(["blank B1 ecoli 08:00", "sample E1 ecoli 06:15"])
+    expect send("other", "pending") == [
+      "OK 3",
+      "sample E1 ecoli expires 2027-03-01T14:15:00Z",
+      "blank B1 ecoli expires 2027-03-01T16:00:00Z",
+      "sample N1 nitrate expires 2027-03-03T07:30:00Z",
+    ]
+  })
+}
+
+test "a sample that arrives too late is marked as lapsed, and isn't pending" {
+  with_server(() => {
+    expect send("desk", delivery(["sample E1 ecoli 01:00"]))
+      == ["OK 1", "sample E1 ecoli lapsed 2027-03-01T09:00:00Z"]
+    expect send("desk", "pending") == ["OK 0"]
+  })
+}
+
+test "one bad bottle refuses its whole delivery" {
+  with_server(() => {
+    deliver(["sample E1 ecoli 08:00"])
+    cases: [(Str, Str)] = [
+      ("sample E3 mercury 08:00", "ERR unknown_test the lab has no test named mercury"),
+      ("sample E3 ecoli 09:01", "ERR future E3 has a collection time in the future"),
+      ("blank E1 nitrate 08:00", "ERR label_in_use another bottle has the label E1"),
+      ("sample E2 ecoli 07:00", "ERR label_in_use another bottle has the label E2"),
+    ]
+    for (bottle, reply) in cases {
+      expect send("desk", delivery(["sample E2 ecoli 08:00", bottle])) == [reply]
+    }
+
+    expect send("desk", "pending") == ["OK 1", "sample E1 ecoli expires 2027-03-01T16:00:00Z"]
+  })
+}
+
+test "a line that can't be read closes the connection, and the lines after it aren't run" {
+  with_server(() => {
+    cases: [(Str, Str)] = [
+      ("hello", "that isn't a request"),
+      ("receive 0", "that isn't a request"),
+      ("receive 1001", "that isn't a request"),
+      ("x".repeat(257), "that line is too long"),
+      (
+        "receive 1\nsample E1 ecoli 2027-03-01T08:00:00",
+        "bottle 1 should be: sample|blank LABEL TEST COLLECTED",
+      ),
+    ]
+    for index, (request, reason) in cases {
+      text = "{request}\n{delivery(["sample E2 ecoli 08:00"])}\n"
+      reply = write_bytes("stranger-{index}", text, 1s)
+      expect reply.bytes() == "ERR bad_request {reason}\n"
+      expect reply.is_closed()
+    }
+
+    expect send("desk", "pending") == ["OK 0"]
+  })
+}
+
+test "when two desks enter the same label at once, only one succeeds" {
+  with_server(() => {
+    request = delivery(["sample E1 ecoli 08:00"])
+    replies = simulate(only: [], () => tasks.map_index(2, i => send("desk-{i}", request)[0]))
+    expect replies.sorted() == ["ERR label_in_use another bottle has the label E1", "OK 1"]
+  })
+}
+
+test "a delivery survives a power failure and a clean restart" {
+  with_server(() => {
+    deliver(["sample E1 ecoli 08:00"])
+    pending = send("desk", "pending")
+    power_loss()
+    start([])
+    expect send("after-crash", "pending") == pending
+
+    since = checkpoint()
+    send_sigterm()
+    expect since.exit_codes() == [0]
+    start([])
+    expect send("after-restart", "pending") == pending
+  })
+}
+
+test "the server doesn't start without one sound holding time for each test" {
+  scenarios.run(main, autostart: false, () => {
+    tests = each("", "--test ecoli", "--test ecoli=0s", "--test ecoli=8h --test ecoli=9h")
+    expect run_command("--listen 127.0.0.1:8090 --data data {tests}").exit_code == 2
+  })
+}

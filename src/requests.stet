@@ -1,0 +1,30 @@
+// Parses what clients send. README.md describes the protocol.
+import time
+import ./bottles { Kind, Name }
+import ./intake { Arrival }
+
+pub const max_line_size = 256
+
+pub type DeliverySize = Int where 1 <= it <= 1_000
+
+pub type Request =
+  | receive(DeliverySize)  // That many lines follow, each with an Arrival.
+  | pending
+
+pub fn parse(line: [u8]) -> Request? {
+  match (try line.utf8()).words().list() {
+    ["receive", size] => :receive(try DeliverySize.of(try size.parse_digits(10)))
+    ["pending"] => :pending
+    else => none
+  }
+}
+
+pub fn parse_arrival(line: [u8]) -> Arrival? {
+  [kind, label, test, collected] = (try line.utf8()).words().list() else return none
+  Arrival {
+    kind: try Kind.from_name(kind),
+    label: try Name.of(label),
+    test: try Name.of(test),
+    collected: try time.parse(collected),
+  }
+}

@@ -1,0 +1,35 @@
+// Helpers for tests that run the real main on a simulated network, disk and clock.
+import server/scenarios { write_bytes }
+import ./main
+
+pub const settings: [Str] = [
+  "--listen", "127.0.0.1:8090", "--data", "data", "--test", "nitrate=48h", "--test", "ecoli=8h",
+]
+
+// The scene's clock starts at 09:00 UTC on 2027-03-01.
+pub fn with_server(scenario: fn()) { scenarios.run(main.main, settings: settings, scenario) }
+
+// Sends a request on the named connection, which stays open. Returns the reply's lines, which are
+// empty if none came within a second.
+pub fn send(connection: Str, request: Str) -> List<Text> { exchange(connection, "{request}\n") }
+
+// Returns what has arrived for a request that was sent earlier.
+pub fn hear(connection: Str) -> List<Text> { exchange(connection, "") }
+
+fn exchange(connection: Str, text: Str) -> List<Text> {
+  write_bytes(connection, text, 1s).bytes().utf8_lossy().lines().map(line => Text(line))
+}
+
+// Each bottle is written as in "sample S1 ecoli 08:00", with its time of collection that day.
+pub fn delivery(bottles: [Str]) -> Text {
+  lines = bottles.map(bottle => {
+    (details, time) = bottle.cut_last(' ')
+    "{details} 2027-03-01T{time else panic("a bottle needs a time")}:00Z"
+  })
+
+  "receive {bottles.size}\n{lines.join("\n")}"
+}
+
+pub fn deliver(bottles: [Str]) {
+  expect send("desk", delivery(bottles)).first() == "OK {bottles.size}"
+}

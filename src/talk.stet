@@ -1,0 +1,69 @@
+// Handles one connection: it reads each request, carries it out, and sends the reply.
+import error
+import net
+import server/listener
+import ./engine { Answer }
+import ./intake { Arrival, HoldingTimes }
+import ./refusal { Refusal }
+import ./replies
+import ./requests { DeliverySize, max_line_size }
+
+pub const options: listener.Options = listener.Options {
+  request_read_timeout: 30s,
+  shutdown_timeout: 4s,
+}
+
+// The client may be speaking another protocol, so its later lines mustn't run as requests.
+data BadInput { reply: Text }
+
+pub fn handle_connection(edit connection: listener.Connection, holding_times: HoldingTimes) {
+  loop {
+    connection.mark_idle()  // A shutdown doesn't wait for a connection that is between requests.
+    reply = replies.answered(serve_request(edit connection, holding_times), Clock.now()) catch e {
+      match e {
+        BadInput(bad) => return connection.send(bad.reply)
+        listener.EndReason(reason) => fail reason
+        Refusal(refusal) => replies.refused(refusal)
+        error.Error(failure) => {
+          Log.line("a request failed: {failure}")
+          replies.failed(failure)
+        }
+      }
+    }
+
+    connection.send(reply)
+  }
+}
+
+fn serve_request(edit connection: listener.Connection, holding_times: HoldingTimes) -> Answer {
+  line = connection.read_line(max_line_size)
+  request = requests.parse(line) else fail BadInput { reply: replies.bad_request }
+  match request {
+    :receive(size) => {
+      arrivals = read_arrivals(edit connection, size)
+      now = Clock.now()
+      engine.execute(:receive(arrivals.map(arrival => arrival.to_bottle(holding_times, now))))
+    }
+    :pending => engine.look_up(:pending(Clock.now()))
+  }
+}
+
+fn read_arrivals(edit connection: listener.Connection, size: DeliverySize) -> List<Arrival> {
+  var arrivals = List<Arrival>()
+  for number in 1..=size {
+    arrival = requests.parse_arrival(connection.read_line(max_line_size))
+      else fail BadInput { reply: replies.bad_arrival(number) }
+    arrivals.push(arrival)
+  }
+
+  arrivals
+}
+
+// The listener calls this whenever a connection ends, unless handle_connection returned normally.
+pub fn send_goodbye(socket: net.Conn, reason: listener.EndReason) {
+  match reason {
+    :full => _ = Net.write(socket, replies.busy)
+    :too_long => _ = Net.write(socket, replies.too_long)
+    :draining | :idle | :stopped(_) | :closed | :aborted => {}
+  }
+}
