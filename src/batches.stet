@@ -1,0 +1,87 @@
+// What goes in a batch, and where in the rack. Only `form` makes one.
+import bytes { Bytes }
+import ./bottles { Bottle, Kind, Name }
+
+const control_positions = 2  // the field blank and the duplicate
+
+// A rack needs room for the controls and one sample.
+pub type RackSize = Int where control_positions < it <= 10_000
+
+// What an analyst asks for.
+pub data Order { test: Name, rack: RackSize, analyst: Name }
+
+pub type Batch {
+  pub readonly order: Order,
+  pub readonly formed: Moment,
+  pub readonly blank: Bottle,
+  pub readonly samples: List<Bottle>,
+}
+  claim 1 <= @samples.size <= @order.rack - 2
+  claim @blank.kind is :blank and @blank.test == @order.test and @formed < @blank.expires
+  claim every sample in @samples {
+    sample.kind is :sample and sample.test == @order.test and @formed < sample.expires
+  }
+
+pub Batch is Bytes
+
+pub type Role = blank | sample | duplicate
+pub data Position { role: Role, bottle: Bottle }
+
+pub spec fn fits(bottle: Bottle, kind: Kind, test: Name, now: Moment) -> Bool {
+  bottle.kind == kind and bottle.test == test and now < bottle.expires
+}
+
+// Forms a batch from the bottles that expire soonest. Returns none unless `pending` has a sample
+// and a blank for the test that haven't lapsed.
+pub fn form(order: Order, pending: [Bottle], now: Moment) -> Batch? {
+  claim (result is not none)
+    == (pending.any(bottle => fits(bottle, :sample, order.test, now))
+      and pending.any(bottle => fits(bottle, :blank, order.test, now)))
+
+  claim if result is some(batch) {
+    batch.order == order
+      and batch.formed == now
+      and pending.has(batch.blank)
+      and every sample in batch.samples { pending.has(sample) }
+  }
+
+  // A sample is only left out if the rack is full of samples that expire no later than it does.
+  claim if result is some(batch) {
+    every left in pending {
+      if fits(left, :sample, order.test, now) and not batch.samples.has(left) {
+        batch.samples.size == order.rack - 2
+          and every sample in batch.samples { sample.expires <= left.expires }
+      }
+    }
+  }
+
+  usable = pending.filter(bottle => bottle.test == order.test and not bottle.has_lapsed(now))
+  blanks = bottles.by_expiry(usable.filter(bottle => bottle.kind is :blank))
+  samples = bottles.by_expiry(usable.filter(bottle => bottle.kind is :sample))
+  if blanks.is_empty() or samples.is_empty() { return none }
+
+  Batch {
+    order,
+    formed: now,
+    blank: blanks[0],
+    samples: samples.first_items(order.rack - control_positions),
+  }
+}
+
+// Returns the rack's contents in the order that they're run. The duplicate is run last, so it's
+// drawn from the sample that has the most time left.
+pub fn Batch.positions(self) -> List<Position> {
+  claim result.size <= @order.rack
+  claim any position in result { position.role is :blank and position.bottle.kind is :blank }
+  claim any position in result {
+    position.role is :duplicate and @samples.has(position.bottle)
+  }
+
+  claim every sample in @samples { result.has(Position { role: :sample, bottle: sample }) }
+  claim every position in result { position.bottle == @blank or @samples.has(position.bottle) }
+
+  var positions: List<Position> = [Position { role: :blank, bottle: @blank }]
+  positions.append(@samples.map(bottle => Position { role: :sample, bottle }))
+  positions.push(Position { role: :duplicate, bottle: @samples[@samples.size - 1] })
+  positions
+}
