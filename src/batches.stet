@@ -68,6 +68,8 @@ pub fn form(order: Order, pending: [Bottle], now: Moment) -> Batch? {
   }
 }
 
+pub fn Batch.bottles(self) -> List<Bottle> { @samples + [@blank] }
+
 // Returns the rack's contents in the order that they're run. The duplicate is run last, so it's
 // drawn from the sample that has the most time left.
 pub fn Batch.positions(self) -> List<Position> {

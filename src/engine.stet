@@ -3,22 +3,26 @@
 import bytes { Bytes }
 import error
 import server/state_machine
-import ./bottles { Bottle }
-import ./lab { Lab }
+import ./batches { Batch, Order }
+import ./bottles { Bottle, Name }
+import ./lab { BatchNumber, Lab }
 import ./refusal { Refusal }
 
-pub type Command = receive(List<Bottle>)
+pub type Command = receive(List<Bottle>) | dispatch(Order, now: Moment)
 pub Command is Bytes
 
-pub type Query = pending(now: Moment)
+pub type Query = pending(now: Moment) | outlook(now: Moment)
 
-pub type Answer = bottles(List<Bottle>)
+pub type Answer = bottles(List<Bottle>) | batch(BatchNumber, Batch) | outlook(Outlook)
+
+// What the background work needs to know.
+pub data Outlook { ready_tests: Set<Name> }
 
 pub shared port Engine = state_machine.Machine<Lab, Command, Query, Answer, Refusal, Answer>
 
 // Loads the Lab from `folder`, and keeps it there for as long as `serve` runs.
 pub fn run(folder: Path, serve: concurrent fn() fails error.Error) {
-  config = state_machine.Config<Command> {}
+  config = state_machine.Config<Command> { may_grow: may_grow }
   state_machine.run(Engine, folder, Lab.new, config, apply, answer, serve)
 }
 
@@ -26,11 +30,18 @@ pub fn execute(take command: Command) -> Answer { state_machine.execute(Engine, 
 
 pub fn look_up(take query: Query) -> Answer { state_machine.look_up(Engine, query) }
 
+// When memory is short, only deliveries are refused, so the queue can still be worked off.
+fn may_grow(command: Command) -> Bool { command is :receive(_) }
+
 fn apply(edit state: Lab, command: Command) -> Answer {
   match command {
     :receive(delivery) => {
       state.receive(delivery)
       :bottles(delivery)
+    }
+    :dispatch(order, now) => {
+      (number, batch) = state.dispatch(order, now)
+      :batch(number, batch)
     }
   }
 }
@@ -38,5 +49,6 @@ fn apply(edit state: Lab, command: Command) -> Answer {
 fn answer(state: Lab, query: Query) -> Answer {
   match query {
     :pending(now) => :bottles(state.pending(now))
+    :outlook(now) => :outlook(Outlook { ready_tests: state.ready_tests(now) })
   }
 }

@@ -8,7 +8,9 @@ import server/state_machine
 import ./bottles { Name }
 import ./engine { Engine }
 import ./intake { HoldingTimes }
+import ./lobby { Lines, Lobby }
 import ./talk
+import ./upkeep
 
 type HoldingTime = Duration where 0s < it <= 87_600h, "has to be above 0, and ten years at most"
 
@@ -30,7 +32,7 @@ fn main() {
   options = cli.read<Options>("holding-queue")
   holding_times: HoldingTimes =
     Map.of(options.tests, ((name, holding_time)) => (name, holding_time))
-  with Engine = state_machine.new() {
+  with Engine = state_machine.new(), Lobby = Lines.new() {
     engine.run(options.data.path(), () => serve(options.listen, holding_times))
   }
 }
@@ -43,6 +45,7 @@ fn serve(address: net.Address, holding_times: HoldingTimes) {
     port => Console.line("listening on {address.line_with_port(port)}"),
     connection => talk.handle_connection(edit connection, holding_times),
     talk.send_goodbye,
+    background: upkeep.run,
   )
   if not has_listened { fail error.other("the server couldn't listen") }
 }

@@ -6,3 +6,4 @@ pub type Refusal =
   | collected_in_future(label: Name)
   | label_in_use(label: Name)
   | too_many_on_hand
+  | nothing_to_dispatch

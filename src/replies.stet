@@ -1,13 +1,16 @@
 // Writes what clients are sent: `OK n` and then n lines, or one line of `ERR word explanation`.
 import error
 import time
+import ./batches { Batch, Position }
 import ./bottles { Bottle }
 import ./engine { Answer }
+import ./lab { BatchNumber }
 import ./refusal { Refusal }
 
 pub const bad_request = "ERR bad_request that isn't a request\n"
 pub const too_long = "ERR bad_request that line is too long\n"
 pub const busy = "ERR busy the server has no room for this connection\n"
+pub const unavailable = "ERR unavailable nothing was changed, so try again later\n"
 
 pub fn bad_arrival(number: Int) -> Text {
   "ERR bad_request bottle {number} should be: sample|blank LABEL TEST COLLECTED\n"
@@ -16,6 +19,8 @@ pub fn bad_arrival(number: Int) -> Text {
 pub fn answered(answer: Answer, now: Moment) -> Text {
   lines = match answer {
     :bottles(list) => bottles.by_expiry(list).map(bottle => bottle_line(bottle, now))
+    :batch(number, batch) => batch_lines(number, batch, now)
+    :outlook(_) => panic("no request asks for the outlook")
   }
 
   var reply = "OK {lines.size}\n"
@@ -29,6 +34,7 @@ pub fn refused(refusal: Refusal) -> Text {
     :collected_in_future(label) => "future {label} has a collection time in the future"
     :label_in_use(label) => "label_in_use another bottle has the label {label}"
     :too_many_on_hand => "full the lab has too many bottles on hand"
+    :nothing_to_dispatch => panic("an analyst waits until there's a batch")
   }
 
   "ERR {reason}\n"
@@ -36,13 +42,26 @@ pub fn refused(refusal: Refusal) -> Text {
 
 pub fn failed(failure: error.Error) -> Str {
   if failure.had_no_effect() {
-    "ERR unavailable nothing was changed, so try again later\n"
+    unavailable
   } else {
     "ERR unconfirmed this may have been saved, so check before you try again\n"
   }
 }
 
+fn batch_lines(number: BatchNumber, batch: Batch, now: Moment) -> List<Text> {
+  var lines: List<Text> = ["batch {Int(number)} {batch.order.test} {batch.order.analyst}"]
+  for index, Position { role, bottle } in batch.positions() {
+    lines.push("{index + 1} {role.name} {bottle.label} {deadline(bottle, now)}")
+  }
+
+  lines
+}
+
 fn bottle_line(bottle: Bottle, now: Moment) -> Text {
+  "{bottle.kind.name} {bottle.label} {bottle.test} {deadline(bottle, now)}"
+}
+
+fn deadline(bottle: Bottle, now: Moment) -> Text {
   state = if bottle.has_lapsed(now) { "lapsed" } else { "expires" }
-  "{bottle.kind.name} {bottle.label} {bottle.test} {state} {time.Timestamp.of(bottle.expires)}"
+  "{state} {time.Timestamp.of(bottle.expires)}"
 }

@@ -1,5 +1,6 @@
 // Parses what clients send. README.md describes the protocol.
 import time
+import ./batches { Order, RackSize }
 import ./bottles { Kind, Name }
 import ./intake { Arrival }
 
@@ -9,11 +10,17 @@ pub type DeliverySize = Int where 1 <= it <= 1_000
 
 pub type Request =
   | receive(DeliverySize)  // That many lines follow, each with an Arrival.
+  | next(Order)
   | pending
 
 pub fn parse(line: [u8]) -> Request? {
   match (try line.utf8()).words().list() {
     ["receive", size] => :receive(try DeliverySize.of(try size.parse_digits(10)))
+    ["next", test, rack, analyst] => :next(Order {
+      test: try Name.of(test),
+      rack: try RackSize.of(try rack.parse_digits(10)),
+      analyst: try Name.of(analyst),
+    })
     ["pending"] => :pending
     else => none
   }

@@ -33,3 +33,14 @@ pub fn delivery(bottles: [Str]) -> Text {
 pub fn deliver(bottles: [Str]) {
   expect send("desk", delivery(bottles)).first() == "OK {bottles.size}"
 }
+
+// Shortens a batch to its number and labels, as in "1: B1 S1 S1". Any other reply is left whole.
+pub fn summary(reply: [Text]) -> Text {
+  heading = reply.get(1)?.strip_prefix("batch ") else return reply.join("\n")
+  labels = reply[2..].map(line => line.words().list()[2])
+  "{heading.cut(' ').0}: {labels.join(" ")}"
+}
+
+pub fn next_batch(analyst: Str, test: Str = "ecoli", rack: Int = 3) -> Text {
+  summary(send(analyst, "next {test} {rack} {analyst}"))
+}

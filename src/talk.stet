@@ -4,6 +4,7 @@ import net
 import server/listener
 import ./engine { Answer }
 import ./intake { Arrival, HoldingTimes }
+import ./lobby
 import ./refusal { Refusal }
 import ./replies
 import ./requests { DeliverySize, max_line_size }
@@ -31,7 +32,9 @@ pub fn handle_connection(edit connection: listener.Connection, holding_times: Ho
       }
     }
 
+    // A batch mustn't be held back behind a later request, since its samples could lapse meanwhile.
     connection.send(reply)
+    connection.flush()
   }
 }
 
@@ -43,6 +46,10 @@ fn serve_request(edit connection: listener.Connection, holding_times: HoldingTim
       arrivals = read_arrivals(edit connection, size)
       now = Clock.now()
       engine.execute(:receive(arrivals.map(arrival => arrival.to_bottle(holding_times, now))))
+    }
+    :next(order) => {
+      if not holding_times.has(order.test) { fail Refusal.unknown_test(order.test) }
+      lobby.wait_for_batch(edit connection, order)
     }
     :pending => engine.look_up(:pending(Clock.now()))
   }
@@ -64,6 +71,7 @@ pub fn send_goodbye(socket: net.Conn, reason: listener.EndReason) {
   match reason {
     :full => _ = Net.write(socket, replies.busy)
     :too_long => _ = Net.write(socket, replies.too_long)
-    :draining | :idle | :stopped(_) | :closed | :aborted => {}
+    :draining => _ = Net.write(socket, replies.unavailable)
+    :idle | :stopped(_) | :closed | :aborted => {}
   }
 }

@@ -1,0 +1,25 @@
+// The server's background work, which tells the lobby what the Lab can dispatch.
+import tasks
+import server/state_machine
+import ./engine
+import ./lobby { Lobby }
+
+// Bottles lapse without any command, so the Lab is also looked at this often.
+const interval = 1s
+
+pub fn run() {
+  while not tasks.is_canceled() {
+    state_machine.on_change().watch(watch => {
+      catch_up() catch e {
+        if not tasks.is_canceled() { Log.line("can't bring the queue up to date: {e}") }
+      }
+
+      _ = watch.wait(interval)
+    })
+  }
+}
+
+fn catch_up() {
+  :outlook(outlook) = engine.look_up(:outlook(Clock.now())) else panic("that query has one answer")
+  Lobby.set_ready(outlook.ready_tests)
+}
