@@ -7,6 +7,8 @@ const control_positions = 2  // the field blank and the duplicate
 // A rack needs room for the controls and one sample.
 pub type RackSize = Int where control_positions < it <= 10_000
 
+pub type BatchNumber = distinct Int
+
 // What an analyst asks for.
 pub data Order { test: Name, rack: RackSize, analyst: Name }
 
@@ -69,6 +71,16 @@ pub fn form(order: Order, pending: [Bottle], now: Moment) -> Batch? {
 }
 
 pub fn Batch.bottles(self) -> List<Bottle> { @samples + [@blank] }
+
+// Returns when the first of its bottles lapses.
+pub fn Batch.expires(self) -> Moment {
+  claim result <= @blank.expires and every sample in @samples { result <= sample.expires }
+  claim result == @blank.expires or any sample in @samples { result == sample.expires }
+
+  var soonest = @blank.expires
+  for sample in @samples { soonest = min(soonest, sample.expires) }
+  soonest
+}
 
 // Returns the rack's contents in the order that they're run. The duplicate is run last, so it's
 // drawn from the sample that has the most time left.

@@ -16,7 +16,9 @@ pub type Kind = sample | blank
 pub data Bottle { label: Name, kind: Kind, test: Name, expires: Moment }
 pub Bottle is Bytes
 
-pub fn Bottle.has_lapsed(self, now: Moment) -> Bool { now >= @expires }
+pub fn has_lapsed(expires: Moment, now: Moment) -> Bool { now >= expires }
+
+pub fn Bottle.has_lapsed(self, now: Moment) -> Bool { has_lapsed(@expires, now) }
 
 // Returns the bottles with the one that expires soonest first. Ties go by label.
 pub fn by_expiry(bottles: [Bottle]) -> List<Bottle> {

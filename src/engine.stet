@@ -3,17 +3,28 @@
 import bytes { Bytes }
 import error
 import server/state_machine
-import ./batches { Batch, Order }
+import ./batches { Batch, BatchNumber, Order }
 import ./bottles { Bottle, Name }
-import ./lab { BatchNumber, Lab }
+import ./lab { Lab }
 import ./refusal { Refusal }
 
-pub type Command = receive(List<Bottle>) | dispatch(Order, now: Moment)
+pub type Command =
+  | receive(List<Bottle>)
+  | dispatch(Order, now: Moment)
+  | finish_batch(BatchNumber, analyst: Name)
+  | return_batch(BatchNumber, analyst: Name)
+
 pub Command is Bytes
 
-pub type Query = pending(now: Moment) | outlook(now: Moment)
+pub type Query = pending(now: Moment) | open_batches | show(BatchNumber) | outlook(now: Moment)
 
-pub type Answer = bottles(List<Bottle>) | batch(BatchNumber, Batch) | outlook(Outlook)
+pub type Answer =
+  | done
+  | bottles(List<Bottle>)
+  | batch(BatchNumber, Batch)
+  | no_batch(BatchNumber)
+  | batches(List<(BatchNumber, Batch)>)
+  | outlook(Outlook)
 
 // What the background work needs to know.
 pub data Outlook { ready_tests: Set<Name> }
@@ -43,12 +54,19 @@ fn apply(edit state: Lab, command: Command) -> Answer {
       (number, batch) = state.dispatch(order, now)
       :batch(number, batch)
     }
+    :finish_batch(number, analyst) => {
+      state.finish_batch(number, analyst)
+      :done
+    }
+    :return_batch(number, analyst) => :bottles(state.return_batch(number, analyst))
   }
 }
 
 fn answer(state: Lab, query: Query) -> Answer {
   match query {
     :pending(now) => :bottles(state.pending(now))
+    :open_batches => :batches(state.open_batches.map((number, batch) => (number, batch)))
+    :show(number) => :batch(number, state.open_batches.get(number) else return :no_batch(number))
     :outlook(now) => :outlook(Outlook { ready_tests: state.ready_tests(now) })
   }
 }

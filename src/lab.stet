@@ -1,13 +1,12 @@
 // The lab's bottles, and the rules for moving them. Nothing here waits or reads the clock. A change
 // isn't rolled back if it fails, so each one makes all of its checks before its first edit.
 import bytes { Bytes }
-import ./batches { Batch, Order }
+import ./batches { Batch, BatchNumber, Order }
 import ./bottles { Bottle, Name }
 import ./refusal { Refusal }
 
 const max_on_hand = 50_000
-
-pub type BatchNumber = distinct Int
+const max_labels = 1_000_000
 
 pub type Place = pending | in_batch(BatchNumber)
 
@@ -15,8 +14,10 @@ data Entry { bottle: Bottle, place: Place }
 
 pub type Lab {
   on_hand: Map<Name, Entry> = Map(),
-  open_batches: Map<BatchNumber, Batch> = Map(),
+  pub readonly open_batches: Map<BatchNumber, Batch> = Map(),
   batch_count: Int = 0,
+  // The labels of bottles that are gone. If a delivery were entered again, they'd be run twice.
+  retired: Set<Name> = Set(),
 }
 
 pub Lab is Bytes
@@ -27,12 +28,13 @@ pub fn Lab.new() -> Lab { Lab {} }
 pub fn Lab.receive(edit self, delivery: [Bottle]) {
   var labels = Set<Name>()
   for bottle in delivery {
-    if @on_hand.has(bottle.label) or not labels.add(bottle.label) {
+    if @on_hand.has(bottle.label) or @retired.has(bottle.label) or not labels.add(bottle.label) {
       fail Refusal.label_in_use(bottle.label)
     }
   }
 
   if @on_hand.size + delivery.size > max_on_hand { fail Refusal.too_many_on_hand }
+  if @on_hand.size + @retired.size + delivery.size > max_labels { fail Refusal.too_many_labels }
   for bottle in delivery { @on_hand[bottle.label] = Entry { bottle, place: :pending } }
 }
 
@@ -44,6 +46,32 @@ pub fn Lab.dispatch(edit self, order: Order, now: Moment) -> (BatchNumber, Batch
   for bottle in batch.bottles() { @on_hand[bottle.label].place = :in_batch(number) }
   @open_batches[number] = batch
   (number, batch)
+}
+
+// Records that a batch was run. Its bottles are gone for good.
+pub fn Lab.finish_batch(edit self, number: BatchNumber, analyst: Name) {
+  batch = @batch_held_by(number, analyst)
+  for bottle in batch.bottles() {
+    @on_hand.swap_remove(bottle.label)
+    @retired.add(bottle.label)
+  }
+
+  @open_batches.swap_remove(number)
+}
+
+// Puts the bottles of an unrun batch back in the queue, and returns them.
+pub fn Lab.return_batch(edit self, number: BatchNumber, analyst: Name) -> List<Bottle> {
+  returned = @batch_held_by(number, analyst).bottles()
+  for bottle in returned { @on_hand[bottle.label].place = :pending }
+  @open_batches.swap_remove(number)
+  returned
+}
+
+// The name is checked so that a mistyped number can't return a batch that someone else is running.
+fn Lab.batch_held_by(self, number: BatchNumber, analyst: Name) -> read Batch {
+  batch = @open_batches.get(number) else fail Refusal.not_open(number)
+  if batch.order.analyst != analyst { fail Refusal.not_yours(number) }
+  batch
 }
 
 // Returns the tests for which `dispatch` would succeed.

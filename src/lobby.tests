@@ -10,7 +10,7 @@ test "a batch lists the rack's positions, and leaves the rest pending" {
     deliver(["sample E3 ecoli 07:00", "blank B1 ecoli 08:30"])
     expect send("ana", "next ecoli 4 ana") == [
       "OK 5",
-      "batch 1 ecoli ana",
+      "batch 1 ecoli ana expires 2027-03-01T14:00:00Z",
       "1 blank B1 expires 2027-03-01T16:30:00Z",
       "2 sample E2 expires 2027-03-01T14:00:00Z",
       "3 sample E3 expires 2027-03-01T15:00:00Z",

@@ -1,3 +1,4 @@
+import ./batches { BatchNumber }
 import ./bottles { Name }
 
 // Why a request was refused. A refused request changes nothing.
@@ -6,4 +7,7 @@ pub type Refusal =
   | collected_in_future(label: Name)
   | label_in_use(label: Name)
   | too_many_on_hand
+  | too_many_labels
   | nothing_to_dispatch
+  | not_open(BatchNumber)
+  | not_yours(BatchNumber)

@@ -1,10 +1,9 @@
 // Writes what clients are sent: `OK n` and then n lines, or one line of `ERR word explanation`.
 import error
 import time
-import ./batches { Batch, Position }
+import ./batches { Batch, BatchNumber, Position }
 import ./bottles { Bottle }
 import ./engine { Answer }
-import ./lab { BatchNumber }
 import ./refusal { Refusal }
 
 pub const bad_request = "ERR bad_request that isn't a request\n"
@@ -18,8 +17,13 @@ pub fn bad_arrival(number: Int) -> Text {
 
 pub fn answered(answer: Answer, now: Moment) -> Text {
   lines = match answer {
+    :done => List<Text>()
     :bottles(list) => bottles.by_expiry(list).map(bottle => bottle_line(bottle, now))
     :batch(number, batch) => batch_lines(number, batch, now)
+    :no_batch(number) => return refused(:not_open(number))
+    :batches(list) => list
+      .sorted_by(((number, _)) => Int(number))
+      .map(((number, batch)) => heading(number, batch, now))
     :outlook(_) => panic("no request asks for the outlook")
   }
 
@@ -34,6 +38,9 @@ pub fn refused(refusal: Refusal) -> Text {
     :collected_in_future(label) => "future {label} has a collection time in the future"
     :label_in_use(label) => "label_in_use another bottle has the label {label}"
     :too_many_on_hand => "full the lab has too many bottles on hand"
+    :too_many_labels => "full the lab has no room for more labels"
+    :not_open(number) => "not_open batch {Int(number)} isn't out with an analyst"
+    :not_yours(number) => "not_yours batch {Int(number)} is out with another analyst"
     :nothing_to_dispatch => panic("an analyst waits until there's a batch")
   }
 
@@ -49,19 +56,23 @@ pub fn failed(failure: error.Error) -> Str {
 }
 
 fn batch_lines(number: BatchNumber, batch: Batch, now: Moment) -> List<Text> {
-  var lines: List<Text> = ["batch {Int(number)} {batch.order.test} {batch.order.analyst}"]
+  var lines: List<Text> = [heading(number, batch, now)]
   for index, Position { role, bottle } in batch.positions() {
-    lines.push("{index + 1} {role.name} {bottle.label} {deadline(bottle, now)}")
+    lines.push("{index + 1} {role.name} {bottle.label} {deadline(bottle.expires, now)}")
   }
 
   lines
 }
 
-fn bottle_line(bottle: Bottle, now: Moment) -> Text {
-  "{bottle.kind.name} {bottle.label} {bottle.test} {deadline(bottle, now)}"
+fn heading(number: BatchNumber, batch: Batch, now: Moment) -> Text {
+  "batch {Int(number)} {batch.order.test} {batch.order.analyst} {deadline(batch.expires(), now)}"
 }
 
-fn deadline(bottle: Bottle, now: Moment) -> Text {
-  state = if bottle.has_lapsed(now) { "lapsed" } else { "expires" }
-  "{state} {time.Timestamp.of(bottle.expires)}"
+fn bottle_line(bottle: Bottle, now: Moment) -> Text {
+  "{bottle.kind.name} {bottle.label} {bottle.test} {deadline(bottle.expires, now)}"
+}
+
+fn deadline(expires: Moment, now: Moment) -> Text {
+  state = if bottles.has_lapsed(expires, now) { "lapsed" } else { "expires" }
+  "{state} {time.Timestamp.of(expires)}"
 }

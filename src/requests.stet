@@ -1,6 +1,6 @@
 // Parses what clients send. README.md describes the protocol.
 import time
-import ./batches { Order, RackSize }
+import ./batches { BatchNumber, Order, RackSize }
 import ./bottles { Kind, Name }
 import ./intake { Arrival }
 
@@ -11,6 +11,10 @@ pub type DeliverySize = Int where 1 <= it <= 1_000
 pub type Request =
   | receive(DeliverySize)  // That many lines follow, each with an Arrival.
   | next(Order)
+  | finish_batch(BatchNumber, analyst: Name)
+  | return_batch(BatchNumber, analyst: Name)
+  | show(BatchNumber)
+  | open_batches
   | pending
 
 pub fn parse(line: [u8]) -> Request? {
@@ -21,10 +25,16 @@ pub fn parse(line: [u8]) -> Request? {
       rack: try RackSize.of(try rack.parse_digits(10)),
       analyst: try Name.of(analyst),
     })
+    ["done", number, analyst] => :finish_batch(try parse_number(number), try Name.of(analyst))
+    ["return", number, analyst] => :return_batch(try parse_number(number), try Name.of(analyst))
+    ["show", number] => :show(try parse_number(number))
+    ["batches"] => :open_batches
     ["pending"] => :pending
     else => none
   }
 }
+
+fn parse_number(word: Str) -> BatchNumber? { BatchNumber(try Int.of(try word.to_u64())) }
 
 pub fn parse_arrival(line: [u8]) -> Arrival? {
   [kind, label, test, collected] = (try line.utf8()).words().list() else return none

@@ -51,6 +51,10 @@ fn serve_request(edit connection: listener.Connection, holding_times: HoldingTim
       if not holding_times.has(order.test) { fail Refusal.unknown_test(order.test) }
       lobby.wait_for_batch(edit connection, order)
     }
+    :finish_batch(number, analyst) => engine.execute(:finish_batch(number, analyst))
+    :return_batch(number, analyst) => engine.execute(:return_batch(number, analyst))
+    :show(number) => engine.look_up(:show(number))
+    :open_batches => engine.look_up(:open_batches)
     :pending => engine.look_up(:pending(Clock.now()))
   }
 }

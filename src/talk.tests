@@ -1,0 +1,84 @@
+// What an analyst can do with a batch that's been dispatched.
+import tasks
+import server/scenarios { close, move_clock, send_sigterm, start }
+import ./scene { deliver, delivery, hear, next_batch, send, summary, with_server }
+
+with scenarios
+
+// Starts the server with batch 1 out with ana.
+fn with_batch(scenario: fn()) {
+  with_server(() => {
+    deliver(["sample E1 ecoli 07:00", "blank B1 ecoli 08:00"])
+    expect next_batch("ana") == "1: B1 E1 E1"
+    scenario()
+  })
+}
+
+const not_open = "ERR not_open batch 1 isn't out with an analyst"
+
+test "a returned batch's bottles go to the next analyst, still ahead of later ones" {
+  with_batch(() => {
+    deliver(["sample E2 ecoli 08:00"])
+    expect next_batch("ben") == ""
+    expect send("ana", "return 1 ana") == [
+      "OK 2",
+      "sample E1 ecoli expires 2027-03-01T15:00:00Z",
+      "blank B1 ecoli expires 2027-03-01T16:00:00Z",
+    ]
+    expect summary(hear("ben")) == "2: B1 E1 E1"
+
+    // Sending that again mustn't free the bottles that ben now has.
+    expect send("ana", "return 1 ana") == [not_open]
+    expect send("desk", "pending") == ["OK 1", "sample E2 ecoli expires 2027-03-01T16:00:00Z"]
+  })
+}
+
+test "a batch that was run can't be returned, and its labels can't be entered again" {
+  with_batch(() => {
+    expect send("ana", "done 1 ana") == ["OK 0"]
+    send_sigterm()
+    start([])
+    for request in ["return 1 ana", "done 1 ana", "show 1"] {
+      expect send("later", request) == [not_open]
+    }
+
+    expect send("later", "batches") == ["OK 0"]
+    expect send("later", delivery(["sample E1 ecoli 07:00"]))
+      == ["ERR label_in_use another bottle has the label E1"]
+  })
+}
+
+test "only the analyst who has a batch can close it" {
+  with_batch(() => {
+    expect send("ben", "{each("done", "return")} 1 ben")
+      == ["ERR not_yours batch 1 is out with another analyst"]
+    expect summary(send("ben", "show 1")) == "1: B1 E1 E1"
+  })
+}
+
+test "a batch stays out when its analyst disconnects, and shows what has lapsed since" {
+  with_batch(() => {
+    close("ana")
+    expect next_batch("ben") == ""
+    expect send("desk", "batches") == ["OK 1", "batch 1 ecoli ana expires 2027-03-01T15:00:00Z"]
+
+    move_clock(6h)
+    expect send("ana", "show 1") == [
+      "OK 4",
+      "batch 1 ecoli ana lapsed 2027-03-01T15:00:00Z",
+      "1 blank B1 expires 2027-03-01T16:00:00Z",
+      "2 sample E1 lapsed 2027-03-01T15:00:00Z",
+      "3 duplicate E1 lapsed 2027-03-01T15:00:00Z",
+    ]
+  })
+}
+
+test "when a batch is finished and returned at once, only one of them counts" {
+  with_batch(() => {
+    replies =
+      simulate(only: [], () => tasks.map(["done", "return"], verb => send(verb, "{verb} 1 ana")[0]))
+    pending = send("desk", "pending")[0]
+    expect (replies == ["OK 0", not_open] and pending == "OK 0")
+      or (replies == [not_open, "OK 2"] and pending == "OK 2")
+  })
+}
