@@ -13,21 +13,29 @@ pub type Command =
   | dispatch(Order, now: Moment)
   | finish_batch(BatchNumber, analyst: Name)
   | return_batch(BatchNumber, analyst: Name)
+  | set_aside_lapsed(now: Moment)
+  | clear(label: Name, now: Moment)
 
 pub Command is Bytes
 
-pub type Query = pending(now: Moment) | open_batches | show(BatchNumber) | outlook(now: Moment)
+pub type Query =
+  | pending(now: Moment)
+  | lapsed(now: Moment)
+  | open_batches
+  | show(BatchNumber)
+  | outlook(now: Moment)
 
 pub type Answer =
   | done
   | bottles(List<Bottle>)
+  | lapsed(List<Bottle>)
   | batch(BatchNumber, Batch)
   | no_batch(BatchNumber)
   | batches(List<(BatchNumber, Batch)>)
   | outlook(Outlook)
 
 // What the background work needs to know.
-pub data Outlook { ready_tests: Set<Name> }
+pub data Outlook { ready_tests: Set<Name>, has_overdue: Bool }
 
 pub shared port Engine = state_machine.Machine<Lab, Command, Query, Answer, Refusal, Answer>
 
@@ -59,14 +67,24 @@ fn apply(edit state: Lab, command: Command) -> Answer {
       :done
     }
     :return_batch(number, analyst) => :bottles(state.return_batch(number, analyst))
+    :set_aside_lapsed(now) => {
+      state.set_aside_lapsed(now)
+      :done
+    }
+    :clear(label, now) => {
+      state.clear(label, now)
+      :done
+    }
   }
 }
 
 fn answer(state: Lab, query: Query) -> Answer {
   match query {
     :pending(now) => :bottles(state.pending(now))
+    :lapsed(now) => :lapsed(state.lapsed(now))
     :open_batches => :batches(state.open_batches.map((number, batch) => (number, batch)))
     :show(number) => :batch(number, state.open_batches.get(number) else return :no_batch(number))
-    :outlook(now) => :outlook(Outlook { ready_tests: state.ready_tests(now) })
+    :outlook(now) =>
+      :outlook(Outlook { ready_tests: state.ready_tests(now), has_overdue: state.has_overdue(now) })
   }
 }

@@ -8,7 +8,7 @@ import ./refusal { Refusal }
 const max_on_hand = 50_000
 const max_labels = 1_000_000
 
-pub type Place = pending | in_batch(BatchNumber)
+pub type Place = pending | in_batch(BatchNumber) | set_aside
 
 data Entry { bottle: Bottle, place: Place }
 
@@ -74,6 +74,20 @@ fn Lab.batch_held_by(self, number: BatchNumber, analyst: Name) -> read Batch {
   batch
 }
 
+// Takes the lapsed bottles out of the queue for good, even if the clock is later put back.
+pub fn Lab.set_aside_lapsed(edit self, now: Moment) {
+  for _, edit entry in @on_hand {
+    if entry.is_overdue(now) { entry.place = :set_aside }
+  }
+}
+
+// Takes a bottle off the re-collection report.
+pub fn Lab.clear(edit self, label: Name, now: Moment) {
+  if @on_hand.get(label)?.needs_recollection(now) != true { fail Refusal.not_lapsed(label) }
+  @on_hand.swap_remove(label)
+  @retired.add(label)
+}
+
 // Returns the tests for which `dispatch` would succeed.
 pub fn Lab.ready_tests(self, now: Moment) -> Set<Name> {
   var with_sample = Set<Name>(), with_blank = Set<Name>()
@@ -91,4 +105,18 @@ pub fn Lab.pending(self, now: Moment) -> List<Bottle> {
   @on_hand.filter_map((_, entry) => if entry.is_usable(now) { entry.bottle } else { none })
 }
 
+// Returns the bottles that lapsed before they could be run, in no particular order.
+pub fn Lab.lapsed(self, now: Moment) -> List<Bottle> {
+  @on_hand.filter_map((_, entry) => if entry.needs_recollection(now) { entry.bottle } else { none })
+}
+
+pub fn Lab.has_overdue(self, now: Moment) -> Bool {
+  @on_hand.any((_, entry) => entry.is_overdue(now))
+}
+
 fn Entry.is_usable(self, now: Moment) -> Bool { @place is :pending and not @bottle.has_lapsed(now) }
+
+// An overdue bottle has lapsed, but is yet to be set aside.
+fn Entry.is_overdue(self, now: Moment) -> Bool { @place is :pending and @bottle.has_lapsed(now) }
+
+fn Entry.needs_recollection(self, now: Moment) -> Bool { @place is :set_aside or @is_overdue(now) }

@@ -11,3 +11,4 @@ pub type Refusal =
   | nothing_to_dispatch
   | not_open(BatchNumber)
   | not_yours(BatchNumber)
+  | not_lapsed(label: Name)

@@ -19,6 +19,8 @@ pub fn answered(answer: Answer, now: Moment) -> Text {
   lines = match answer {
     :done => List<Text>()
     :bottles(list) => bottles.by_expiry(list).map(bottle => bottle_line(bottle, now))
+    // Each is shown as of its expiry, so that it reads as lapsed even if the clock was put back.
+    :lapsed(list) => bottles.by_expiry(list).map(bottle => bottle_line(bottle, bottle.expires))
     :batch(number, batch) => batch_lines(number, batch, now)
     :no_batch(number) => return refused(:not_open(number))
     :batches(list) => list
@@ -41,6 +43,7 @@ pub fn refused(refusal: Refusal) -> Text {
     :too_many_labels => "full the lab has no room for more labels"
     :not_open(number) => "not_open batch {Int(number)} isn't out with an analyst"
     :not_yours(number) => "not_yours batch {Int(number)} is out with another analyst"
+    :not_lapsed(label) => "not_lapsed {label} isn't on the re-collection report"
     :nothing_to_dispatch => panic("an analyst waits until there's a batch")
   }
 

@@ -16,6 +16,8 @@ pub type Request =
   | show(BatchNumber)
   | open_batches
   | pending
+  | lapsed
+  | clear(label: Name)
 
 pub fn parse(line: [u8]) -> Request? {
   match (try line.utf8()).words().list() {
@@ -30,6 +32,8 @@ pub fn parse(line: [u8]) -> Request? {
     ["show", number] => :show(try parse_number(number))
     ["batches"] => :open_batches
     ["pending"] => :pending
+    ["lapsed"] => :lapsed
+    ["clear", label] => :clear(try Name.of(label))
     else => none
   }
 }

@@ -56,6 +56,8 @@ fn serve_request(edit connection: listener.Connection, holding_times: HoldingTim
     :show(number) => engine.look_up(:show(number))
     :open_batches => engine.look_up(:open_batches)
     :pending => engine.look_up(:pending(Clock.now()))
+    :lapsed => engine.look_up(:lapsed(Clock.now()))
+    :clear(label) => engine.execute(:clear(label, Clock.now()))
   }
 }
 

@@ -1,4 +1,5 @@
-// The server's background work, which tells the lobby what the Lab can dispatch.
+// The server's background work. It tells the lobby what the Lab can dispatch, and sets lapsed
+// bottles aside.
 import tasks
 import server/state_machine
 import ./engine
@@ -22,4 +23,8 @@ pub fn run() {
 fn catch_up() {
   :outlook(outlook) = engine.look_up(:outlook(Clock.now())) else panic("that query has one answer")
   Lobby.set_ready(outlook.ready_tests)
+  if outlook.has_overdue {
+    _ = engine.execute(:set_aside_lapsed(Clock.now()))
+    Log.line("lapsed bottles were set aside, and are on the re-collection report")
+  }
 }

@@ -1,0 +1,80 @@
+// What happens to bottles that lapse.
+import server/scenarios { checkpoint, move_clock, power_loss, set_disk_fault, start, wait }
+import ./scene { deliver, delivery, hear, next_batch, send, summary, with_server }
+
+with scenarios
+
+const e1_reported: [Text] = ["OK 1", "sample E1 ecoli lapsed 2027-03-01T09:01:00Z"]
+
+test "a sample that lapses while an analyst waits is reported, and isn't dispatched" {
+  with_server(() => {
+    deliver(["sample E1 ecoli 01:01", "sample E2 ecoli 08:00"])
+    expect next_batch("ana", rack: 8) == ""
+    expect send("desk", "lapsed") == ["OK 0"]
+
+    since = checkpoint()
+    wait(1m)
+    expect since.was_logged("set aside")
+    expect send("field", "lapsed") == e1_reported
+    expect send("field", delivery(["blank B1 ecoli 08:00"]))[0] == "OK 1"
+    expect summary(hear("ana")) == "1: B1 E2 E2"
+  })
+}
+
+test "a bottle that lapsed while its batch was out is reported when the batch is returned" {
+  with_server(() => {
+    deliver(["sample E1 ecoli 01:01", "blank B1 ecoli 08:00"])
+    expect next_batch("ana") == "1: B1 E1 E1"
+    move_clock(1h)
+    expect send("desk", "lapsed") == ["OK 0"]
+    expect send("ana", "return 1 ana")[0] == "OK 2"
+    expect send("desk", "lapsed") == e1_reported
+    expect next_batch("ana") == ""
+  })
+}
+
+test "a bottle that lapsed while the server was down is reported" {
+  with_server(() => {
+    deliver(["sample E1 ecoli 01:01", "blank B1 ecoli 08:00"])
+    power_loss()
+    move_clock(1h)
+    start([])
+    expect next_batch("ana") == ""
+    expect send("field", "lapsed") == e1_reported
+  })
+}
+
+test "putting the clock back doesn't revive a bottle that was set aside" {
+  with_server(() => {
+    deliver(["sample E1 ecoli 01:01", "blank B1 ecoli 08:00"])
+    move_clock(1h)
+    wait(2s)
+    move_clock(-1h)
+    expect next_batch("ana") == ""
+    expect send("desk", "lapsed") == e1_reported
+  })
+}
+
+test "the report is complete even if the disk is full" {
+  with_server(() => {
+    deliver(["sample E1 ecoli 01:01"])
+    set_disk_fault(:full)
+    wait(1m)
+    expect send("field", "lapsed") == e1_reported
+  })
+}
+
+test "only a lapsed bottle can be cleared from the report, and its label stays used" {
+  with_server(() => {
+    deliver(["sample E1 ecoli 00:00", "sample E2 ecoli 08:00"])
+    expect send("desk", "clear E1") == ["OK 0"]
+    expect send("desk", "lapsed") == ["OK 0"]
+    for label in ["E1", "E2", "E3"] {
+      expect send("desk", "clear {label}")
+        == ["ERR not_lapsed {label} isn't on the re-collection report"]
+    }
+
+    expect send("desk", delivery(["sample E1 ecoli 08:00"]))
+      == ["ERR label_in_use another bottle has the label E1"]
+  })
+}
