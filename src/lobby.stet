@@ -1,6 +1,7 @@
 // Where analysts wait for batches, in one line for each test. The lines aren't saved, since a
 // restart ends every connection.
 import error
+import tasks
 import server/listener
 import server/waiters
 import ./batches { Order }
@@ -8,7 +9,9 @@ import ./bottles { Name }
 import ./engine { Answer }
 import ./refusal { Refusal }
 
-pub shared port Lobby = Lines { answer, set_ready }
+const line_started = tasks.Notify.new()
+
+pub shared port Lobby = Lines { answer, set_ready, wake_ready }
 
 // `ready` has the tests for which a batch could be formed when the Lab was last asked. It only says
 // when to try. The Lab decides whether there's a batch.
@@ -17,14 +20,28 @@ pub type Lines { waiting: waiters.Waiters, ready: Set<Name> }
 pub fn Lines.new() -> Lines { Lines { waiting: waiters.Waiters.new(), ready: Set() } }
 
 // Only the first in line may try, even if there's enough for several batches. Otherwise a later
-// analyst could get the more urgent samples.
-fn Lines.answer(edit self, query: waiters.Query) -> waiters.Reply {
-  @waiting.answer(query, key => if @ready.any(test => test.bytes == key) { 1 } else { 0 })
+// analyst could get the more urgent samples. An empty line offers nothing, so that a newcomer joins
+// it, and holds that place while the batch is being saved.
+fn Lines.answer(edit self, test: Name, query: waiters.Query) -> waiters.Reply {
+  is_empty = @waiting.first(test) is none
+  if is_empty { line_started.wake_all() }
+  available: Size = if @ready.has(test) and not is_empty { 1 } else { 0 }
+  @waiting.answer(query, _ => available)
 }
 
 fn Lines.set_ready(edit self, take tests: Set<Name>) {
   @ready = tests
+  @wake_ready()
+}
+
+fn Lines.wake_ready(edit self) {
   for test in @ready { @waiting.wake(test, 1) }
+}
+
+// Calls up whoever has just started a line. That takes a task of its own, since a wake is missed if
+// it comes before the analyst has begun to wait.
+pub fn usher() {
+  while line_started.wait() is :woke { Lobby.wake_ready() }
 }
 
 type Attempt = dispatched(Answer) | failed(error.Error)
@@ -36,7 +53,7 @@ pub fn wait_for_batch(edit connection: listener.Connection, order: Order) -> Ans
     [order.test],
     forever,
     waiters.WaitOptions {},
-    query => Lobby.answer(query),
+    query => Lobby.answer(order.test, query),
     _ => try_dispatch(order),
   ) else fail listener.EndReason.draining
 
@@ -48,7 +65,7 @@ pub fn wait_for_batch(edit connection: listener.Connection, order: Order) -> Ans
 
 // Returns none if the analyst should go on waiting.
 fn try_dispatch(order: Order) -> Attempt? {
-  answer = engine.execute(:dispatch(order, Clock.now())) catch e {
+  answer = dispatch_fresh(order) catch e {
     return match e {
       Refusal(_) => none
       error.Error(failure) => :failed(failure)
@@ -56,4 +73,18 @@ fn try_dispatch(order: Order) -> Attempt? {
   }
 
   :dispatched(answer)
+}
+
+// Saving a batch takes time, in which one of its bottles may lapse. Such a batch is recalled before
+// the analyst sees it, and another is formed without that bottle.
+fn dispatch_fresh(order: Order) -> Answer {
+  loop {
+    :batch(number, batch) = engine.execute(:dispatch(order, Clock.now()))
+      else panic("a dispatch is answered with a batch")
+    if not bottles.has_lapsed(batch.expires(), Clock.now()) { return :batch(number, batch) }
+
+    _ = engine.execute(:return_batch(number, order.analyst)) catch error.Error(failure) {
+      fail failure.as_partly_done()  // The batch may still be out under the analyst's name.
+    }
+  }
 }

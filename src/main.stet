@@ -3,6 +3,7 @@ import cli
 import error
 import net
 import system
+import tasks
 import server/listener
 import server/state_machine
 import ./bottles { Name }
@@ -45,7 +46,7 @@ fn serve(address: net.Address, holding_times: HoldingTimes) {
     port => Console.line("listening on {address.line_with_port(port)}"),
     connection => talk.handle_connection(edit connection, holding_times),
     talk.send_goodbye,
-    background: upkeep.run,
+    background: () => _ = tasks.all(upkeep.run, lobby.usher),
   )
   if not has_listened { fail error.other("the server couldn't listen") }
 }
