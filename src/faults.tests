@@ -1,8 +1,8 @@
 // Checks the rules from the analysts' side, while the disk, the process and the clock misbehave.
 import tasks
 import time
-import server/scenarios { set_disk_fault, wait, write_bytes_until }
-import ./scene { deliver, send, summary, with_server }
+import server/scenarios { close, power_loss, set_disk_fault, start, wait, write_bytes }
+import ./scene { deliver, delivery, send, summary, with_server }
 
 // A position in a batch that reached an analyst.
 data Handover { label: Text, expires: Moment, at: Moment }
@@ -36,18 +36,17 @@ fn nothing_lapsed_was_dispatched() -> Bool {
   Bench.all().all(handover => handover.at < handover.expires)
 }
 
-// Asks for a batch, and records each bottle with the time at which the reply began to arrive.
-fn take_batch(analyst: Str) -> Text {
-  var arrived: Moment? = none
-  reply = write_bytes_until(analyst, "next ecoli 3 {analyst}\n", 20s, partial => {
-    if arrived is none and not partial.bytes().is_empty() { arrived = Clock.now() }
-    partial.bytes().count(byte => byte == '\n') >= 5 or partial.bytes().starts_with("ERR")
-  })
+fn send_patiently(connection: Str, request: Str) -> Text {
+  write_bytes(connection, "{request}\n", 20s).bytes().utf8_lossy()
+}
 
-  lines = reply.bytes().utf8_lossy().lines().map(line => Text(line))
+// Asks for a batch, and records each bottle with the time at which it arrived.
+fn take_batch(analyst: Str) -> Text {
+  lines = send_patiently(analyst, "next ecoli 3 {analyst}").lines().map(line => Text(line))
+  arrived = Clock.now() - 100ms  // A scene hands over a reply that long after it arrives.
   for line in lines {
     [_, "sample" | "blank", label, ..] = line.words().list() else continue
-    Bench.record(Handover { label, expires: expiry_of(label), at: arrived else Clock.now() })
+    Bench.record(Handover { label, expires: expiry_of(label), at: arrived })
   }
 
   summary(lines)
@@ -71,5 +70,74 @@ test "a sample that lapses while its batch is being saved isn't dispatched" {
     expect replies == ["2: B1 E2 E2", "3: B2 E3 E3"]
     set_disk_fault(:ok)
     expect send("field", "lapsed") == ["OK 1", "sample E1 ecoli lapsed 2027-03-01T09:01:00Z"]
+  })
+}
+
+// The labels of the bottles that are pending, on the report, or in a batch that's out.
+fn labels_on_hand() -> List<Text> {
+  var labels = List<Text>()
+  for request in ["pending", "lapsed"] {
+    for line in send("audit", request)[1..] { labels.push(line.words().list()[1]) }
+  }
+
+  for heading in send("audit", "batches")[1..] {
+    for line in send("audit", "show {heading.words().list()[1]}") {
+      if line.words().list() is [_, "sample" | "blank", label, ..] { labels.push(label) }
+    }
+  }
+
+  labels.sorted()
+}
+
+// Jumps of the clock are left out, since no server could know of one that comes between its last
+// look at the clock and the analyst's. The tests in upkeep.tests move the clock by hand.
+test "whatever fails, no bottle is dispatched late, dispatched twice or lost" {
+  set_time_limit(120s)
+  with_server(() => {
+    deliver(stock.map(((bottle, _)) => bottle))
+    wait_until_before_first_lapse(each(200ms, 5s))
+    batches = always(nothing_lapsed_was_dispatched, () => {
+      simulate(except: [:clock_jump], () => tasks.map(["ana", "ben"], name => take_batch(name)))
+    })
+
+    for analyst in ["ana", "ben"] { close(analyst) }
+    labels = Bench.all().map(handover => handover.label)
+    expect Set.of(labels).size == labels.size
+
+    power_loss()
+    start([])
+    wait(6s)  // E1 has lapsed by now, so it can't move between two listings.
+    expect labels_on_hand() == ["B1", "B2", "E1", "E2", "E3"]
+    for batch in batches {
+      (number, contents) = batch.cut(':')
+      if contents is not none { expect summary(send("audit", "show {number}")) == batch }
+    }
+  })
+}
+
+test "whatever fails, a delivery is kept whole or not at all, as its reply says" {
+  set_time_limit(120s)
+  with_server(() => {
+    request = delivery(["sample E2 ecoli 07:00", "blank B1 ecoli 07:00"])
+    reply = simulate(() => send_patiently("desk", request))
+    labels = labels_on_hand()
+    if reply.starts_with("OK") {
+      expect labels == ["B1", "E2"]
+    } else if reply.starts_with("ERR unavailable") {
+      expect labels == []
+    } else {
+      expect labels == [] or labels == ["B1", "E2"]
+    }
+  })
+}
+
+test "whatever fails, a returned batch is either still out or wholly back" {
+  set_time_limit(120s)
+  with_server(() => {
+    deliver(["sample E2 ecoli 07:00", "blank B1 ecoli 07:00"])
+    expect take_batch("ana") == "1: B1 E2 E2"
+    reply = simulate(() => send_patiently("ana", "return 1 ana"))
+    expect labels_on_hand() == ["B1", "E2"]
+    if reply.starts_with("OK") { expect send("audit", "batches") == ["OK 0"] }
   })
 }

@@ -6,8 +6,9 @@ import server/listener
 import server/waiters
 import ./batches { Order }
 import ./bottles { Name }
-import ./engine { Answer }
+import ./engine
 import ./refusal { Refusal }
+import ./replies
 
 const line_started = tasks.Notify.new()
 
@@ -44,10 +45,11 @@ pub fn usher() {
   while line_started.wait() is :woke { Lobby.wake_ready() }
 }
 
-type Attempt = dispatched(Answer) | failed(error.Error)
+type Attempt = dispatched(reply: Text) | failed(error.Error)
 
-// Waits in line until a batch has been dispatched for `order`.
-pub fn wait_for_batch(edit connection: listener.Connection, order: Order) -> Answer {
+// Waits in line until a batch has been dispatched for `order`, and returns the reply that lists it.
+// Send that before waiting for anything else.
+pub fn wait_for_batch(edit connection: listener.Connection, order: Order) -> Text {
   attempt = waiters.wait_in_queue(
     edit connection,
     [order.test],
@@ -55,33 +57,36 @@ pub fn wait_for_batch(edit connection: listener.Connection, order: Order) -> Ans
     waiters.WaitOptions {},
     query => Lobby.answer(order.test, query),
     _ => try_dispatch(order),
-  ) else fail listener.EndReason.draining
+  ) else return replies.unavailable  // The server is stopping.
 
   match take attempt {
-    :dispatched(answer) => answer
+    :dispatched(reply) => reply
     :failed(failure) => fail failure
   }
 }
 
 // Returns none if the analyst should go on waiting.
 fn try_dispatch(order: Order) -> Attempt? {
-  answer = dispatch_fresh(order) catch e {
+  reply = dispatch_fresh(order) catch e {
     return match e {
       Refusal(_) => none
       error.Error(failure) => :failed(failure)
     }
   }
 
-  :dispatched(answer)
+  :dispatched(reply)
 }
 
 // Saving a batch takes time, in which one of its bottles may lapse. Such a batch is recalled before
 // the analyst sees it, and another is formed without that bottle.
-fn dispatch_fresh(order: Order) -> Answer {
+fn dispatch_fresh(order: Order) -> Text {
   loop {
     :batch(number, batch) = engine.execute(:dispatch(order, Clock.now()))
       else panic("a dispatch is answered with a batch")
-    if not bottles.has_lapsed(batch.expires(), Clock.now()) { return :batch(number, batch) }
+
+    // The reply is written first, so that the check is the last thing before it's sent.
+    reply = replies.answered(:batch(number, batch), batch.formed)
+    if not bottles.has_lapsed(batch.expires(), Clock.now()) { return reply }
 
     _ = engine.execute(:return_batch(number, order.analyst)) catch error.Error(failure) {
       fail failure.as_partly_done()  // The batch may still be out under the analyst's name.

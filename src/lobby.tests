@@ -112,11 +112,13 @@ test "a batch that can't be saved isn't sent" {
 
 test "a shutdown tells a waiting analyst, and doesn't wait for a batch" {
   with_server(() => {
+    deliver(["sample E1 ecoli 08:00"])
     expect next_batch("ana") == ""
     since = checkpoint()
     send_sigterm()
     expect since.exit_codes() == [0]
     expect checkpoint().at - since.at < 3_000
     expect hear("ana") == ["ERR unavailable nothing was changed, so try again later"]
+    expect hear("desk") == []
   })
 }

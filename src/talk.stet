@@ -2,7 +2,7 @@
 import error
 import net
 import server/listener
-import ./engine { Answer }
+import ./engine
 import ./intake { Arrival, HoldingTimes }
 import ./lobby
 import ./refusal { Refusal }
@@ -20,7 +20,7 @@ data BadInput { reply: Text }
 pub fn handle_connection(edit connection: listener.Connection, holding_times: HoldingTimes) {
   loop {
     connection.mark_idle()  // A shutdown doesn't wait for a connection that is between requests.
-    reply = replies.answered(serve_request(edit connection, holding_times), Clock.now()) catch e {
+    reply = serve_request(edit connection, holding_times) catch e {
       match e {
         BadInput(bad) => return connection.send(bad.reply)
         listener.EndReason(reason) => fail reason
@@ -38,10 +38,10 @@ pub fn handle_connection(edit connection: listener.Connection, holding_times: Ho
   }
 }
 
-fn serve_request(edit connection: listener.Connection, holding_times: HoldingTimes) -> Answer {
+fn serve_request(edit connection: listener.Connection, holding_times: HoldingTimes) -> Text {
   line = connection.read_line(max_line_size)
   request = requests.parse(line) else fail BadInput { reply: replies.bad_request }
-  match request {
+  answer = match request {
     :receive(size) => {
       arrivals = read_arrivals(edit connection, size)
       now = Clock.now()
@@ -49,7 +49,7 @@ fn serve_request(edit connection: listener.Connection, holding_times: HoldingTim
     }
     :next(order) => {
       if not holding_times.has(order.test) { fail Refusal.unknown_test(order.test) }
-      lobby.wait_for_batch(edit connection, order)
+      return lobby.wait_for_batch(edit connection, order)
     }
     :finish_batch(number, analyst) => engine.execute(:finish_batch(number, analyst))
     :return_batch(number, analyst) => engine.execute(:return_batch(number, analyst))
@@ -59,6 +59,8 @@ fn serve_request(edit connection: listener.Connection, holding_times: HoldingTim
     :lapsed => engine.look_up(:lapsed(Clock.now()))
     :clear(label) => engine.execute(:clear(label, Clock.now()))
   }
+
+  replies.answered(answer, Clock.now())
 }
 
 fn read_arrivals(edit connection: listener.Connection, size: DeliverySize) -> List<Arrival> {
@@ -77,7 +79,6 @@ pub fn send_goodbye(socket: net.Conn, reason: listener.EndReason) {
   match reason {
     :full => _ = Net.write(socket, replies.busy)
     :too_long => _ = Net.write(socket, replies.too_long)
-    :draining => _ = Net.write(socket, replies.unavailable)
-    :idle | :stopped(_) | :closed | :aborted => {}
+    :draining | :idle | :stopped(_) | :closed | :aborted => {}
   }
 }
