@@ -1,0 +1,155 @@
+// Compares the Lab with a plain model, which keeps one row for each bottle and uses none of the
+// Lab's code. Time is counted in whole hours.
+import ./bottles { Kind }
+
+type Test = ecoli | nitrate
+type Hours = Int where 0 <= it <= 4
+type Rack = Int where 3 <= it <= 5
+type Pick = Int where 0 <= it <= 3
+
+type Step =
+  | receive(Kind, Test, left: Hours)
+  | receive_pair(Test, sample_left: Hours, blank_left: Hours)
+  | receive_again(Pick)
+  | dispatch(Test, Rack)
+  | finish(Pick)
+  | give_back(Pick)
+  | clear(Pick)
+  | pass_hour
+  | set_aside
+  | restart
+
+type Status = waiting | out(batch: Int) | gone
+data Row { label: Text, kind: Kind, test: Test, expires: Int, status: Status = :waiting }
+
+type Trial { lab: Lab = Lab.new(), rows: List<Row> = [], batch_count: Int = 0, hour: Int = 0 }
+
+fn moment(hour: Int) -> Moment { Moment.epoch() + 1h * hour }
+
+fn Row.bottle(self) -> Bottle {
+  Bottle { label: @label, kind: @kind, test: @test.name, expires: moment(@expires) }
+}
+
+fn Trial.receive(edit self, kind: Kind, test: Test, left: Hours) {
+  row = Row { label: "L{@rows.size.zero_pad(4)}", kind, test, expires: @hour + left }
+  @lab.receive([row.bottle()])
+  @rows.push(row)
+}
+
+// Returns the labels that a batch may take, in the order that it should take them.
+fn Trial.in_line(self, kind: Kind, test: Test) -> List<Text> {
+  var labels = List<Text>()
+  for expires in @hour + 1..=@hour + 4 {
+    for row in @rows {
+      is_match = row.kind == kind and row.test == test and row.expires == expires
+      if is_match and row.status is :waiting { labels.push(row.label) }
+    }
+  }
+
+  labels
+}
+
+fn Trial.can_dispatch(self, test: Test) -> Bool {
+  not @in_line(:sample, test).is_empty() and not @in_line(:blank, test).is_empty()
+}
+
+fn Trial.dispatch(edit self, test: Test, rack: Rack) {
+  order = Order { test: test.name, rack, analyst: "ana" }
+  if not @can_dispatch(test) {
+    expect @lab.dispatch(order, moment(@hour)) fails :nothing_to_dispatch
+    return
+  }
+
+  samples = @in_line(:sample, test)
+  labels = [@in_line(:blank, test)[0]] + samples.first_items(rack - 2)
+  @batch_count += 1
+  for edit row in @rows {
+    if labels.has(row.label) { row.status = :out(@batch_count) }
+  }
+
+  (number, batch) = @lab.dispatch(order, moment(@hour))
+  expect Int(number) == @batch_count
+  expect batch.positions().map(position => Text(position.bottle.label))
+    == labels + [labels[labels.size - 1]]
+}
+
+// Moves the rows of a batch to `status`, and returns whether the batch was out.
+fn Trial.close_in_model(edit self, batch: Int, status: Status) -> Bool {
+  was_out = @rows.any(row => row.status == :out(batch))
+  for edit row in @rows {
+    if row.status == :out(batch) { row.status = status }
+  }
+
+  was_out
+}
+
+fn Trial.clear(edit self, index: Int) {
+  edit row = @rows.get(index) else return
+  if row.status is :waiting and row.expires <= @hour {
+    @lab.clear(row.label, moment(@hour))
+    row.status = :gone
+  } else {
+    expect @lab.clear(row.label, moment(@hour)) fails :not_lapsed(_)
+  }
+}
+
+fn Trial.run(edit self, step: Step) {
+  match step {
+    :receive(kind, test, left) => @receive(kind, test, left)
+    :receive_pair(test, sample_left, blank_left) => {
+      @receive(:sample, test, sample_left)
+      @receive(:blank, test, blank_left)
+    }
+    :receive_again(index) => if @rows.get(index) is some(row) {
+      expect @lab.receive([row.bottle()]) fails :label_in_use(_)
+    }
+    :dispatch(test, rack) => @dispatch(test, rack)
+    :finish(batch) => if @close_in_model(batch, :gone) {
+      @lab.finish_batch(BatchNumber(batch), "ana")
+    } else {
+      expect @lab.finish_batch(BatchNumber(batch), "ana") fails :not_open(_)
+    }
+    :give_back(batch) => if @close_in_model(batch, :waiting) {
+      _ = @lab.return_batch(BatchNumber(batch), "ana")
+    } else {
+      expect @lab.return_batch(BatchNumber(batch), "ana") fails :not_open(_)
+    }
+    :clear(index) => @clear(index)
+    :pass_hour => @hour += 1
+    :set_aside => {
+      @lab.set_aside_lapsed(moment(@hour))
+      expect not @lab.has_overdue(moment(@hour))
+    }
+    :restart => @lab = bytes.try_decode<Lab>(bytes.encode(@lab)) else panic("a Lab reads back")
+  }
+}
+
+fn labels_of(list: [Bottle]) -> List<Text> { list.map(bottle => Text(bottle.label)).sorted() }
+
+fn Trial.labels_where(self, is_wanted: fn(Row) -> Bool) -> List<Text> {
+  @rows.filter(row => is_wanted(row)).map(row => row.label)
+}
+
+fn Trial.compare(self) {
+  now = moment(@hour)
+  expect labels_of(@lab.pending(now))
+    == @labels_where(row => row.status is :waiting and row.expires > @hour)
+  expect labels_of(@lab.lapsed(now))
+    == @labels_where(row => row.status is :waiting and row.expires <= @hour)
+  for number in 1..=@batch_count {
+    expect labels_of(@lab.open_batches.get(BatchNumber(number))?.bottles() else [])
+      == @labels_where(row => row.status == :out(number))
+  }
+
+  for test in Test.all {
+    expect @lab.ready_tests(now).has(test.name) == @can_dispatch(test)
+  }
+}
+
+test "the Lab agrees with a plain model" (steps: List<Step>) {
+  var trial = Trial {}
+  for step in steps {
+    trial.run(step)
+    trial.compare()
+  }
+}
