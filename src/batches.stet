@@ -5,7 +5,7 @@ import ./bottles { Bottle, Kind, Name }
 const control_positions = 2  // the field blank and the duplicate
 
 // A rack needs room for the controls and one sample.
-pub type RackSize = Int where control_positions < it <= 10_000
+pub type RackSize = Int where control_positions < it <= 2_000
 
 pub type BatchNumber = distinct Int
 

@@ -2,7 +2,7 @@
 // isn't rolled back if it fails, so each one makes all of its checks before its first edit.
 import bytes { Bytes }
 import ./batches { Batch, BatchNumber, Order }
-import ./bottles { Bottle, Name }
+import ./bottles { Bottle, Kind, Name }
 import ./refusal { Refusal }
 
 const max_on_hand = 50_000
@@ -19,39 +19,191 @@ pub type Lab {
   // The labels of bottles that are gone. If a delivery were entered again, they'd be run twice.
   retired: Set<Name> = Set(),
 }
+  claim every label, entry in @on_hand { entry.bottle.label == label and not @retired.has(label) }
+  claim every number, _ in @open_batches { Int(number) <= @batch_count }
+
+  // A batch holds exactly the bottles whose place it is. A bottle has one place, so no two batches
+  // share one.
+  claim every number, batch in @open_batches {
+    is_in_batch(@on_hand, batch.blank, number)
+      and every sample in batch.samples { is_in_batch(@on_hand, sample, number) }
+  }
+  claim every _, entry in @on_hand {
+    if entry.place is :in_batch(number) {
+      @open_batches.get(number) is some(batch)
+        and (batch.blank == entry.bottle or batch.samples.has(entry.bottle))
+    }
+  }
+
+  // A bottle's details never change, and a label that's been retired never comes back.
+  claim every method {
+    every label, entry in (old self).on_hand {
+      @on_hand.get(label)?.bottle == entry.bottle or @retired.has(label)
+    }
+  }
+  claim every method {
+    every label in (old self).retired { @retired.has(label) }
+  }
+
+  // A bottle is only gone once its batch has been run, or it's been cleared from the report.
+  claim every method except [finish_batch, clear] { @retired == (old self).retired }
+
+  // Only a return takes a bottle out of its batch and leaves it on hand.
+  claim every method except [return_batch] {
+    every label, entry in (old self).on_hand {
+      if entry.place is not :pending { @on_hand.get(label) == entry or @retired.has(label) }
+    }
+  }
 
 pub Lab is Bytes
+
+fn is_in_batch(on_hand: Map<Name, Entry>, bottle: Bottle, number: BatchNumber) -> Bool {
+  on_hand.get(bottle.label) is some(entry)
+    and entry.bottle == bottle
+    and entry.place == :in_batch(number)
+}
+
+pub proof fn no_bottle_is_in_two_batches(lab: Lab, first: BatchNumber, second: BatchNumber) {
+  require first != second, lab.open_batches.has(first), lab.open_batches.has(second)
+  claim every one in lab.open_batches[first].bottles() {
+    every other in lab.open_batches[second].bottles() { one.label != other.label }
+  }
+}
+
+spec fn is_waiting(entry: Entry, kind: Kind, test: Name, now: Moment) -> Bool {
+  entry.place is :pending and batches.fits(entry.bottle, kind, test, now)
+}
 
 pub fn Lab.new() -> Lab { Lab {} }
 
 // Takes in all of a delivery, or none of it.
 pub fn Lab.receive(edit self, delivery: [Bottle]) {
+  claim if fails { identical(self, old self) }
+  claim if succeeds {
+    every bottle in delivery {
+      @on_hand.get(bottle.label) == Entry { bottle, place: :pending }
+    }
+  }
+
+  @check_labels_are_new(delivery)
+  if @on_hand.size + delivery.size > max_on_hand { fail Refusal.too_many_on_hand }
+  if @on_hand.size + @retired.size + delivery.size > max_labels { fail Refusal.too_many_labels }
+  put_all(edit @on_hand, delivery, :pending)
+}
+
+fn Lab.check_labels_are_new(self, delivery: [Bottle]) {
+  claim if succeeds {
+    are_labels_unique(delivery) and every bottle in delivery {
+      not @on_hand.has(bottle.label) and not @retired.has(bottle.label)
+    }
+  }
+
   var labels = Set<Name>()
-  for bottle in delivery {
+  for at, bottle in delivery {
+    invariant are_labels_unique(delivery[..at])
+    invariant every earlier in delivery[..at] { labels.has(earlier.label) }
+
     if @on_hand.has(bottle.label) or @retired.has(bottle.label) or not labels.add(bottle.label) {
       fail Refusal.label_in_use(bottle.label)
     }
   }
+}
 
-  if @on_hand.size + delivery.size > max_on_hand { fail Refusal.too_many_on_hand }
-  if @on_hand.size + @retired.size + delivery.size > max_labels { fail Refusal.too_many_labels }
-  for bottle in delivery { @on_hand[bottle.label] = Entry { bottle, place: :pending } }
+spec fn are_labels_unique(list: [Bottle]) -> Bool {
+  every one in list {
+    every other in list {
+      if one.label == other.label { one == other }
+    }
+  }
+}
+
+fn put_all(edit on_hand: Map<Name, Entry>, list: [Bottle], place: Place) {
+  proved require are_labels_unique(list)
+  claim every bottle in list { on_hand.get(bottle.label) == Entry { bottle, place } }
+  claim every label: Name {
+    list.any(bottle => bottle.label == label) or on_hand.get(label) == (old on_hand).get(label)
+  }
+
+  for at, bottle in list {
+    invariant every earlier in list[..at] {
+      on_hand.get(earlier.label) == Entry { bottle: earlier, place }
+    }
+
+    invariant every label: Name {
+      list[..at].any(earlier => earlier.label == label)
+        or on_hand.get(label) == (old on_hand).get(label)
+    }
+
+    on_hand[bottle.label] = Entry { bottle, place }
+  }
 }
 
 // Forms the next batch for `order`, and takes its bottles out of the queue.
 pub fn Lab.dispatch(edit self, order: Order, now: Moment) -> (BatchNumber, Batch) {
-  batch = batches.form(order, @pending(now), now) else fail Refusal.nothing_to_dispatch
+  claim if fails { identical(self, old self) }
+  claim succeeds
+    == ((old @on_hand).any((_, entry) => is_waiting(entry, :sample, order.test, now))
+      and (old @on_hand).any((_, entry) => is_waiting(entry, :blank, order.test, now)))
+  claim if succeeds {
+    result.1.order == order
+      and result.1.formed == now
+      and @open_batches.get(result.0) == result.1
+      and not (old @open_batches).has(result.0)
+  }
+
+  // A sample is only left waiting if the rack is full of samples that expire no later than it does.
+  claim if succeeds {
+    every _, left in @on_hand {
+      if is_waiting(left, :sample, order.test, now) {
+        result.1.samples.size == order.rack - 2
+          and every sample in result.1.samples { sample.expires <= left.bottle.expires }
+      }
+    }
+  }
+
+  pending = @pending(now)
+  batch = batches.form(order, pending, now) else fail Refusal.nothing_to_dispatch
   @batch_count += 1
   number = BatchNumber(@batch_count)
-  for bottle in batch.bottles() { @on_hand[bottle.label].place = :in_batch(number) }
+  put_all(edit @on_hand, batch.bottles(), :in_batch(number))
+  prove every label, entry in @on_hand {
+    (old @on_hand).get(label) == entry
+      or (entry.place == :in_batch(number)
+        and (batch.blank == entry.bottle or batch.samples.has(entry.bottle)))
+  }
+
+  prove not @open_batches.has(number)
+  prove every label, left in @on_hand {
+    if is_waiting(left, :sample, order.test, now) {
+      (old @on_hand).get(label) == left
+        and pending.has(left.bottle)
+        and not batch.samples.has(left.bottle)
+    }
+  }
+
   @open_batches[number] = batch
   (number, batch)
 }
 
 // Records that a batch was run. Its bottles are gone for good.
 pub fn Lab.finish_batch(edit self, number: BatchNumber, analyst: Name) {
-  batch = @batch_held_by(number, analyst)
-  for bottle in batch.bottles() {
+  claim if fails { identical(self, old self) }
+  claim succeeds == ((old @open_batches).get(number)?.order.analyst == analyst)
+  claim if succeeds {
+    every label, entry in old @on_hand { @retired.has(label) == (entry.place == :in_batch(number)) }
+  }
+
+  finished = @batch_held_by(number, analyst).bottles()
+  for at, bottle in finished {
+    invariant every label: Name {
+      if finished[..at].any(earlier => earlier.label == label) {
+        not @on_hand.has(label) and @retired.has(label)
+      } else {
+        @on_hand.get(label) == (old @on_hand).get(label)
+          and @retired.has(label) == (old @retired).has(label)
+      }
+    }
+
     @on_hand.swap_remove(bottle.label)
     @retired.add(bottle.label)
   }
@@ -61,8 +213,17 @@ pub fn Lab.finish_batch(edit self, number: BatchNumber, analyst: Name) {
 
 // Puts the bottles of an unrun batch back in the queue, and returns them.
 pub fn Lab.return_batch(edit self, number: BatchNumber, analyst: Name) -> List<Bottle> {
+  claim if fails { identical(self, old self) }
+  claim succeeds == ((old @open_batches).get(number)?.order.analyst == analyst)
+  claim if succeeds {
+    every label, entry in old @on_hand {
+      @on_hand.get(label)?.place
+        == if entry.place == :in_batch(number) { :pending } else { entry.place }
+    }
+  }
+
   returned = @batch_held_by(number, analyst).bottles()
-  for bottle in returned { @on_hand[bottle.label].place = :pending }
+  put_all(edit @on_hand, returned, :pending)
   @open_batches.swap_remove(number)
   returned
 }
@@ -76,6 +237,15 @@ fn Lab.batch_held_by(self, number: BatchNumber, analyst: Name) -> read Batch {
 
 // Takes the lapsed bottles out of the queue for good, even if the clock is later put back.
 pub fn Lab.set_aside_lapsed(edit self, now: Moment) {
+  claim every label, entry in old @on_hand {
+    @on_hand.get(label)?.place
+      == if entry.place is :pending and entry.bottle.expires <= now {
+        :set_aside
+      } else {
+        entry.place
+      }
+  }
+
   for _, edit entry in @on_hand {
     if entry.is_overdue(now) { entry.place = :set_aside }
   }
@@ -83,6 +253,14 @@ pub fn Lab.set_aside_lapsed(edit self, now: Moment) {
 
 // Takes a bottle off the re-collection report.
 pub fn Lab.clear(edit self, label: Name, now: Moment) {
+  claim if fails { identical(self, old self) }
+  claim if succeeds {
+    (old @on_hand).get(label) is some(entry)
+      and (entry.place is :set_aside or (entry.place is :pending and entry.bottle.expires <= now))
+  }
+
+  claim every other in @retired { other == label or (old @retired).has(other) }
+
   if @on_hand.get(label)?.needs_recollection(now) != true { fail Refusal.not_lapsed(label) }
   @on_hand.swap_remove(label)
   @retired.add(label)
@@ -102,11 +280,25 @@ pub fn Lab.ready_tests(self, now: Moment) -> Set<Name> {
 
 // Returns the bottles that a batch could still take, in no particular order.
 pub fn Lab.pending(self, now: Moment) -> List<Bottle> {
+  claim every _, entry in @on_hand {
+    if entry.place is :pending and now < entry.bottle.expires { result.has(entry.bottle) }
+  }
+
+  claim every bottle in result {
+    @on_hand.get(bottle.label) == Entry { bottle, place: :pending } and now < bottle.expires
+  }
+
   @on_hand.filter_map((_, entry) => if entry.is_usable(now) { entry.bottle } else { none })
 }
 
 // Returns the bottles that lapsed before they could be run, in no particular order.
 pub fn Lab.lapsed(self, now: Moment) -> List<Bottle> {
+  claim every _, entry in @on_hand {
+    if entry.place is :set_aside or (entry.place is :pending and entry.bottle.expires <= now) {
+      result.has(entry.bottle)
+    }
+  }
+
   @on_hand.filter_map((_, entry) => if entry.needs_recollection(now) { entry.bottle } else { none })
 }
 
