@@ -27,6 +27,15 @@ test "a sample that arrives too late is marked as lapsed, and isn't pending" {
   })
 }
 
+test "a collection time at either end of the calendar is handled" {
+  with_server(() => {
+    expect send("desk", "receive 1\nsample E1 ecoli 0000-01-01T00:00:00Z")
+      == ["OK 1", "sample E1 ecoli lapsed 0000-01-01T08:00:00Z"]
+    expect send("desk", "receive 1\nsample E2 ecoli 9999-12-31T23:59:59Z")
+      == ["ERR future E2 has a collection time in the future"]
+  })
+}
+
 test "one bad bottle refuses its whole delivery" {
   with_server(() => {
     deliver(["sample E1 ecoli 08:00"])

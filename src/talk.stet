@@ -9,6 +9,9 @@ import ./refusal { Refusal }
 import ./replies
 import ./requests { DeliverySize, max_line_size }
 
+// Roughly what it takes to list every bottle in a full lab.
+const listing_memory = 32 << 20
+
 pub const options: listener.Options = listener.Options {
   request_read_timeout: 30s,
   shutdown_timeout: 4s,
@@ -41,6 +44,8 @@ pub fn handle_connection(edit connection: listener.Connection, holding_times: Ho
 fn serve_request(edit connection: listener.Connection, holding_times: HoldingTimes) -> Text {
   line = connection.read_line(max_line_size)
   request = requests.parse(line) else fail BadInput { reply: replies.bad_request }
+  if request is :open_batches | :pending | :lapsed { connection.reserve_memory(listing_memory) }
+
   answer = match request {
     :receive(size) => {
       arrivals = read_arrivals(edit connection, size)

@@ -59,8 +59,10 @@ test "the report is complete even if the disk is full" {
   with_server(() => {
     deliver(["sample E1 ecoli 01:01"])
     set_disk_fault(:full)
-    wait(1m)
+    since = checkpoint()
+    wait(70s)
     expect send("field", "lapsed") == e1_reported
+    expect since.log_lines().size < 20  // It retries each second, and doesn't spin.
   })
 }
 
