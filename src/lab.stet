@@ -99,10 +99,7 @@ fn Lab.check_labels_are_new(self, delivery: [Bottle]) {
   }
 
   var labels = Set<Name>()
-  for at, bottle in delivery {
-    invariant are_labels_unique(delivery[..at])
-    invariant every earlier in delivery[..at] { labels.has(earlier.label) }
-
+  for bottle in delivery {
     if @on_hand.has(bottle.label) or @retired.has(bottle.label) or not labels.add(bottle.label) {
       fail Refusal.label_in_use(bottle.label)
     }
@@ -124,18 +121,7 @@ fn put_all(edit on_hand: Map<Name, Entry>, list: [Bottle], place: Place) {
     list.any(bottle => bottle.label == label) or on_hand.get(label) == (old on_hand).get(label)
   }
 
-  for at, bottle in list {
-    invariant every earlier in list[..at] {
-      on_hand.get(earlier.label) == Entry { bottle: earlier, place }
-    }
-
-    invariant every label: Name {
-      list[..at].any(earlier => earlier.label == label)
-        or on_hand.get(label) == (old on_hand).get(label)
-    }
-
-    on_hand[bottle.label] = Entry { bottle, place }
-  }
+  for bottle in list { on_hand[bottle.label] = Entry { bottle, place } }
 }
 
 // Forms the next batch for `order`, and takes its bottles out of the queue.
