@@ -15,3 +15,17 @@
 5. A sample is in at most one batch, unless that batch was returned unrun.
 6. No sample that the server accepted is lost, even in a crash. It's waiting, in a batch, or reported for re-collection.
 7. Analysts who wait for the same test are served in the order that they arrived.
+
+## Other rules
+- A holding time has lapsed at the very moment that it ends.
+- The server's clock is trusted. A bottle that's been set aside stays so, even if the clock was wrong and is put back.
+- A collection time that's later than the server's clock is refused. A bottle that has already lapsed is accepted, and goes straight on the lapsed list.
+- A bottle's expiry is fixed when it's received. Changing a `--test` doesn't change the bottles on hand.
+- A label is never used twice, so a re-collected sample needs a new one. Labels and names are case-sensitive.
+- A bottle can't be corrected or withdrawn once it's entered.
+- Bottles that expire at the same time go in the order of their labels.
+- The blank is first in the rack. The duplicate is last, and is of the sample that has the most time left.
+- A batch stays out until the analyst named on it sends `done` or `return`, even if the connection is lost, since it may be on the instrument. Its bottles aren't on the lapsed list meanwhile, but `batches` marks it as lapsed.
+- A batch that's replaced before it's sent doesn't count as dispatched. Its number is skipped, and its analyst stays first in line.
+- An analyst loses their place in line if they close either side of the connection, or the server restarts.
+- A connection that isn't waiting for a batch is closed after a minute of silence.
