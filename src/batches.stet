@@ -1,6 +1,6 @@
 // What goes in a batch, and where in the rack. Only `form` makes one.
 import bytes { Bytes }
-import ./bottles { Bottle, Kind, Name }
+import ./bottles { Bottle, Kind, Name, goes_before, has_no_label_twice }
 
 const control_positions = 2  // the field blank and the duplicate
 
@@ -24,6 +24,9 @@ pub type Batch {
     sample.kind is :sample and sample.test == @order.test and @formed < sample.expires
   }
 
+  // The order is strict, so no sample is there twice.
+  claim every at in 1..@samples.size { goes_before(@samples[at - 1], @samples[at]) }
+
 pub Batch is Bytes
 
 pub type Role = blank | sample | duplicate
@@ -36,6 +39,7 @@ pub spec fn fits(bottle: Bottle, kind: Kind, test: Name, now: Moment) -> Bool {
 // Forms a batch from the bottles that expire soonest. Returns none unless `pending` has a sample
 // and a blank for the test that haven't lapsed.
 pub fn form(order: Order, pending: [Bottle], now: Moment) -> Batch? {
+  proved require has_no_label_twice(pending)
   claim (result is not none)
     == (pending.any(bottle => fits(bottle, :sample, order.test, now))
       and pending.any(bottle => fits(bottle, :blank, order.test, now)))
@@ -57,7 +61,16 @@ pub fn form(order: Order, pending: [Bottle], now: Moment) -> Batch? {
     }
   }
 
+  // The blank is the one that expires soonest.
+  claim if result is some(batch) {
+    every other in pending {
+      if fits(other, :blank, order.test, now) { batch.blank.expires <= other.expires }
+    }
+  }
+
   usable = pending.filter(bottle => bottle.test == order.test and not bottle.has_lapsed(now))
+  prove has_no_label_twice(usable)
+  prove has_no_label_twice(usable.filter(bottle => bottle.kind is :sample))
   blanks = bottles.by_expiry(usable.filter(bottle => bottle.kind is :blank))
   samples = bottles.by_expiry(usable.filter(bottle => bottle.kind is :sample))
   if blanks.is_empty() or samples.is_empty() { return none }
@@ -93,6 +106,24 @@ pub fn Batch.positions(self) -> List<Position> {
 
   claim every sample in @samples { result.has(Position { role: :sample, bottle: sample }) }
   claim every position in result { position.bottle == @blank or @samples.has(position.bottle) }
+
+  // The blank is first, then each sample has one position, and the duplicate is last.
+  claim result.size == @samples.size + 2
+  claim result[0] == Position { role: :blank, bottle: @blank }
+  claim every at, bottle in @samples { result[at + 1] == Position { role: :sample, bottle } }
+  claim result[result.size - 1].role is :duplicate
+  claim every sample in @samples { sample.expires <= result[result.size - 1].bottle.expires }
+
+  // No result is put down to the wrong kind of bottle, and only the duplicate repeats a bottle.
+  claim every position in result {
+    (position.role is :blank) == (position.bottle.kind is :blank)
+  }
+
+  claim every later in 0..result.size {
+    every earlier in 0..later {
+      if result[earlier].bottle == result[later].bottle { result[later].role is :duplicate }
+    }
+  }
 
   var positions: List<Position> = [Position { role: :blank, bottle: @blank }]
   positions.append(@samples.map(bottle => Position { role: :sample, bottle }))

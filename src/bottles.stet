@@ -20,7 +20,23 @@ pub fn has_lapsed(expires: Moment, now: Moment) -> Bool { now >= expires }
 
 pub fn Bottle.has_lapsed(self, now: Moment) -> Bool { has_lapsed(@expires, now) }
 
+// The order in which bottles are used.
+pub spec fn goes_before(one: Bottle, other: Bottle) -> Bool {
+  one.expires < other.expires or (one.expires == other.expires and one.label[..] < other.label[..])
+}
+
+pub spec fn has_no_label_twice(list: [Bottle]) -> Bool {
+  every later in 0..list.size {
+    every earlier in 0..later { list[earlier].label != list[later].label }
+  }
+}
+
 // Returns the bottles with the one that expires soonest first. Ties go by label.
 pub fn by_expiry(bottles: [Bottle]) -> List<Bottle> {
+  claim is_permutation(result, bottles)
+  claim if has_no_label_twice(bottles) {
+    every at in 1..result.size { goes_before(result[at - 1], result[at]) }
+  }
+
   bottles.sorted_by(bottle => (bottle.expires, bottle.label[..]))
 }

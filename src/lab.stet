@@ -274,6 +274,8 @@ pub fn Lab.pending(self, now: Moment) -> List<Bottle> {
     @on_hand.get(bottle.label) == Entry { bottle, place: :pending } and now < bottle.expires
   }
 
+  claim bottles.has_no_label_twice(result)
+
   @on_hand.filter_map((_, entry) => if entry.is_usable(now) { entry.bottle } else { none })
 }
 
