@@ -55,6 +55,33 @@ pub type Lab {
     }
   }
 
+  // Only a delivery adds a bottle.
+  claim every method except [receive] {
+    every label, _ in @on_hand { (old self).on_hand.has(label) }
+  }
+
+  // Only `set_aside_lapsed` sets a bottle aside, and only `dispatch` puts one in a batch.
+  claim every method except [set_aside_lapsed] {
+    every label, entry in @on_hand {
+      if entry.place is :set_aside { (old self).on_hand.get(label) == entry }
+    }
+  }
+  claim every method except [dispatch] {
+    every number, batch in @open_batches { (old self).open_batches.get(number) == batch }
+  }
+
+  // A batch stays out, as it was formed, until it's finished or returned.
+  claim every method except [finish_batch, return_batch] {
+    every number, batch in (old self).open_batches { @open_batches.get(number) == batch }
+  }
+
+  // A number is never used twice, so a repeated `done` or `return` can't close a later batch.
+  claim every method {
+    @batch_count >= (old self).batch_count and every number, _ in @open_batches {
+      (old self).open_batches.has(number) or Int(number) > (old self).batch_count
+    }
+  }
+
 pub Lab is Bytes
 
 fn is_in_batch(on_hand: Map<Name, Entry>, bottle: Bottle, number: BatchNumber) -> Bool {
@@ -137,12 +164,33 @@ pub fn Lab.dispatch(edit self, order: Order, now: Moment) -> (BatchNumber, Batch
       and not (old @open_batches).has(result.0)
   }
 
-  // A sample is only left waiting if the rack is full of samples that expire no later than it does.
+  // The batch's bottles were all waiting, and every other bottle stays where it was.
   claim if succeeds {
-    every _, left in @on_hand {
-      if is_waiting(left, :sample, order.test, now) {
+    every label, entry in old @on_hand {
+      if result.1.blank == entry.bottle or result.1.samples.has(entry.bottle) {
+        entry.place is :pending and @on_hand.get(label)?.place == :in_batch(result.0)
+      } else {
+        @on_hand.get(label) == entry
+      }
+    }
+  }
+
+  // A sample that was waiting is only left out if the rack is full of samples that expire no later
+  // than it does.
+  claim if succeeds {
+    every _, left in old @on_hand {
+      if is_waiting(left, :sample, order.test, now) and not result.1.samples.has(left.bottle) {
         result.1.samples.size == order.rack - 2
           and every sample in result.1.samples { sample.expires <= left.bottle.expires }
+      }
+    }
+  }
+
+  // The blank is the one that expires soonest.
+  claim if succeeds {
+    every _, other in old @on_hand {
+      if is_waiting(other, :blank, order.test, now) {
+        result.1.blank.expires <= other.bottle.expires
       }
     }
   }
@@ -159,14 +207,6 @@ pub fn Lab.dispatch(edit self, order: Order, now: Moment) -> (BatchNumber, Batch
   }
 
   prove not @open_batches.has(number)
-  prove every label, left in @on_hand {
-    if is_waiting(left, :sample, order.test, now) {
-      (old @on_hand).get(label) == left
-        and pending.has(left.bottle)
-        and not batch.samples.has(left.bottle)
-    }
-  }
-
   @open_batches[number] = batch
   (number, batch)
 }
