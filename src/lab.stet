@@ -101,6 +101,15 @@ spec fn is_waiting(entry: Entry, kind: Kind, test: Name, now: Moment) -> Bool {
   entry.place is :pending and batches.fits(entry.bottle, kind, test, now)
 }
 
+spec fn is_reported(entry: Entry, now: Moment) -> Bool {
+  entry.place is :set_aside or (entry.place is :pending and entry.bottle.expires <= now)
+}
+
+spec fn Lab.can_form_batch(self, test: Name, now: Moment) -> Bool {
+  @on_hand.any((_, entry) => is_waiting(entry, :sample, test, now))
+    and @on_hand.any((_, entry) => is_waiting(entry, :blank, test, now))
+}
+
 pub fn Lab.new() -> Lab { Lab {} }
 
 // Takes in all of a delivery, or none of it.
@@ -154,9 +163,7 @@ fn put_all(edit on_hand: Map<Name, Entry>, list: [Bottle], place: Place) {
 // Forms the next batch for `order`, and takes its bottles out of the queue.
 pub fn Lab.dispatch(edit self, order: Order, now: Moment) -> (BatchNumber, Batch) {
   claim if fails { identical(self, old self) }
-  claim succeeds
-    == ((old @on_hand).any((_, entry) => is_waiting(entry, :sample, order.test, now))
-      and (old @on_hand).any((_, entry) => is_waiting(entry, :blank, order.test, now)))
+  claim succeeds == (old self).can_form_batch(order.test, now)
   claim if succeeds {
     result.1.order == order
       and result.1.formed == now
@@ -294,8 +301,22 @@ pub fn Lab.clear(edit self, label: Name, now: Moment) {
 
 // Returns the tests for which `dispatch` would succeed.
 pub fn Lab.ready_tests(self, now: Moment) -> Set<Name> {
+  claim every test: Name { result.has(test) == @can_form_batch(test, now) }
+
   var with_sample = Set<Name>(), with_blank = Set<Name>()
   for _, entry in @on_hand {
+    invariant every test: Name {
+      with_sample.has(test) == any label, seen in @on_hand {
+        not _rest.has(label) and is_waiting(seen, :sample, test, now)
+      }
+    }
+
+    invariant every test: Name {
+      with_blank.has(test) == any label, seen in @on_hand {
+        not _rest.has(label) and is_waiting(seen, :blank, test, now)
+      }
+    }
+
     if not entry.is_usable(now) { continue }
     edit tests = if entry.bottle.kind is :sample { with_sample } else { with_blank }
     if not tests.has(entry.bottle.test) { tests.add(entry.bottle.test) }
@@ -322,15 +343,22 @@ pub fn Lab.pending(self, now: Moment) -> List<Bottle> {
 // Returns the bottles that lapsed before they could be run, in no particular order.
 pub fn Lab.lapsed(self, now: Moment) -> List<Bottle> {
   claim every _, entry in @on_hand {
-    if entry.place is :set_aside or (entry.place is :pending and entry.bottle.expires <= now) {
-      result.has(entry.bottle)
-    }
+    if is_reported(entry, now) { result.has(entry.bottle) }
   }
+
+  claim every bottle in result {
+    @on_hand.get(bottle.label) is some(entry) and entry.bottle == bottle and is_reported(entry, now)
+  }
+
+  claim bottles.has_no_label_twice(result)
 
   @on_hand.filter_map((_, entry) => if entry.needs_recollection(now) { entry.bottle } else { none })
 }
 
 pub fn Lab.has_overdue(self, now: Moment) -> Bool {
+  claim result
+    == any _, entry in @on_hand { entry.place is :pending and entry.bottle.expires <= now }
+
   @on_hand.any((_, entry) => entry.is_overdue(now))
 }
 
