@@ -110,16 +110,33 @@ spec fn Lab.can_form_batch(self, test: Name, now: Moment) -> Bool {
     and @on_hand.any((_, entry) => is_waiting(entry, :blank, test, now))
 }
 
+// The limits are README.md's, and are written out so that they check the constants.
+spec fn Lab.can_receive(self, delivery: [Bottle]) -> Bool {
+  @are_labels_new(delivery)
+    and @on_hand.size + delivery.size <= 50_000
+    and @on_hand.size + @retired.size + delivery.size <= 1_000_000
+}
+
+spec fn Lab.are_labels_new(self, delivery: [Bottle]) -> Bool {
+  bottles.has_no_label_twice(delivery) and every bottle in delivery {
+    not @on_hand.has(bottle.label) and not @retired.has(bottle.label)
+  }
+}
+
 pub fn Lab.new() -> Lab { Lab {} }
 
 // Takes in all of a delivery, or none of it.
 pub fn Lab.receive(edit self, delivery: [Bottle]) {
   claim if fails { identical(self, old self) }
+  claim succeeds == (old self).can_receive(delivery)
   claim if succeeds {
     every bottle in delivery {
       @on_hand.get(bottle.label) == Entry { bottle, place: :pending }
     }
   }
+
+  claim every label, entry in old @on_hand { @on_hand.get(label) == entry }
+  claim every label, entry in @on_hand { (old @on_hand).has(label) or delivery.has(entry.bottle) }
 
   @check_labels_are_new(delivery)
   if @on_hand.size + delivery.size > max_on_hand { fail Refusal.too_many_on_hand }
@@ -128,11 +145,7 @@ pub fn Lab.receive(edit self, delivery: [Bottle]) {
 }
 
 fn Lab.check_labels_are_new(self, delivery: [Bottle]) {
-  claim if succeeds {
-    are_labels_unique(delivery) and every bottle in delivery {
-      not @on_hand.has(bottle.label) and not @retired.has(bottle.label)
-    }
-  }
+  claim succeeds == @are_labels_new(delivery)
 
   var labels = Set<Name>()
   for bottle in delivery {
@@ -255,6 +268,11 @@ pub fn Lab.return_batch(edit self, number: BatchNumber, analyst: Name) -> List<B
     }
   }
 
+  // The answer lists the batch's bottles, and no others.
+  claim if succeeds {
+    (old @open_batches).get(number) is some(batch) and result == batch.samples + [batch.blank]
+  }
+
   returned = @batch_held_by(number, analyst).bottles()
   put_all(edit @on_hand, returned, :pending)
   @open_batches.swap_remove(number)
@@ -287,11 +305,9 @@ pub fn Lab.set_aside_lapsed(edit self, now: Moment) {
 // Takes a bottle off the re-collection report.
 pub fn Lab.clear(edit self, label: Name, now: Moment) {
   claim if fails { identical(self, old self) }
-  claim if succeeds {
-    (old @on_hand).get(label) is some(entry)
-      and (entry.place is :set_aside or (entry.place is :pending and entry.bottle.expires <= now))
-  }
-
+  claim succeeds == ((old @on_hand).get(label) is some(entry) and is_reported(entry, now))
+  claim if succeeds { not @on_hand.has(label) and @retired.has(label) }
+  claim every other, entry in old @on_hand { other == label or @on_hand.get(other) == entry }
   claim every other in @retired { other == label or (old @retired).has(other) }
 
   if @on_hand.get(label)?.needs_recollection(now) != true { fail Refusal.not_lapsed(label) }
