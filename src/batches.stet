@@ -83,6 +83,8 @@ pub fn form(order: Order, pending: [Bottle], now: Moment) -> Batch? {
   }
 }
 
+pub spec fn Batch.holds(self, bottle: Bottle) -> Bool { @blank == bottle or @samples.has(bottle) }
+
 pub fn Batch.bottles(self) -> List<Bottle> { @samples + [@blank] }
 
 // Returns when the first of its bottles lapses.

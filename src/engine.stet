@@ -5,7 +5,7 @@ import error
 import server/state_machine
 import ./batches { Batch, BatchNumber, Order }
 import ./bottles { Bottle, Name }
-import ./lab { Lab }
+import ./lab { Entry, Lab, Place }
 import ./refusal { Refusal }
 
 pub type Command =
@@ -52,7 +52,101 @@ pub fn look_up(take query: Query) -> Answer { state_machine.look_up(Engine, quer
 // When memory is short, only deliveries are refused, so the queue can still be worked off.
 fn may_grow(command: Command) -> Bool { command is :receive(_) }
 
+spec fn is_allowed(state: Lab, command: Command) -> Bool {
+  match command {
+    :receive(delivery) => state.can_receive(delivery)
+    :dispatch(order, now) => state.can_form_batch(order.test, now)
+    :finish_batch(number, analyst) | :return_batch(number, analyst) =>
+      state.open_batches.get(number)?.order.analyst == analyst
+    :set_aside_lapsed(_) => true
+    :clear(label, now) => state.on_hand.get(label) is some(entry) and lab.is_reported(entry, now)
+  }
+}
+
+// Where a command leaves a bottle that was on hand, or none if the bottle is then gone.
+spec fn place_after(entry: Entry, command: Command, given: Answer) -> Place? {
+  Entry { bottle, place } = entry
+  match command {
+    :dispatch(_, _) if given is :batch(number, batch) and batch.holds(bottle) => :in_batch(number)
+    :finish_batch(number, _) if place == :in_batch(number) => none
+    :return_batch(number, _) if place == :in_batch(number) => :pending
+    :set_aside_lapsed(now) if place is :pending and bottle.expires <= now => :set_aside
+    :clear(label, _) if label == bottle.label => none
+    else => place
+  }
+}
+
 fn apply(edit state: Lab, command: Command) -> Answer {
+  claim succeeds == is_allowed(old state, command)
+  claim if fails { identical(state, old state) }
+
+  // A command moves the bottles that it's about, and no others. A label that goes is retired.
+  claim if succeeds {
+    every label, entry in (old state).on_hand {
+      match place_after(entry, command, result) {
+        some(place) => state.on_hand.get(label) == Entry { bottle: entry.bottle, place }
+        none => not state.on_hand.has(label) and state.retired.has(label)
+      }
+    }
+  }
+
+  claim every label in (old state).retired { state.retired.has(label) }
+
+  // The only new bottles are a delivery's, and all of those join the queue.
+  claim every label, entry in state.on_hand {
+    (old state).on_hand.has(label) or (command is :receive(delivery) and delivery.has(entry.bottle))
+  }
+
+  claim if succeeds and command is :receive(delivery) {
+    result == :bottles(delivery) and every bottle in delivery {
+      state.on_hand.get(bottle.label) == Entry { bottle, place: :pending }
+    }
+  }
+
+  // Only a dispatch is answered with a batch. That's the batch on record, for that order and time.
+  claim if succeeds { (result is :batch(_, _)) == (command is :dispatch(_, _)) }
+  claim if succeeds and command is :dispatch(order, now) and result is :batch(number, batch) {
+    batch.order == order
+      and batch.formed == now
+      and state.open_batches.get(number) == batch
+      and not (old state).open_batches.has(number)
+  }
+
+  claim every number, batch in state.open_batches {
+    (old state).open_batches.get(number) == batch or (succeeds and result == :batch(number, batch))
+  }
+
+  claim if succeeds and command is :return_batch(number, _) {
+    (old state).open_batches.get(number) is some(batch)
+      and result == :bottles(batch.samples + [batch.blank])
+  }
+
+  // Whatever the command, an analyst is never given a bottle that's in another batch, has been run
+  // or has been set aside, or a sample that expires later than one which is left behind.
+  claim if succeeds and result is :batch(_, batch) {
+    every bottle in batch.samples + [batch.blank] {
+      (old state).on_hand.get(bottle.label) == Entry { bottle, place: :pending }
+    }
+  }
+
+  claim if succeeds and result is :batch(_, batch) {
+    every _, left in (old state).on_hand {
+      if lab.is_waiting(left, :sample, batch.order.test, batch.formed)
+          and not batch.holds(left.bottle) {
+        batch.samples.size == batch.order.rack - 2
+          and every sample in batch.samples { sample.expires <= left.bottle.expires }
+      }
+    }
+  }
+
+  claim if succeeds and result is :batch(_, batch) {
+    every _, other in (old state).on_hand {
+      if lab.is_waiting(other, :blank, batch.order.test, batch.formed) {
+        batch.blank.expires <= other.bottle.expires
+      }
+    }
+  }
+
   match command {
     :receive(delivery) => {
       state.receive(delivery)

@@ -10,14 +10,14 @@ const max_labels = 1_000_000
 
 pub type Place = pending | in_batch(BatchNumber) | set_aside
 
-data Entry { bottle: Bottle, place: Place }
+pub data Entry { bottle: Bottle, place: Place }
 
 pub type Lab {
-  on_hand: Map<Name, Entry> = Map(),
+  pub readonly on_hand: Map<Name, Entry> = Map(),
   pub readonly open_batches: Map<BatchNumber, Batch> = Map(),
   batch_count: Int = 0,
   // The labels of bottles that are gone. If a delivery were entered again, they'd be run twice.
-  retired: Set<Name> = Set(),
+  pub readonly retired: Set<Name> = Set(),
 }
   claim every label, entry in @on_hand { entry.bottle.label == label and not @retired.has(label) }
   claim every number, _ in @open_batches { Int(number) <= @batch_count }
@@ -97,21 +97,21 @@ pub proof fn no_bottle_is_in_two_batches(lab: Lab, first: BatchNumber, second: B
   }
 }
 
-spec fn is_waiting(entry: Entry, kind: Kind, test: Name, now: Moment) -> Bool {
+pub spec fn is_waiting(entry: Entry, kind: Kind, test: Name, now: Moment) -> Bool {
   entry.place is :pending and batches.fits(entry.bottle, kind, test, now)
 }
 
-spec fn is_reported(entry: Entry, now: Moment) -> Bool {
+pub spec fn is_reported(entry: Entry, now: Moment) -> Bool {
   entry.place is :set_aside or (entry.place is :pending and entry.bottle.expires <= now)
 }
 
-spec fn Lab.can_form_batch(self, test: Name, now: Moment) -> Bool {
+pub spec fn Lab.can_form_batch(self, test: Name, now: Moment) -> Bool {
   @on_hand.any((_, entry) => is_waiting(entry, :sample, test, now))
     and @on_hand.any((_, entry) => is_waiting(entry, :blank, test, now))
 }
 
 // The limits are README.md's, and are written out so that they check the constants.
-spec fn Lab.can_receive(self, delivery: [Bottle]) -> Bool {
+pub spec fn Lab.can_receive(self, delivery: [Bottle]) -> Bool {
   @are_labels_new(delivery)
     and @on_hand.size + delivery.size <= 50_000
     and @on_hand.size + @retired.size + delivery.size <= 1_000_000
@@ -187,7 +187,7 @@ pub fn Lab.dispatch(edit self, order: Order, now: Moment) -> (BatchNumber, Batch
   // The batch's bottles were all waiting, and every other bottle stays where it was.
   claim if succeeds {
     every label, entry in old @on_hand {
-      if result.1.blank == entry.bottle or result.1.samples.has(entry.bottle) {
+      if result.1.holds(entry.bottle) {
         entry.place is :pending and @on_hand.get(label)?.place == :in_batch(result.0)
       } else {
         @on_hand.get(label) == entry
