@@ -172,7 +172,66 @@ fn apply(edit state: Lab, command: Command) -> Answer {
   }
 }
 
+// Nobody loses track of a bottle: it's on exactly one of the three lists that a client can ask for.
+pub proof fn each_bottle_is_listed_once(state: Lab, label: Name, now: Moment) {
+  require state.on_hand.has(label)
+  claim answer(state, :pending(now)) is :bottles(pending)
+    and answer(state, :lapsed(now)) is :lapsed(lapsed)
+    and answer(state, :open_batches) is :batches(out)
+    and {
+      bottle = state.on_hand[label].bottle
+      places = [pending.has(bottle), lapsed.has(bottle), out.any(pair => pair.1.holds(bottle))]
+      places.count_of(true) == 1
+    }
+}
+
+// Whether `list` has each wanted bottle once, and no others.
+spec fn lists_exactly(list: [Bottle], state: Lab, is_wanted: fn(Entry) -> Bool) -> Bool {
+  bottles.has_no_label_twice(list)
+    and (every _, entry in state.on_hand {
+      if is_wanted(entry) { list.has(entry.bottle) }
+    })
+    and every bottle in list {
+      state.on_hand.get(bottle.label) is some(entry) and entry.bottle == bottle and is_wanted(entry)
+    }
+}
+
 fn answer(state: Lab, query: Query) -> Answer {
+  claim if query is :pending(now) {
+    result is :bottles(list)
+      and lists_exactly(
+        list,
+        state,
+        entry => entry.place is :pending and now < entry.bottle.expires,
+      )
+  }
+
+  claim if query is :lapsed(now) {
+    result is :lapsed(list) and lists_exactly(list, state, entry => lab.is_reported(entry, now))
+  }
+
+  claim if query is :open_batches {
+    result is :batches(list)
+      and list.size == state.open_batches.size
+      and (every number, batch in state.open_batches { list.has((number, batch)) })
+      and every pair in list { state.open_batches.get(pair.0) == pair.1 }
+  }
+
+  claim if query is :show(number) {
+    match state.open_batches.get(number) {
+      some(batch) => result == :batch(number, batch)
+      none => result == :no_batch(number)
+    }
+  }
+
+  claim if query is :outlook(now) {
+    result is :outlook(outlook)
+      and (every test: Name {
+        outlook.ready_tests.has(test) == state.can_form_batch(test, now)
+      })
+      and outlook.has_overdue == state.has_overdue(now)
+  }
+
   match query {
     :pending(now) => :bottles(state.pending(now))
     :lapsed(now) => :lapsed(state.lapsed(now))
