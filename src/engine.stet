@@ -77,6 +77,9 @@ spec fn place_after(entry: Entry, command: Command, given: Answer) -> Place? {
 }
 
 fn apply(edit state: Lab, command: Command) -> Answer {
+  // A panic here would end the server, and again at each start, when the log is run.
+  claim never panics except [lab.out_of_batch_numbers]
+
   claim succeeds == is_allowed(old state, command)
   claim if fails { identical(state, old state) }
 
@@ -197,6 +200,8 @@ spec fn lists_exactly(list: [Bottle], state: Lab, is_wanted: fn(Entry) -> Bool) 
 }
 
 fn answer(state: Lab, query: Query) -> Answer {
+  claim never panics
+
   claim if query is :pending(now) {
     result is :bottles(list)
       and lists_exactly(

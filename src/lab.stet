@@ -217,7 +217,7 @@ pub fn Lab.dispatch(edit self, order: Order, now: Moment) -> (BatchNumber, Batch
 
   pending = @pending(now)
   batch = batches.form(order, pending, now) else fail Refusal.nothing_to_dispatch
-  @batch_count += 1
+  @batch_count = @batch_count.checked_add(1) else out_of_batch_numbers()
   number = BatchNumber(@batch_count)
   put_all(edit @on_hand, batch.bottles(), :in_batch(number))
   prove every label, entry in @on_hand {
@@ -230,6 +230,8 @@ pub fn Lab.dispatch(edit self, order: Order, now: Moment) -> (BatchNumber, Batch
   @open_batches[number] = batch
   (number, batch)
 }
+
+fn out_of_batch_numbers() -> never { panic("no lab forms 2^63 batches") }
 
 // Records that a batch was run. Its bottles are gone for good.
 pub fn Lab.finish_batch(edit self, number: BatchNumber, analyst: Name) {
