@@ -45,7 +45,18 @@ pub fn run(folder: Path, serve: concurrent fn() fails error.Error) {
   state_machine.run(Engine, folder, Lab.new, config, apply, answer, serve)
 }
 
-pub fn execute(take command: Command) -> Answer { state_machine.execute(Engine, command) }
+pub fn execute(take command: Command) -> Answer {
+  proved require command is not :dispatch(_, _)
+
+  state_machine.execute(Engine, command)
+}
+
+// This is apart from `execute` so that main can limit who calls it.
+pub fn dispatch(order: Order, now: Moment) -> (BatchNumber, Batch) {
+  :batch(number, batch) = state_machine.execute(Engine, :dispatch(order, now))
+    else panic("a dispatch is answered with a batch")
+  (number, batch)
+}
 
 pub fn look_up(take query: Query) -> Answer { state_machine.look_up(Engine, query) }
 

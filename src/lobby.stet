@@ -80,9 +80,35 @@ fn try_dispatch(order: Order) -> Attempt? {
 // Saving a batch takes time, in which one of its bottles may lapse. Such a batch is recalled before
 // the analyst sees it, and another is formed without that bottle.
 fn dispatch_fresh(order: Order) -> Text {
+  // The reply is for the batch that was just saved. The clock was read after that, and none of the
+  // batch's bottles had lapsed.
+  claim if succeeds {
+    after engine.dispatch returned _ { Clock.now called }
+  }
+
+  claim if succeeds {
+    last engine.dispatch returned (number, batch)
+      and result == replies.answered(:batch(number, batch), batch.formed)
+      and last Clock.now returned now
+      and every bottle in batch.samples + [batch.blank] { now < bottle.expires }
+  }
+
+  // It asks for this order, at the clock's time, and never while an earlier batch is still out.
+  claim before engine.dispatch(asked, now) { asked == order and last Clock.now returned now }
+  claim before engine.dispatch(_, _) {
+    engine.dispatch.calls.size == engine.execute.calls.size and engine.execute never failed
+  }
+
+  // It only recalls the batch that it has just formed, and only if a bottle has lapsed.
+  claim before engine.execute(command) {
+    last engine.dispatch returned (number, batch)
+      and command == :return_batch(number, order.analyst)
+      and last Clock.now returned now
+      and batch.expires() <= now
+  }
+
   loop {
-    :batch(number, batch) = engine.execute(:dispatch(order, Clock.now()))
-      else panic("a dispatch is answered with a batch")
+    (number, batch) = engine.dispatch(order, Clock.now())
 
     // The reply is written first, so that the check is the last thing before it's sent.
     reply = replies.answered(:batch(number, batch), batch.formed)

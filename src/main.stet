@@ -13,6 +13,10 @@ import ./lobby { Lines, Lobby }
 import ./talk
 import ./upkeep
 
+// Only `dispatch_fresh` forms a batch, so each one gets its last look at the clock.
+claim never uses engine.dispatch except [lobby.dispatch_fresh]
+claim never uses Engine except [engine.run, engine.execute, engine.dispatch, engine.look_up]
+
 type HoldingTime = Duration where 0s < it <= 87_600h, "has to be above 0, and ten years at most"
 
 // Queues seawater samples, and sends them to analysts in batches.
