@@ -17,6 +17,15 @@ import ./upkeep
 claim never uses engine.dispatch except [lobby.dispatch_fresh]
 claim never uses Engine except [engine.run, engine.execute, engine.dispatch, engine.look_up]
 
+// Whether a bottle has lapsed is judged by the clock's latest reading.
+claim before engine.execute(command) inside talk.serve_request, upkeep.catch_up {
+  if command is :set_aside_lapsed(now) | :clear(_, now) { last Clock.now returned now }
+}
+
+claim before engine.look_up(query) inside talk.serve_request, upkeep.catch_up {
+  if query is :pending(now) | :lapsed(now) | :outlook(now) { last Clock.now returned now }
+}
+
 type HoldingTime = Duration where 0s < it <= 87_600h, "has to be above 0, and ten years at most"
 
 // Queues seawater samples, and sends them to analysts in batches.

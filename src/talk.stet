@@ -2,6 +2,7 @@
 import error
 import net
 import server/listener
+import ./bottles { Bottle }
 import ./engine
 import ./intake { Arrival, HoldingTimes }
 import ./lobby
@@ -42,6 +43,23 @@ pub fn handle_connection(edit connection: listener.Connection, holding_times: Ho
 }
 
 fn serve_request(edit connection: listener.Connection, holding_times: HoldingTimes) -> Text {
+  // A delivery is saved as it was read, and each bottle's holding time runs from its collection.
+  claim before engine.execute(command) {
+    if command is :receive(delivery) {
+      last read_arrivals returned arrivals
+        and delivery.size == arrivals.size
+        and every at, arrival in arrivals {
+          holding_times.get(arrival.test) is some(holding_time)
+            and delivery[at] == Bottle {
+              label: arrival.label,
+              kind: arrival.kind,
+              test: arrival.test,
+              expires: arrival.collected + holding_time,
+            }
+        }
+    }
+  }
+
   line = connection.read_line(max_line_size)
   request = requests.parse(line) else fail BadInput { reply: replies.bad_request }
   if request is :open_batches | :pending | :lapsed { connection.reserve_memory(listing_memory) }

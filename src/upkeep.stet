@@ -21,6 +21,11 @@ pub fn run() {
 }
 
 fn catch_up() {
+  // The lobby is told of every test that's ready.
+  claim after engine.look_up returned :outlook(outlook) {
+    Lobby.set_ready(outlook.ready_tests) called
+  }
+
   :outlook(outlook) = engine.look_up(:outlook(Clock.now())) else panic("that query has one answer")
   Lobby.set_ready(outlook.ready_tests)
   if outlook.has_overdue {
