@@ -1,0 +1,248 @@
+// Compares the whole server with a plain model, which uses none of its code. This covers what the
+// proofs leave out: the requests, the replies, the lines of analysts, and restarts.
+import time
+import server/scenarios { close, move_clock, power_loss, send_sigterm, start }
+import ./scene { hear, send, with_server }
+
+with scenarios
+
+table Test | holding_hours: Int {
+  ecoli    | 8
+  nitrate  | 48
+}
+
+type Kind = sample | blank
+type Hours = Int where 0 <= it <= 3
+type Rack = Int where 3 <= it <= 5
+type Pick = Int where 0 <= it <= 3
+
+type Action =
+  | deliver(Test, Kind, left: Hours)
+  | deliver_cooler(Test, sample_left: Hours, other_left: Hours, blank_left: Hours)
+  | ask(Test, Rack)
+  | leave(Pick)
+  | finish(Pick)
+  | give_back(Pick)
+  | clear(Pick)
+  | pass_hour
+  | restart(is_clean: Bool)
+
+type Actions = List<Action> where it.size <= 24
+
+type Status = waiting | out(batch: Int) | gone
+data Row { label: Text, kind: Kind, test: Test, expires: Int, status: Status = :waiting }
+data Analyst { name: Text, test: Test, rack: Rack }
+
+type Model {
+  rows: List<Row> = [],
+  line: List<Analyst> = [],    // in the order that they arrived
+  served: List<Analyst> = [],  // who got each batch
+  analyst_count: Int = 0,
+  hour: Int = 0,
+}
+
+// Time is counted in whole hours from 08:30. The scene starts at 09:00, so the seconds that its
+// requests take never decide whether a bottle has lapsed.
+fn timestamp(hour: Int) -> Text {
+  start = time.parse("2027-03-01T08:30:00Z") else panic("that's a valid time")
+  "{time.Timestamp.of(start + 1h * hour)}"
+}
+
+// Uses a new connection, since a restart or a minute of silence would close an old one.
+fn request(text: Str) -> List<Text> {
+  reply = send("desk", text)
+  close("desk")
+  reply
+}
+
+fn reply_of(lines: [Text]) -> List<Text> { [Text("OK {lines.size}")] + lines }
+
+fn Model.deadline(self, expires: Int) -> Text {
+  "{if expires > @hour { "expires" } else { "lapsed" }} {timestamp(expires)}"
+}
+
+// Returns the wanted rows, soonest first.
+fn Model.rows_where(self, is_wanted: fn(Row) -> Bool) -> List<Row> {
+  @rows.filter(row => is_wanted(row)).sorted_by(row => (row.expires, row.label[..]))
+}
+
+fn Model.listing(self, is_wanted: fn(Row) -> Bool) -> List<Text> {
+  reply_of(@rows_where(row => is_wanted(row)).map(row => {
+    "{row.kind.name} {row.label} {row.test.name} {@deadline(row.expires)}"
+  }))
+}
+
+fn Model.open_batches(self) -> List<Int> {
+  List
+    .filled_by(@served.size, at => at + 1)
+    .filter(number => @rows.any(row => row.status == :out(number)))
+}
+
+fn Model.batch_lines(self, number: Int) -> List<Text> {
+  rows = @rows_where(row => row.status == :out(number))
+  samples = rows.filter(row => row.kind is :sample)
+  rack = rows.filter(row => row.kind is :blank) + samples + samples.last_items(1)
+  analyst = @served[number - 1]
+
+  var lines: List<Text> = [
+    "batch {number} {analyst.test.name} {analyst.name} {@deadline(rows[0].expires)}",
+  ]
+  for at, row in rack {
+    role = if at == rack.size - 1 { "duplicate" } else { row.kind.name }
+    lines.push("{at + 1} {role} {row.label} {@deadline(row.expires)}")
+  }
+
+  lines
+}
+
+// The labels count down, so that their order isn't the order of arrival.
+fn Model.deliver(edit self, test: Test, bottles: [(Kind, Hours)]) {
+  var labels = List<Text>(), lines = List<Text>()
+  for (kind, left) in bottles {
+    row = Row { label: "L{999 - @rows.size}", kind, test, expires: @hour + left }
+    collected = timestamp(row.expires - test.holding_hours)
+    lines.push("{kind.name} {row.label} {test.name} {collected}")
+    labels.push(row.label)
+    @rows.push(row)
+  }
+
+  expect request("receive {lines.size}\n{lines.join("\n")}")
+    == @listing(row => labels.has(row.label))
+}
+
+// Ends one of the batches that are out with `done` or `return`, after a stranger has tried to.
+fn Model.close_batch(edit self, pick: Pick, verb: Str, status: Status) {
+  open = @open_batches()
+  if open.is_empty() { return }
+  number = open[pick % open.size]
+  expect request("{verb} {number} stranger")
+    == ["ERR not_yours batch {number} is out with another analyst"]
+
+  text = "{verb} {number} {@served[number - 1].name}"
+  expect request(text) == @listing(row => status is :waiting and row.status == :out(number))
+  expect request(text) == ["ERR not_open batch {number} isn't out with an analyst"]
+  for edit row in @rows {
+    if row.status == :out(number) { row.status = status }
+  }
+}
+
+fn Model.clear(edit self, pick: Pick) {
+  edit row = @rows.get(pick) else return
+  reply = request("clear {row.label}")
+  if row.status is :waiting and row.expires <= @hour {
+    expect reply == ["OK 0"]
+    row.status = :gone
+  } else {
+    expect reply == ["ERR not_lapsed {row.label} isn't on the re-collection report"]
+  }
+}
+
+// Returns what a new analyst was sent straight away.
+fn Model.act(edit self, action: Action) -> List<Text> {
+  match action {
+    :deliver(test, kind, left) => @deliver(test, [(kind, left)])
+    :deliver_cooler(test, sample_left, other_left, blank_left) =>
+      @deliver(test, [(:sample, sample_left), (:sample, other_left), (:blank, blank_left)])
+    :ask(test, rack) => {
+      @analyst_count += 1
+      name = "analyst-{@analyst_count}"
+      @line.push(Analyst { name, test, rack })
+      return send(name, "next {test.name} {rack} {name}")
+    }
+    :leave(pick) => if not @line.is_empty() { close(@line.remove(pick % @line.size).name) }
+    :finish(pick) => @close_batch(pick, "done", :gone)
+    :give_back(pick) => @close_batch(pick, "return", :waiting)
+    :clear(pick) => @clear(pick)
+    :pass_hour => {
+      move_clock(1h)
+      @hour += 1
+    }
+    :restart(is_clean) => {
+      if is_clean { send_sigterm() } else { power_loss() }
+      start([])
+      @line.clear()
+    }
+  }
+
+  []
+}
+
+// Returns the lines of the batch that an analyst should be sent now, if there is one.
+fn Model.serve(edit self, analyst: Analyst) -> List<Text>? {
+  usable =
+    @rows_where(row => row.status is :waiting and row.test == analyst.test and row.expires > @hour)
+  blank = try usable.first_where(row => row.kind is :blank)
+  samples = usable.filter(row => row.kind is :sample)
+  if samples.is_empty() { return none }
+
+  @served.push(analyst)
+  for edit row in @rows {
+    if row == blank or samples.first_items(analyst.rack - 2).has(row) {
+      row.status = :out(@served.size)
+    }
+  }
+
+  @batch_lines(@served.size)
+}
+
+fn Model.compare_line(edit self, sent_to_newcomer: [Text]) {
+  for analyst in replace(edit @line, []) {
+    is_served_at_once = analyst.name == "analyst-{@analyst_count}" and sent_to_newcomer.size > 0
+    heard = if is_served_at_once { copy sent_to_newcomer } else { hear(analyst.name) }
+    if @serve(analyst) is some(lines) {
+      expect heard == reply_of(lines)
+    } else {
+      expect heard == []
+      @line.push(analyst)
+    }
+  }
+}
+
+fn Model.compare_lists(self) {
+  expect request("pending") == @listing(row => row.status is :waiting and row.expires > @hour)
+  expect request("lapsed") == @listing(row => row.status is :waiting and row.expires <= @hour)
+  expect request("batches") == reply_of(@open_batches().map(number => @batch_lines(number)[0]))
+  for number in @open_batches() {
+    expect request("show {number}") == reply_of(@batch_lines(number))
+  }
+}
+
+fn compare(actions: [Action]) {
+  with_server(() => {
+    var model = Model {}
+    for action in actions {
+      sent = model.act(action)
+      model.compare_line(sent)
+      model.compare_lists()
+    }
+  })
+}
+
+test "the server agrees with a plain model" (actions: Actions) {
+  set_time_limit(120s)
+  compare(actions)
+}
+
+// Random actions seldom keep this many analysts waiting, or this many batches out.
+test "the server agrees with a plain model on a busy day" {
+  compare([
+    :ask(:ecoli, 3),
+    :ask(:nitrate, 5),
+    :ask(:ecoli, 5),
+    :ask(:ecoli, 4),
+    :ask(:ecoli, 3),
+    :leave(2),
+    :deliver_cooler(:nitrate, 3, 1, 2),
+    :deliver_cooler(:ecoli, 2, 2, 1),
+    :deliver_cooler(:ecoli, 0, 3, 3),
+    :give_back(1),
+    :finish(1),
+    :restart(false),
+    :pass_hour,
+    :ask(:nitrate, 4),
+    :give_back(0),
+    :clear(1),
+    :restart(true),
+    :give_back(0),
+  ])
+}
