@@ -73,6 +73,29 @@ test "a sample that lapses while its batch is being saved isn't dispatched" {
   })
 }
 
+test "a lapsed batch isn't sent even if it can't be recalled" {
+  with_server(() => {
+    deliver(stock.map(((bottle, _)) => bottle))
+    wait_until_before_first_lapse(1s)
+    set_disk_fault(:slow(2s))
+    (reply, _) = tasks.all(
+      () => take_batch("ana"),
+      () => {
+        wait(500ms)  // The batch is being saved, and its recall comes after this.
+        set_disk_fault(:full)
+      },
+    )
+
+    expect reply == "ERR unconfirmed this may have been saved, so check before you try again"
+    expect send("ana", "batches") == ["OK 1", "batch 1 ecoli ana lapsed 2027-03-01T09:01:00Z"]
+
+    set_disk_fault(:ok)
+    wait(5s)
+    expect send("ana", "return 1 ana")[0] == "OK 2"
+    expect take_batch("ana") == "2: B1 E2 E2"
+  })
+}
+
 // The labels of the bottles that are pending, on the report, or in a batch that's out.
 fn labels_on_hand() -> List<Text> {
   var labels = List<Text>()
@@ -139,5 +162,29 @@ test "whatever fails, a returned batch is either still out or wholly back" {
     reply = simulate(() => send_patiently("ana", "return 1 ana"))
     expect labels_on_hand() == ["B1", "E2"]
     if reply.starts_with("OK") { expect send("audit", "batches") == ["OK 0"] }
+  })
+}
+
+test "whatever fails, a batch that was run never goes back in the queue" {
+  set_time_limit(120s)
+  with_server(() => {
+    deliver(["sample E2 ecoli 07:00", "blank B1 ecoli 07:00"])
+    expect take_batch("ana") == "1: B1 E2 E2"
+    reply = simulate(() => send_patiently("ana", "done 1 ana"))
+    power_loss()
+    start([])
+
+    expect send("audit", "pending") == ["OK 0"]
+    labels = labels_on_hand()
+    if reply.starts_with("OK") {
+      expect labels == []
+    } else if reply.starts_with("ERR unavailable") {
+      expect labels == ["B1", "E2"]
+    } else {
+      expect labels == [] or labels == ["B1", "E2"]
+    }
+
+    expect send("audit", delivery(["sample E2 ecoli 07:00"]))
+      == ["ERR label_in_use another bottle has the label E2"]
   })
 }

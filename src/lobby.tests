@@ -88,6 +88,13 @@ test "analysts who ask at once never share a bottle" {
   })
 }
 
+test "a batch isn't held back behind a later request that has to wait" {
+  with_server(() => {
+    deliver(["sample E1 ecoli 08:00", "blank B1 ecoli 08:00"])
+    expect summary(send("ana", "next ecoli 3 ana\nreceive 1")) == "1: B1 E1 E1"
+  })
+}
+
 test "a batch isn't dispatched again after a power failure" {
   with_server(() => {
     deliver(["sample E1 ecoli 07:00", "sample E2 ecoli 08:00"])

@@ -1,7 +1,9 @@
 // Receiving deliveries, and the server's start and stop.
 import tasks
-import server/scenarios { checkpoint, power_loss, run_command, send_sigterm, start, write_bytes }
-import ./scene { deliver, delivery, send, with_server }
+import server/scenarios {
+  checkpoint, close, power_loss, run_command, send_sigterm, start, wait, write_bytes,
+}
+import ./scene { deliver, delivery, next_batch, send, with_server }
 
 with scenarios
 
@@ -73,6 +75,51 @@ test "a line that can't be read closes the connection, and the lines after it ar
     }
 
     expect send("desk", "pending") == ["OK 0"]
+  })
+}
+
+test "a request that's cut off isn't run" {
+  with_server(() => {
+    deliver(["sample E1 ecoli 00:00", "sample E12 ecoli 00:00"])
+    cooler = delivery(["sample E2 ecoli 08:00", "blank B1 ecoli 08:00"])
+    text = each("clear E1", "{cooler.cut_last('\n').0}\n", cooler)
+    expect write_bytes("flaky", text, 1s).bytes() == ""
+    close("flaky")
+    wait(1s)
+    expect send("desk", "lapsed")[0] == "OK 2"
+    expect send("desk", "pending") == ["OK 0"]
+  })
+}
+
+test "a silent connection is closed after a minute" {
+  with_server(() => {
+    expect send("desk", "pending") == ["OK 0"]
+    expect not write_bytes("desk", "", 58s).is_closed()
+    expect write_bytes("desk", "", 4s).is_closed()
+  })
+}
+
+test "labels and names are case-sensitive" {
+  with_server(() => {
+    deliver(["sample E1 ecoli 08:00", "sample e1 ecoli 08:00", "blank B1 ecoli 08:00"])
+    expect next_batch("ana", test: "Ecoli") == "ERR unknown_test the lab has no test named Ecoli"
+    expect next_batch("ana", rack: 4) == "1: B1 E1 e1 e1"
+    expect send("ana", "done 1 Ana") == ["ERR not_yours batch 1 is out with another analyst"]
+  })
+}
+
+test "a new holding time doesn't change the bottles on hand" {
+  with_server(() => {
+    deliver(["sample E1 ecoli 08:00"])
+    close("desk")
+    power_loss()  // The delivery is then run again from the log.
+    start(["--listen", "127.0.0.1:8090", "--data", "data", "--test", "ecoli=30h"])
+    deliver(["sample E2 ecoli 08:00"])
+    expect send("desk", "pending") == [
+      "OK 2",
+      "sample E1 ecoli expires 2027-03-01T16:00:00Z",
+      "sample E2 ecoli expires 2027-03-02T14:00:00Z",
+    ]
   })
 }
 

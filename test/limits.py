@@ -14,7 +14,8 @@ COLLECTED = time.strftime("%Y-%m-%dT%H:%M:%SZ", time.gmtime(time.time() - 60))
 
 class Client:
     def __init__(self):
-        self.stream = socket.create_connection(("127.0.0.1", PORT), timeout=60).makefile("rw")
+        self.socket = socket.create_connection(("127.0.0.1", PORT), timeout=60)
+        self.stream = self.socket.makefile("rw")
 
     def send(self, request):
         self.stream.write(request + "\n")
@@ -62,6 +63,12 @@ def take_full_rack():
 server = start_server()
 try:
     desk = Client()
+
+    # An analyst who closes their sending side is out of the line. A scene can't half close.
+    leaver = Client()
+    leaver.send(f"next {TEST} 3 ben")
+    leaver.socket.shutdown(socket.SHUT_WR)
+    assert leaver.stream.read() == ""
 
     # Each of many waiting analysts gets bottles that nobody else does.
     analysts = [Client() for _ in range(500)]

@@ -1,5 +1,7 @@
 // Runs the client and the server together, on different machines.
-import server/scenarios { CommandResult, HostProcess, host, kill, wait }
+import server/scenarios {
+  CommandResult, HostProcess, close, host, kill, listen_at, start_command, wait, write_bytes,
+}
 import /src/main as server
 
 with scenarios
@@ -69,6 +71,26 @@ test "an analyst whose connection is lost is told to look for the batch" {
     analyst = start_waiting()
     wait(1s)
     kill()
+    expect analyst.wait_for_exit(5s) == 1
+    expect analyst.stdout() == "" and analyst.stderr().contains("use `batches`")
+  })
+}
+
+test "no part of a batch is printed unless all of it arrives" {
+  scenarios.run(main, autostart: false, () => {
+    listen_at("server", 7400)
+    analyst = start_command("--server 127.0.0.1:7400 next ecoli 3 ana")
+    expect write_bytes("server", "", 1s).bytes() == "next ecoli 3 ana\n"
+
+    reply = """
+      OK 4
+      batch 1 ecoli ana expires 2027-03-01T15:00:00Z
+      1 blank B1 expires 2027-03-01T16:00:00Z
+      2 sample E1 expires 2027-03-01T15:00:00Z
+
+      """
+    _ = write_bytes("server", reply + each("", "3 duplicate E"), 1s)
+    close("server")
     expect analyst.wait_for_exit(5s) == 1
     expect analyst.stdout() == "" and analyst.stderr().contains("use `batches`")
   })
