@@ -1,6 +1,8 @@
 import tasks
-import server/scenarios { checkpoint, close, power_loss, send_sigterm, set_disk_fault, start, wait }
-import ./scene { deliver, hear, next_batch, send, summary, with_server }
+import server/scenarios {
+  checkpoint, close, power_loss, send_sigterm, set_disk_fault, start, wait, write_bytes,
+}
+import ./scene { deliver, delivery, hear, next_batch, send, summary, with_server }
 
 with scenarios
 
@@ -92,6 +94,25 @@ test "a batch isn't held back behind a later request that has to wait" {
   with_server(() => {
     deliver(["sample E1 ecoli 08:00", "blank B1 ecoli 08:00"])
     expect summary(send("ana", "next ecoli 3 ana\nreceive 1")) == "1: B1 E1 E1"
+  })
+}
+
+test "a batch isn't held back while a later request is being saved" {
+  with_server(() => {
+    deliver(["sample E1 ecoli 08:00", "blank B1 ecoli 08:00"])
+    set_disk_fault(:slow(2s))
+    requests = "next ecoli 3 ana\n{delivery(["sample E2 ecoli 08:00"])}\n"
+    reply = write_bytes("ana", requests, 3s).bytes().utf8_lossy()
+    expect summary(reply.lines().map(line => Text(line))) == "1: B1 E1 E1"
+  })
+}
+
+test "a waiting analyst is served as soon as a delivery is saved" {
+  with_server(() => {
+    expect next_batch("ana") == ""
+    wait(each(0ms, 300ms, 600ms))  // A missed wake is made up for within a second.
+    deliver(["sample E1 ecoli 08:00", "blank B1 ecoli 08:00"])
+    expect write_bytes("ana", "", 50ms).bytes().starts_with("OK 4\nbatch 1 ")
   })
 }
 

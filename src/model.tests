@@ -236,6 +236,8 @@ test "the server agrees with a plain model on a busy day" {
     :deliver_cooler(:ecoli, 2, 2, 1),
     :deliver_cooler(:ecoli, 0, 3, 3),
     :give_back(1),
+    :deliver_cooler(:ecoli, 1, 3, 2),
+    :ask(:ecoli, 3),
     :finish(1),
     :restart(false),
     :pass_hour,
