@@ -104,7 +104,11 @@ fn apply(edit state: Lab, command: Command) -> Answer {
     }
   }
 
+  // A retired label stays so, and one that was never received stays free.
   claim every label in (old state).retired { state.retired.has(label) }
+  claim every label in state.retired {
+    (old state).retired.has(label) or (old state).on_hand.has(label)
+  }
 
   // The only new bottles are a delivery's, and all of those join the queue.
   claim every label, entry in state.on_hand {
