@@ -26,6 +26,6 @@
 - Bottles that expire at the same time go in the order of their labels.
 - The blank is first in the rack. The duplicate is last, and is of the sample that has the most time left.
 - A batch stays out until the analyst named on it sends `done` or `return`, even if the connection is lost, since it may be on the instrument. Its bottles aren't on the lapsed list meanwhile, but `batches` marks it as lapsed.
-- A batch that's replaced before it's sent doesn't count as dispatched. Its number is skipped, and its analyst stays first in line.
-- An analyst loses their place in line if they close either side of the connection, or the server restarts.
+- A batch that's replaced before it's sent doesn't count as dispatched. Its number is skipped, and its analyst stays first in line. If its recall can't be saved, the analyst gets `unconfirmed`, and it stays out under their name, unsent, until they `return` it.
+- An analyst loses their place in line if they close either side of the connection, the server restarts, or their batch can't be saved.
 - A connection that isn't waiting for a batch is closed after a minute of silence.
