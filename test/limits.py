@@ -1,43 +1,13 @@
 #!/usr/bin/env python3
 # Takes the built server to its limits: the longest names, the largest deliveries and racks, a full
 # lab, many analysts at once, and every label that it can remember.
-import os
 import socket
-import subprocess
 import time
 
-PORT = int(os.environ["PORT"])
-TEST = "t" * 64
+from harness import TEST, Client, start_server
+
 DELIVERY, RACK, ON_HAND, LABELS = 1_000, 2_000, 50_000, 1_000_000
 COLLECTED = time.strftime("%Y-%m-%dT%H:%M:%SZ", time.gmtime(time.time() - 60))
-
-
-class Client:
-    def __init__(self):
-        self.socket = socket.create_connection(("127.0.0.1", PORT), timeout=60)
-        self.stream = self.socket.makefile("rw")
-
-    def send(self, request):
-        self.stream.write(request + "\n")
-        self.stream.flush()
-
-    def hear(self):
-        """Returns the reply's lines as lists of words, or the error."""
-        status = self.stream.readline().strip()
-        if not status.startswith("OK "):
-            return status
-        return [self.stream.readline().split() for _ in range(int(status[3:]))]
-
-    def ask(self, request):
-        self.send(request)
-        return self.hear()
-
-
-def start_server():
-    options = ["--listen", f"127.0.0.1:{PORT}", "--data", "data", "--test", f"{TEST}=48h"]
-    process = subprocess.Popen([os.environ["PROGRAM"], *options], stdout=subprocess.PIPE)
-    assert process.stdout.readline().startswith(b"listening")
-    return process
 
 
 def deliver(first, count, blank_every=RACK - 1):
