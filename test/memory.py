@@ -1,0 +1,57 @@
+#!/usr/bin/env python3
+# Runs the built server under small limits on its memory, which a scene doesn't have. STET_MEMORY
+# stands in for the size of a machine or a container.
+import contextlib
+import itertools
+import os
+import time
+
+from harness import TEST, Client, start_server
+
+DELIVERY = 1_000
+# Bottles that were all collected at once take less memory to save, so these times differ.
+TIMES = [time.strftime("%Y-%m-%dT%H:%M:%SZ", time.gmtime(time.time() - s)) for s in range(DELIVERY)]
+labels = (f"{n:064}" for n in itertools.count())
+
+
+@contextlib.contextmanager
+def running(data, megabytes):
+    """Yields a client of a server that has to keep running, and then to stop cleanly."""
+    server = start_server(data, env={**os.environ, "STET_MEMORY": f"{megabytes}M"})
+    try:
+        yield Client()
+        server.terminate()
+        code = server.wait(30)
+        assert code == 0, f"with {megabytes} MB, the server exited with {code}"
+    finally:
+        server.kill()
+        server.wait()
+
+
+def deliver(desk):
+    """Enters enough for one large batch."""
+    kinds = ["blank"] + ["sample"] * (DELIVERY - 1)
+    lines = [f"{kind} {next(labels)} {TEST} {at}" for kind, at in zip(kinds, TIMES)]
+    return desk.ask("\n".join([f"receive {DELIVERY}", *lines]))
+
+
+def take_batch(desk):
+    batch = desk.ask(f"next {TEST} {DELIVERY + 1} ana")
+    assert len(batch) == DELIVERY + 2, batch
+    return batch[0][1]
+
+
+def run_a_delivery(desk):
+    assert len(deliver(desk)) == DELIVERY
+    assert desk.ask(f"done {take_batch(desk)} ana") == []
+
+
+def an_old_lab_is_saved():
+    with running("old", 128) as desk:
+        for _ in range(237):
+            run_a_delivery(desk)
+        for _ in range(8):
+            assert len(deliver(desk)) == DELIVERY
+
+
+an_old_lab_is_saved()
