@@ -9,6 +9,7 @@ import time
 from harness import TEST, Client, start_server
 
 DELIVERY = 1_000
+UNAVAILABLE = "ERR unavailable nothing was changed, so try again later"
 # Bottles that were all collected at once take less memory to save, so these times differ.
 TIMES = [time.strftime("%Y-%m-%dT%H:%M:%SZ", time.gmtime(time.time() - s)) for s in range(DELIVERY)]
 labels = (f"{n:064}" for n in itertools.count())
@@ -16,13 +17,18 @@ labels = (f"{n:064}" for n in itertools.count())
 
 @contextlib.contextmanager
 def running(data, megabytes):
-    """Yields a client of a server that has to keep running, and then to stop cleanly."""
-    server = start_server(data, env={**os.environ, "STET_MEMORY": f"{megabytes}M"})
+    """Yields a client of a server that has to keep running, and then to save and stop."""
+    with open("log", "w") as log:
+        server = start_server(data, env={**os.environ, "STET_MEMORY": f"{megabytes}M"}, stderr=log)
     try:
         yield Client()
         server.terminate()
         code = server.wait(30)
         assert code == 0, f"with {megabytes} MB, the server exited with {code}"
+        assert "couldn't save" not in open("log").read(), f"with {megabytes} MB, it wasn't saved"
+    except BaseException:
+        print(open("log").read())
+        raise
     finally:
         server.kill()
         server.wait()
@@ -54,4 +60,34 @@ def an_old_lab_is_saved():
             assert len(deliver(desk)) == DELIVERY
 
 
+def whatever_is_accepted_is_saved(megabytes, fates):
+    """Grows a lab until its memory is full, and restarts it all along the way. Each delivery meets
+    the next of `fates`, and one stays out to show that the lab was read back."""
+    data = f"grown-{megabytes}"
+    with running(data, megabytes) as desk:
+        deliver(desk)
+        number = take_batch(desk)
+        batch = desk.ask(f"show {number}")
+
+    is_full = False
+    while not is_full:
+        with running(data, megabytes) as desk:
+            for fate in fates:
+                reply = deliver(desk)
+                is_full = reply == UNAVAILABLE
+                if is_full:
+                    break
+                assert len(reply) == DELIVERY, reply
+                if fate == "out":
+                    take_batch(desk)
+                elif fate == "run":
+                    assert desk.ask(f"done {take_batch(desk)} ana") == []
+
+    with running(data, megabytes) as desk:
+        assert desk.ask(f"show {number}") == batch
+
+
 an_old_lab_is_saved()
+whatever_is_accepted_is_saved(32, ["waiting", "out"] * 2)
+whatever_is_accepted_is_saved(48, ["run"] * 20)
+whatever_is_accepted_is_saved(64, ["run"] * 18 + ["waiting", "out"])
