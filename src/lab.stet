@@ -1,6 +1,7 @@
 // The lab's bottles, and the rules for moving them. Nothing here waits or reads the clock. A change
 // isn't rolled back if it fails, so each one makes all of its checks before its first edit.
-import bytes { Bytes }
+part snapshots
+
 import ./batches { Batch, BatchNumber, Order }
 import ./bottles { Bottle, Kind, Name }
 import ./refusal { Refusal }
@@ -35,54 +36,55 @@ pub type Lab {
     }
   }
 
+  // The rest are about changes to a lab, so they leave out the methods that load one.
   // A bottle's details never change, and a label that's been retired never comes back.
-  claim every method {
+  claim every method except [restore, restore_whole] {
     every label, entry in (old self).on_hand {
       @on_hand.get(label)?.bottle == entry.bottle or @retired.has(label)
     }
   }
-  claim every method {
+  claim every method except [restore, restore_whole] {
     every label in (old self).retired { @retired.has(label) }
   }
 
   // A bottle is only gone once its batch has been run, or it's been cleared from the report.
-  claim every method except [finish_batch, clear] { @retired == (old self).retired }
+  claim every method except [finish_batch, clear, restore, restore_whole] {
+    @retired == (old self).retired
+  }
 
   // Only a return takes a bottle out of its batch and leaves it on hand.
-  claim every method except [return_batch] {
+  claim every method except [return_batch, restore, restore_whole] {
     every label, entry in (old self).on_hand {
       if entry.place is not :pending { @on_hand.get(label) == entry or @retired.has(label) }
     }
   }
 
   // Only a delivery adds a bottle.
-  claim every method except [receive] {
+  claim every method except [receive, restore, restore_whole] {
     every label, _ in @on_hand { (old self).on_hand.has(label) }
   }
 
   // Only `set_aside_lapsed` sets a bottle aside, and only `dispatch` puts one in a batch.
-  claim every method except [set_aside_lapsed] {
+  claim every method except [set_aside_lapsed, restore, restore_whole] {
     every label, entry in @on_hand {
       if entry.place is :set_aside { (old self).on_hand.get(label) == entry }
     }
   }
-  claim every method except [dispatch] {
+  claim every method except [dispatch, restore, restore_whole] {
     every number, batch in @open_batches { (old self).open_batches.get(number) == batch }
   }
 
   // A batch stays out, as it was formed, until it's finished or returned.
-  claim every method except [finish_batch, return_batch] {
+  claim every method except [finish_batch, return_batch, restore, restore_whole] {
     every number, batch in (old self).open_batches { @open_batches.get(number) == batch }
   }
 
   // A number is never used twice, so a repeated `done` or `return` can't close a later batch.
-  claim every method {
+  claim every method except [restore, restore_whole] {
     @batch_count >= (old self).batch_count and every number, _ in @open_batches {
       (old self).open_batches.has(number) or Int(number) > (old self).batch_count
     }
   }
-
-pub Lab is Bytes
 
 fn is_in_batch(on_hand: Map<Name, Entry>, bottle: Bottle, number: BatchNumber) -> Bool {
   on_hand.get(bottle.label) is some(entry)

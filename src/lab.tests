@@ -1,5 +1,6 @@
 // Compares the Lab with a plain model, which keeps one row for each bottle and uses none of the
 // Lab's code. Time is counted in whole hours.
+import codec
 import ./bottles { Kind }
 
 type Test = ecoli | nitrate
@@ -120,8 +121,17 @@ fn Trial.run(edit self, step: Step) {
       @lab.set_aside_lapsed(moment(@hour))
       expect not @lab.has_overdue(moment(@hour))
     }
-    :restart => @lab = bytes.try_decode<Lab>(bytes.encode(@lab)) else panic("a Lab reads back")
+    :restart => @lab = saved_and_loaded(@lab)
   }
+}
+
+fn saved_and_loaded(lab: Lab) -> Lab {
+  var loaded = Lab.new()
+  lab.each_row(row => {
+    loaded.restore(bytes.try_decode<SavedRow>(bytes.encode(row)) else panic("a row reads back"))
+  })
+
+  loaded
 }
 
 fn labels_of(list: [Bottle]) -> List<Text> { list.map(bottle => Text(bottle.label)).sorted() }
@@ -131,6 +141,8 @@ fn Trial.labels_where(self, is_wanted: fn(Row) -> Bool) -> List<Text> {
 }
 
 fn Trial.compare(self) {
+  expect saved_and_loaded(@lab) == @lab
+
   now = moment(@hour)
   expect labels_of(@lab.pending(now))
     == @labels_where(row => row.status is :waiting and row.expires > @hour)
@@ -152,4 +164,35 @@ test "the Lab agrees with a plain model" (steps: List<Step>) {
     trial.run(step)
     trial.compare()
   }
+}
+
+// The Lab that `every_place` leaves, as it was written by a build that saved it whole.
+const whole_snapshot: [Str] = [
+  "hFkOz2bn1R3xaEVMMDAwMIIgqSr6hFA7Nd5q4Q35wEQURWVjb2xpRUwwMDAwHABIJ60BwZZ1AUVMMDAwMYIgqSr6",
+  "hFA7Nd5q4Q35wK5zRWVjb2xpRUwwMDAxHADsuoMCwZZ1AUVMMDAwNIIgqSr6hFA7Nd5q4Q35wEQUR25pdHJhdGVF",
+  "TDAwMDQAwHwIRUwwMDA1giCpKvqEUDs13mrhDfnArnNHbml0cmF0ZUVMMDAwNRwAkE5aA8CD5mIBhLtjrnOar1LY",
+  "g8kzrkA13gNDYW5hRWVjb2xphFA7Nd5q4Q35wK5zRWVjb2xpRUwwMDAxHADsuoMCoQRQOzXeauEN+cBEFEVlY29s",
+  "aUVMMDAwMBwASCetAQACYkVMMDAwMkVMMDAwMw==",
+]
+
+const every_place: [Step] = [
+  :receive_pair(:ecoli, 2, 3),
+  :dispatch(:ecoli, 3),
+  :receive_pair(:ecoli, 1, 1),
+  :dispatch(:ecoli, 3),
+  :finish(2),
+  :receive_pair(:nitrate, 0, 4),
+  :set_aside,
+]
+
+test "a snapshot is read back, whether it's in rows or whole" {
+  var trial = Trial {}
+  for step in every_place { trial.run(step) }
+  expect saved_and_loaded(trial.lab) == trial.lab
+
+  saved = codec.from_base64(whole_snapshot.join("")) else panic("that's valid base64")
+  var loaded = Lab.new()
+  expect not loaded.restore_whole(saved[..saved.size - 1])
+  expect loaded.restore_whole(saved)
+  expect loaded == trial.lab
 }

@@ -4,6 +4,7 @@
 import contextlib
 import itertools
 import os
+import tempfile
 import time
 
 from harness import TEST, Client, start_server
@@ -63,7 +64,7 @@ def an_old_lab_is_saved():
 def whatever_is_accepted_is_saved(megabytes, fates):
     """Grows a lab until its memory is full, and restarts it all along the way. Each delivery meets
     the next of `fates`, and one stays out to show that the lab was read back."""
-    data = f"grown-{megabytes}"
+    data = tempfile.mkdtemp(dir=".")
     with running(data, megabytes) as desk:
         deliver(desk)
         number = take_batch(desk)
@@ -88,6 +89,6 @@ def whatever_is_accepted_is_saved(megabytes, fates):
 
 
 an_old_lab_is_saved()
-whatever_is_accepted_is_saved(32, ["waiting", "out"] * 2)
 whatever_is_accepted_is_saved(48, ["run"] * 20)
+whatever_is_accepted_is_saved(48, ["run"] * 9 + ["waiting", "out"])
 whatever_is_accepted_is_saved(64, ["run"] * 18 + ["waiting", "out"])

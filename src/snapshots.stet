@@ -1,0 +1,86 @@
+// Saves and loads a Lab in small rows. Saving one whole takes several times its own memory.
+part of lab
+
+import bytes { Bytes }
+import server/state_machine
+
+// A part of a snapshot. A batch's bottles are saved with their batch.
+pub type SavedRow =
+  | batch_count(Int)
+  | retired(label: Name)
+  | pending(Bottle)
+  | set_aside(Bottle)
+  | batch(BatchNumber, Batch)
+
+pub SavedRow is Bytes
+
+// A snapshot from a build that saved the Lab whole. The Lab itself mustn't have a line for Bytes,
+// or it would be saved that way again.
+data WholeLab {
+  on_hand: Map<Name, Entry> = Map(),
+  open_batches: Map<BatchNumber, Batch> = Map(),
+  batch_count: Int = 0,
+  retired: Set<Name> = Set(),
+}
+
+WholeLab is Bytes
+
+pub Lab is state_machine.InRows {
+  fn each_row(self, save: fn(take SavedRow)) {
+    save_rows(@on_hand, @open_batches, @batch_count, @retired, row => save(row))
+  }
+
+  fn restore(edit self, row: SavedRow) {
+    match row {
+      :batch_count(count) => {
+        if not @open_batches.is_empty() { unsound_snapshot() }
+        @batch_count = count
+      }
+      :retired(label) => {
+        if @on_hand.has(label) { unsound_snapshot() }
+        @retired.add(label)
+      }
+      :pending(bottle) | :set_aside(bottle) => {
+        if @on_hand.has(bottle.label) or @retired.has(bottle.label) { unsound_snapshot() }
+        place: Place = if row is :pending(_) { :pending } else { :set_aside }
+        @on_hand[bottle.label] = Entry { bottle, place }
+      }
+      :batch(number, batch) => {
+        if Int(number) > @batch_count or @open_batches.has(number) { unsound_snapshot() }
+        @check_labels_are_new(batch.bottles()) catch _ { unsound_snapshot() }
+        put_all(edit @on_hand, batch.bottles(), :in_batch(number))
+        @open_batches[number] = batch
+      }
+    }
+  }
+
+  fn restore_whole(edit self, saved: [u8]) -> Bool {
+    WholeLab { on_hand, open_batches, batch_count, retired } =
+      bytes.try_decode<WholeLab>(saved) else return false
+    save_rows(on_hand, open_batches, batch_count, retired, row => @restore(row))
+    true
+  }
+}
+
+fn save_rows(
+  on_hand: Map<Name, Entry>,
+  open_batches: Map<BatchNumber, Batch>,
+  batch_count: Int,
+  retired: Set<Name>,
+  save: fn(take SavedRow),
+) {
+  save(:batch_count(batch_count))
+  for label in retired { save(:retired(label)) }
+  for number, batch in open_batches { save(:batch(number, batch)) }
+  for _, entry in on_hand {
+    match entry.place {
+      :pending => save(:pending(entry.bottle))
+      :set_aside => save(:set_aside(entry.bottle))
+      :in_batch(_) => {}
+    }
+  }
+}
+
+fn unsound_snapshot() -> never {
+  panic("a snapshot has the rows that each_row saved, in order")
+}
