@@ -88,7 +88,18 @@ def whatever_is_accepted_is_saved(megabytes, fates):
         assert desk.ask(f"show {number}") == batch
 
 
+def an_old_lab_lists_its_one_batch():
+    with running("listed", 64) as desk:
+        for _ in range(200):
+            run_a_delivery(desk)
+        deliver(desk)
+        number = take_batch(desk)
+        reply = desk.ask("batches")
+        assert [line[:2] for line in reply] == [["batch", number]], reply
+
+
 an_old_lab_is_saved()
+an_old_lab_lists_its_one_batch()
 whatever_is_accepted_is_saved(48, ["run"] * 20)
 whatever_is_accepted_is_saved(48, ["run"] * 9 + ["waiting", "out"])
 whatever_is_accepted_is_saved(64, ["run"] * 18 + ["waiting", "out"])
