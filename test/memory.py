@@ -61,33 +61,6 @@ def an_old_lab_is_saved():
             assert len(deliver(desk)) == DELIVERY
 
 
-def whatever_is_accepted_is_saved(megabytes, fates):
-    """Grows a lab until its memory is full, and restarts it all along the way. Each delivery meets
-    the next of `fates`, and one stays out to show that the lab was read back."""
-    data = tempfile.mkdtemp(dir=".")
-    with running(data, megabytes) as desk:
-        deliver(desk)
-        number = take_batch(desk)
-        batch = desk.ask(f"show {number}")
-
-    is_full = False
-    while not is_full:
-        with running(data, megabytes) as desk:
-            for fate in fates:
-                reply = deliver(desk)
-                is_full = reply == UNAVAILABLE
-                if is_full:
-                    break
-                assert len(reply) == DELIVERY, reply
-                if fate == "out":
-                    take_batch(desk)
-                elif fate == "run":
-                    assert desk.ask(f"done {take_batch(desk)} ana") == []
-
-    with running(data, megabytes) as desk:
-        assert desk.ask(f"show {number}") == batch
-
-
 def an_old_lab_lists_its_one_batch():
     with running("listed", 64) as desk:
         for _ in range(200):
@@ -98,8 +71,61 @@ def an_old_lab_lists_its_one_batch():
         assert [line[:2] for line in reply] == [["batch", number]], reply
 
 
+def a_full_lab_is_saved_and_worked_off(megabytes, fates):
+    """Grows a lab until a delivery is refused, and restarts it all along the way. Each delivery
+    meets the next of `fates`."""
+    data = tempfile.mkdtemp(dir=".")
+    with running(data, megabytes) as desk:
+        assert len(desk.ask(f"receive 1\nsample late {TEST} 2020-01-01T00:00:00Z")) == 1
+        deliver(desk)
+        out = [take_batch(desk)]
+        batch = desk.ask(f"show {out[0]}")
+
+    waiting = 0
+    is_full = False
+    while not is_full:
+        with running(data, megabytes) as desk:
+            for fate in fates:
+                reply = deliver(desk)
+                is_full = reply == UNAVAILABLE
+                if is_full:
+                    check_short_lists(desk, out)
+                    break
+                assert len(reply) == DELIVERY, reply
+                if fate == "waiting":
+                    waiting += 1
+                elif fate == "out":
+                    out.append(take_batch(desk))
+                else:
+                    assert desk.ask(f"done {take_batch(desk)} ana") == []
+
+    with running(data, megabytes) as desk:
+        check_short_lists(desk, out)
+        assert desk.ask(f"show {out[0]}") == batch
+        work_off(desk, out, waiting)
+
+
+def check_short_lists(desk, out):
+    batches = desk.ask("batches")
+    assert [line[:2] for line in batches] == [["batch", number] for number in out], batches
+    lapsed = desk.ask("lapsed")
+    assert lapsed == [["sample", "late", TEST, "lapsed", "2020-01-03T00:00:00Z"]], lapsed
+
+
+def work_off(desk, out, waiting):
+    """Empties the lab, which takes every command but a delivery."""
+    assert len(desk.ask(f"return {out[0]} ana")) == DELIVERY
+    for number in out[1:]:
+        assert desk.ask(f"done {number} ana") == []
+    for _ in range(waiting + 1):
+        assert desk.ask(f"done {take_batch(desk)} ana") == []
+    assert desk.ask("clear late") == []
+    for request in ["pending", "lapsed", "batches"]:
+        assert desk.ask(request) == [], request
+
+
 an_old_lab_is_saved()
 an_old_lab_lists_its_one_batch()
-whatever_is_accepted_is_saved(48, ["run"] * 20)
-whatever_is_accepted_is_saved(48, ["run"] * 9 + ["waiting", "out"])
-whatever_is_accepted_is_saved(64, ["run"] * 18 + ["waiting", "out"])
+a_full_lab_is_saved_and_worked_off(48, ["run"] * 20)
+a_full_lab_is_saved_and_worked_off(48, ["run"] * 9 + ["waiting", "out"])
+a_full_lab_is_saved_and_worked_off(64, ["run"] * 18 + ["waiting", "out"])
