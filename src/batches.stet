@@ -29,6 +29,9 @@ pub type Batch {
 
 pub Batch is Bytes
 
+// What a batch's first line says. A list of these doesn't have to copy the batches' bottles.
+pub data Heading { number: BatchNumber, order: Order, expires: Moment }
+
 pub type Role = blank | sample | duplicate
 pub data Position { role: Role, bottle: Bottle }
 
@@ -95,6 +98,10 @@ pub fn Batch.expires(self) -> Moment {
   var soonest = @blank.expires
   for sample in @samples { soonest = min(soonest, sample.expires) }
   soonest
+}
+
+pub fn Batch.heading(self, number: BatchNumber) -> Heading {
+  Heading { number, order: @order, expires: @expires() }
 }
 
 // Returns the rack's contents in the order that they're run. The duplicate is run last, so it's

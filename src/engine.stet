@@ -3,9 +3,9 @@
 import bytes { Bytes }
 import error
 import server/state_machine
-import ./batches { Batch, BatchNumber, Order }
+import ./batches { Batch, BatchNumber, Heading, Order }
 import ./bottles { Bottle, Name }
-import ./lab { Entry, Lab, Place }
+import ./lab { Entry, Lab, ListSizes, Place }
 import ./refusal { Refusal }
 
 pub type Command =
@@ -23,6 +23,7 @@ pub type Query =
   | lapsed(now: Moment)
   | open_batches
   | show(BatchNumber)
+  | list_sizes(now: Moment)
   | outlook(now: Moment)
 
 pub type Answer =
@@ -31,7 +32,8 @@ pub type Answer =
   | lapsed(List<Bottle>)
   | batch(BatchNumber, Batch)
   | no_batch(BatchNumber)
-  | batches(List<(BatchNumber, Batch)>)
+  | batches(List<Heading>)
+  | list_sizes(ListSizes)
   | outlook(Outlook)
 
 // What the background work needs to know.
@@ -198,7 +200,8 @@ pub proof fn each_bottle_is_listed_once(state: Lab, label: Name, now: Moment) {
     and answer(state, :open_batches) is :batches(out)
     and {
       bottle = state.on_hand[label].bottle
-      places = [pending.has(bottle), lapsed.has(bottle), out.any(pair => pair.1.holds(bottle))]
+      is_out = out.any(heading => state.open_batches.get(heading.number)?.holds(bottle) == true)
+      places = [pending.has(bottle), lapsed.has(bottle), is_out]
       places.count_of(true) == 1
     }
 }
@@ -233,8 +236,14 @@ fn answer(state: Lab, query: Query) -> Answer {
   claim if query is :open_batches {
     result is :batches(list)
       and list.size == state.open_batches.size
-      and (every number, batch in state.open_batches { list.has((number, batch)) })
-      and every pair in list { state.open_batches.get(pair.0) == pair.1 }
+      and (every number, batch in state.open_batches {
+        list.has(Heading { number, order: batch.order, expires: batch.expires() })
+      })
+      and every heading in list {
+        state.open_batches.get(heading.number) is some(batch)
+          and heading.order == batch.order
+          and heading.expires == batch.expires()
+      }
   }
 
   claim if query is :show(number) {
@@ -255,8 +264,9 @@ fn answer(state: Lab, query: Query) -> Answer {
   match query {
     :pending(now) => :bottles(state.pending(now))
     :lapsed(now) => :lapsed(state.lapsed(now))
-    :open_batches => :batches(state.open_batches.map((number, batch) => (number, batch)))
+    :open_batches => :batches(state.open_batches.map((number, batch) => batch.heading(number)))
     :show(number) => :batch(number, state.open_batches.get(number) else return :no_batch(number))
+    :list_sizes(now) => :list_sizes(state.list_sizes(now))
     :outlook(now) =>
       :outlook(Outlook { ready_tests: state.ready_tests(now), has_overdue: state.has_overdue(now) })
   }

@@ -13,6 +13,9 @@ pub type Place = pending | in_batch(BatchNumber) | set_aside
 
 pub data Entry { bottle: Bottle, place: Place }
 
+// How many lines there are in each of the lists that a client can ask for.
+pub data ListSizes { pending: Int, lapsed: Int, batches: Int }
+
 pub type Lab {
   pub readonly on_hand: Map<Name, Entry> = Map(),
   pub readonly open_batches: Map<BatchNumber, Batch> = Map(),
@@ -373,6 +376,14 @@ pub fn Lab.lapsed(self, now: Moment) -> List<Bottle> {
   claim bottles.has_no_label_twice(result)
 
   @on_hand.filter_map((_, entry) => if entry.needs_recollection(now) { entry.bottle } else { none })
+}
+
+pub fn Lab.list_sizes(self, now: Moment) -> ListSizes {
+  ListSizes {
+    pending: @on_hand.count((_, entry) => entry.is_usable(now)),
+    lapsed: @on_hand.count((_, entry) => entry.needs_recollection(now)),
+    batches: @open_batches.size,
+  }
 }
 
 pub fn Lab.has_overdue(self, now: Moment) -> Bool {

@@ -148,6 +148,12 @@ fn Trial.compare(self) {
     == @labels_where(row => row.status is :waiting and row.expires > @hour)
   expect labels_of(@lab.lapsed(now))
     == @labels_where(row => row.status is :waiting and row.expires <= @hour)
+  expect @lab.list_sizes(now) == ListSizes {
+    pending: @lab.pending(now).size,
+    lapsed: @lab.lapsed(now).size,
+    batches: @lab.open_batches.size,
+  }
+
   for number in 1..=@batch_count {
     expect labels_of(@lab.open_batches.get(BatchNumber(number))?.bottles() else [])
       == @labels_where(row => row.status == :out(number))

@@ -23,7 +23,9 @@ claim before engine.execute(command) inside talk.serve_request, upkeep.catch_up 
 }
 
 claim before engine.look_up(query) inside talk.serve_request, upkeep.catch_up {
-  if query is :pending(now) | :lapsed(now) | :outlook(now) { last Clock.now returned now }
+  if query is :pending(now) | :lapsed(now) | :list_sizes(now) | :outlook(now) {
+    last Clock.now returned now
+  }
 }
 
 type HoldingTime = Duration where 0s < it <= 87_600h, "has to be above 0, and ten years at most"

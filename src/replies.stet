@@ -1,7 +1,7 @@
 // Writes what clients are sent: `OK n` and then n lines, or one line of `ERR word explanation`.
 import error
 import time
-import ./batches { Batch, BatchNumber, Position }
+import ./batches { Batch, BatchNumber, Heading, Position }
 import ./bottles { Bottle }
 import ./engine { Answer }
 import ./refusal { Refusal }
@@ -23,10 +23,9 @@ pub fn answered(answer: Answer, now: Moment) -> Text {
     :lapsed(list) => bottles.by_expiry(list).map(bottle => bottle_line(bottle, bottle.expires))
     :batch(number, batch) => batch_lines(number, batch, now)
     :no_batch(number) => return refused(:not_open(number))
-    :batches(list) => list
-      .sorted_by(((number, _)) => Int(number))
-      .map(((number, batch)) => heading(number, batch, now))
-    :outlook(_) => panic("no request asks for the outlook")
+    :batches(list) =>
+      list.sorted_by(heading => Int(heading.number)).map(heading => heading_line(heading, now))
+    :list_sizes(_) | :outlook(_) => panic("no request is answered with that")
   }
 
   var reply = "OK {lines.size}\n"
@@ -59,7 +58,7 @@ pub fn failed(failure: error.Error) -> Str {
 }
 
 fn batch_lines(number: BatchNumber, batch: Batch, now: Moment) -> List<Text> {
-  var lines: List<Text> = [heading(number, batch, now)]
+  var lines: List<Text> = [heading_line(batch.heading(number), now)]
   for index, Position { role, bottle } in batch.positions() {
     lines.push("{index + 1} {role.name} {bottle.label} {deadline(bottle.expires, now)}")
   }
@@ -67,8 +66,9 @@ fn batch_lines(number: BatchNumber, batch: Batch, now: Moment) -> List<Text> {
   lines
 }
 
-fn heading(number: BatchNumber, batch: Batch, now: Moment) -> Text {
-  "batch {Int(number)} {batch.order.test} {batch.order.analyst} {deadline(batch.expires(), now)}"
+fn heading_line(heading: Heading, now: Moment) -> Text {
+  Heading { number, order, expires } = heading
+  "batch {Int(number)} {order.test} {order.analyst} {deadline(expires, now)}"
 }
 
 fn bottle_line(bottle: Bottle, now: Moment) -> Text {

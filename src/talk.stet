@@ -5,13 +5,14 @@ import server/listener
 import ./bottles { Bottle }
 import ./engine
 import ./intake { Arrival, HoldingTimes }
+import ./lab { ListSizes }
 import ./lobby
 import ./refusal { Refusal }
 import ./replies
 import ./requests { DeliverySize, max_line_size }
 
-// Roughly what it takes to list every bottle in a full lab.
-const listing_memory = 32 << 20
+// Roughly the bytes that it takes to make one line of a list, with the longest names.
+const memory_per_line = 900
 
 pub const options: listener.Options = listener.Options {
   request_read_timeout: 30s,
@@ -62,8 +63,6 @@ fn serve_request(edit connection: listener.Connection, holding_times: HoldingTim
 
   line = connection.read_line(max_line_size)
   request = requests.parse(line) else fail BadInput { reply: replies.bad_request }
-  if request is :open_batches | :pending | :lapsed { connection.reserve_memory(listing_memory) }
-
   answer = match request {
     :receive(size) => {
       arrivals = read_arrivals(edit connection, size)
@@ -77,13 +76,28 @@ fn serve_request(edit connection: listener.Connection, holding_times: HoldingTim
     :finish_batch(number, analyst) => engine.execute(:finish_batch(number, analyst))
     :return_batch(number, analyst) => engine.execute(:return_batch(number, analyst))
     :show(number) => engine.look_up(:show(number))
-    :open_batches => engine.look_up(:open_batches)
-    :pending => engine.look_up(:pending(Clock.now()))
-    :lapsed => engine.look_up(:lapsed(Clock.now()))
+    :open_batches => {
+      connection.reserve_memory(list_sizes().batches * memory_per_line)
+      engine.look_up(:open_batches)
+    }
+    :pending => {
+      connection.reserve_memory(list_sizes().pending * memory_per_line)
+      engine.look_up(:pending(Clock.now()))
+    }
+    :lapsed => {
+      connection.reserve_memory(list_sizes().lapsed * memory_per_line)
+      engine.look_up(:lapsed(Clock.now()))
+    }
     :clear(label) => engine.execute(:clear(label, Clock.now()))
   }
 
   replies.answered(answer, Clock.now())
+}
+
+fn list_sizes() -> ListSizes {
+  :list_sizes(sizes) =
+    engine.look_up(:list_sizes(Clock.now())) else panic("that query has one answer")
+  sizes
 }
 
 fn read_arrivals(edit connection: listener.Connection, size: DeliverySize) -> List<Arrival> {
