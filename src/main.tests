@@ -99,6 +99,16 @@ test "a silent connection is closed after a minute" {
   })
 }
 
+test "a delivery that takes over 30 s to arrive is cut off, and enters nothing" {
+  with_server(() => {
+    expect not write_bytes("typist", "receive 3\n", 14s).is_closed()
+    expect not write_bytes("typist", "blank B1 ecoli 2027-03-01T08:00:00Z\n", 14s).is_closed()
+    reply = write_bytes("typist", "blank B2 ecoli 2027-03-01T08:00:00Z\n", 4s)
+    expect reply.is_closed() and reply.bytes() == ""
+    expect send("desk", "pending") == ["OK 0"]
+  })
+}
+
 test "labels and names are case-sensitive" {
   with_server(() => {
     deliver(["sample E1 ecoli 08:00", "sample e1 ecoli 08:00", "blank B1 ecoli 08:00"])
