@@ -28,9 +28,11 @@ class Client:
         return self.hear()
 
 
-def start_server(data="data", **popen_options):
+def start_server(data="data", megabytes=256, log=None):
+    """README.md says that 256 MB is enough. STET_MEMORY stands in for a machine of that size."""
     options = ["--listen", f"127.0.0.1:{PORT}", "--data", data, "--test", f"{TEST}=48h"]
     command = [os.environ["PROGRAM"], *options]
-    process = subprocess.Popen(command, stdout=subprocess.PIPE, **popen_options)
+    environment = {**os.environ, "STET_MEMORY": f"{megabytes}M"}
+    process = subprocess.Popen(command, env=environment, stdout=subprocess.PIPE, stderr=log)
     assert process.stdout.readline().startswith(b"listening")
     return process

@@ -1,9 +1,7 @@
 #!/usr/bin/env python3
-# Runs the built server under small limits on its memory, which a scene doesn't have. STET_MEMORY
-# stands in for the size of a machine or a container.
+# Runs the built server under small limits on its memory, which a scene doesn't have.
 import contextlib
 import itertools
-import os
 import tempfile
 import time
 
@@ -20,7 +18,7 @@ labels = (f"{n:064}" for n in itertools.count())
 def running(data, megabytes):
     """Yields a client of a server that has to keep running, and then to save and stop."""
     with open("log", "w") as log:
-        server = start_server(data, env={**os.environ, "STET_MEMORY": f"{megabytes}M"}, stderr=log)
+        server = start_server(data, megabytes, log)
     try:
         yield Client()
         server.terminate()
