@@ -199,6 +199,7 @@ test "a snapshot is read back, whether it's in rows or whole" {
   saved = codec.from_base64(whole_snapshot.join("")) else panic("that's valid base64")
   var loaded = Lab.new()
   expect not loaded.restore_whole(saved[..saved.size - 1])
+  expect not loaded.restore_whole(saved.replace("L0003", "L0005"))  // both retired and on hand
   expect loaded.restore_whole(saved)
   expect loaded == trial.lab
 }

@@ -16,18 +16,40 @@ pub SavedRow is Bytes
 
 // A snapshot from a build that saved the Lab whole. The Lab itself mustn't have a line for Bytes,
 // or it would be saved that way again.
-data WholeLab {
+type WholeLab {
   on_hand: Map<Name, Entry> = Map(),
   open_batches: Map<BatchNumber, Batch> = Map(),
   batch_count: Int = 0,
   retired: Set<Name> = Set(),
 }
+  // These were the Lab's rules. A snapshot that breaks one can't be read.
+  claim every label, entry in @on_hand { entry.bottle.label == label and not @retired.has(label) }
+  claim every number, _ in @open_batches { Int(number) <= @batch_count }
+  claim every number, batch in @open_batches {
+    is_in_batch(@on_hand, batch.blank, number)
+      and every sample in batch.samples { is_in_batch(@on_hand, sample, number) }
+  }
+  claim every _, entry in @on_hand {
+    if entry.place is :in_batch(number) {
+      @open_batches.get(number) is some(batch)
+        and (batch.blank == entry.bottle or batch.samples.has(entry.bottle))
+    }
+  }
 
 WholeLab is Bytes
 
 pub Lab is state_machine.InRows {
   fn each_row(self, save: fn(take SavedRow)) {
-    save_rows(@on_hand, @open_batches, @batch_count, @retired, row => save(row))
+    save(:batch_count(@batch_count))
+    for label in @retired { save(:retired(label)) }
+    for number, batch in @open_batches { save(:batch(number, batch)) }
+    for _, entry in @on_hand {
+      match entry.place {
+        :pending => save(:pending(entry.bottle))
+        :set_aside => save(:set_aside(entry.bottle))
+        :in_batch(_) => {}
+      }
+    }
   }
 
   fn restore(edit self, row: SavedRow) {
@@ -57,27 +79,8 @@ pub Lab is state_machine.InRows {
   fn restore_whole(edit self, saved: [u8]) -> Bool {
     WholeLab { on_hand, open_batches, batch_count, retired } =
       bytes.try_decode<WholeLab>(saved) else return false
-    save_rows(on_hand, open_batches, batch_count, retired, row => @restore(row))
+    self = Lab { on_hand, open_batches, batch_count, retired }
     true
-  }
-}
-
-fn save_rows(
-  on_hand: Map<Name, Entry>,
-  open_batches: Map<BatchNumber, Batch>,
-  batch_count: Int,
-  retired: Set<Name>,
-  save: fn(take SavedRow),
-) {
-  save(:batch_count(batch_count))
-  for label in retired { save(:retired(label)) }
-  for number, batch in open_batches { save(:batch(number, batch)) }
-  for _, entry in on_hand {
-    match entry.place {
-      :pending => save(:pending(entry.bottle))
-      :set_aside => save(:set_aside(entry.bottle))
-      :in_batch(_) => {}
-    }
   }
 }
 
