@@ -16,7 +16,8 @@ pub type Batch {
   pub readonly order: Order,
   pub readonly formed: Moment,
   pub readonly blank: Bottle,
-  pub readonly samples: List<Bottle>,
+  pub readonly samples: List<Bottle>,  // as the rack was loaded, including any that were skipped
+  pub readonly started: Moment? = none,
 }
   claim 1 <= @samples.size <= @order.rack - 2
   claim @blank.kind is :blank and @blank.test == @order.test and @formed < @blank.expires
@@ -27,12 +28,17 @@ pub type Batch {
   // The order is strict, so no sample is there twice.
   claim every at in 1..@samples.size { goes_before(@samples[at - 1], @samples[at]) }
 
+  // It only starts in time for its blank, and for the sample that's duplicated.
+  claim if @started is some(started) {
+    started < @blank.expires and started < @samples[@samples.size - 1].expires
+  }
+
 pub Batch is Bytes
 
 // What a batch's first line says. A list of these doesn't have to copy the batches' bottles.
-pub data Heading { number: BatchNumber, order: Order, expires: Moment }
+pub data Heading { number: BatchNumber, order: Order, expires: Moment, started: Moment? }
 
-pub type Role = blank | sample | duplicate
+pub type Role = blank | sample | skip | duplicate
 pub data Position { role: Role, bottle: Bottle }
 
 pub spec fn fits(bottle: Bottle, kind: Kind, test: Name, now: Moment) -> Bool {
@@ -50,6 +56,7 @@ pub fn form(order: Order, pending: [Bottle], now: Moment) -> Batch? {
   claim if result is some(batch) {
     batch.order == order
       and batch.formed == now
+      and batch.started is none
       and pending.has(batch.blank)
       and every sample in batch.samples { pending.has(sample) }
   }
@@ -86,9 +93,48 @@ pub fn form(order: Order, pending: [Bottle], now: Moment) -> Batch? {
   }
 }
 
-pub spec fn Batch.holds(self, bottle: Bottle) -> Bool { @blank == bottle or @samples.has(bottle) }
+pub spec fn Batch.can_start(self, now: Moment) -> Bool {
+  @started is none and now < @blank.expires and any sample in @samples { now < sample.expires }
+}
 
+// Returns the batch as it is once it has started. Returns none if it has already, or if its blank
+// or all of its samples have lapsed.
+pub fn Batch.started_at(self, now: Moment) -> Batch? {
+  claim (result is not none) == @can_start(now)
+  claim if result is some(batch) { batch.is_start_of(self, now) }
+
+  if @started is not none or @blank.has_lapsed(now) or @duplicated().has_lapsed(now) { return none }
+  Batch { ..self, started: now }
+}
+
+pub spec fn Batch.is_start_of(self, loaded: Batch, now: Moment) -> Bool {
+  @started == now
+    and @order == loaded.order
+    and @formed == loaded.formed
+    and @blank == loaded.blank
+    and @samples == loaded.samples
+}
+
+// A sample that had lapsed by the start has left the batch, though it keeps its position.
+pub fn Batch.skips(self, bottle: Bottle) -> Bool {
+  claim result == (@started is some(started) and bottle.expires <= started)
+
+  @started is some(started) and bottle.has_lapsed(started)
+}
+
+pub spec fn Batch.holds(self, bottle: Bottle) -> Bool {
+  (@blank == bottle or @samples.has(bottle)) and not @skips(bottle)
+}
+
+// Returns the bottles that were loaded, including any that were skipped.
 pub fn Batch.bottles(self) -> List<Bottle> { @samples + [@blank] }
+
+// The duplicate is run last, so it's drawn from the sample that has the most time left.
+fn Batch.duplicated(self) -> read Bottle {
+  claim @samples.has(result) and every sample in @samples { sample.expires <= result.expires }
+
+  @samples[@samples.size - 1]
+}
 
 // Returns when the first of its bottles lapses.
 pub fn Batch.expires(self) -> Moment {
@@ -101,11 +147,10 @@ pub fn Batch.expires(self) -> Moment {
 }
 
 pub fn Batch.heading(self, number: BatchNumber) -> Heading {
-  Heading { number, order: @order, expires: @expires() }
+  Heading { number, order: @order, expires: @expires(), started: @started }
 }
 
-// Returns the rack's contents in the order that they're run. The duplicate is run last, so it's
-// drawn from the sample that has the most time left.
+// Returns the rack's contents in the order that they're run.
 pub fn Batch.positions(self) -> List<Position> {
   claim result.size <= @order.rack
   claim any position in result { position.role is :blank and position.bottle.kind is :blank }
@@ -113,13 +158,19 @@ pub fn Batch.positions(self) -> List<Position> {
     position.role is :duplicate and @samples.has(position.bottle)
   }
 
-  claim every sample in @samples { result.has(Position { role: :sample, bottle: sample }) }
+  claim every sample in @samples {
+    result.has(Position { role: if @skips(sample) { :skip } else { :sample }, bottle: sample })
+  }
+
   claim every position in result { position.bottle == @blank or @samples.has(position.bottle) }
 
   // The blank is first, then each sample has one position, and the duplicate is last.
   claim result.size == @samples.size + 2
   claim result[0] == Position { role: :blank, bottle: @blank }
-  claim every at, bottle in @samples { result[at + 1] == Position { role: :sample, bottle } }
+  claim every at, bottle in @samples {
+    result[at + 1] == Position { role: if @skips(bottle) { :skip } else { :sample }, bottle }
+  }
+
   claim result[result.size - 1].role is :duplicate
   claim every sample in @samples { sample.expires <= result[result.size - 1].bottle.expires }
 
@@ -134,8 +185,18 @@ pub fn Batch.positions(self) -> List<Position> {
     }
   }
 
+  // Nothing that's run was started late, and the duplicate is of a sample that's run.
+  claim if @started is some(started) {
+    every position in result { position.role is :skip or started < position.bottle.expires }
+  }
+
+  claim result.has(Position { role: :sample, bottle: result[result.size - 1].bottle })
+
   var positions: List<Position> = [Position { role: :blank, bottle: @blank }]
-  positions.append(@samples.map(bottle => Position { role: :sample, bottle }))
-  positions.push(Position { role: :duplicate, bottle: @samples[@samples.size - 1] })
+  positions.append(@samples.map(bottle => {
+    Position { role: if @skips(bottle) { :skip } else { :sample }, bottle }
+  }))
+
+  positions.push(Position { role: :duplicate, bottle: @duplicated() })
   positions
 }

@@ -4,11 +4,17 @@ fn bottle(kind: Kind, label: Name, expires: Int, test: Name = "ecoli") -> Bottle
   Bottle { label, kind, test, expires: hour(expires) }
 }
 
-// Describes the batch that's formed at hour 10.
-fn layout(rack: RackSize, pending: [Bottle]) -> Text {
-  batch = form(Order { test: "ecoli", rack, analyst: "ana" }, pending, hour(10)) else return "none"
-  batch.positions().map(position => "{position.role.name} {position.bottle.label}").join(", ")
+fn formed(rack: RackSize, pending: [Bottle]) -> Batch? {
+  form(Order { test: "ecoli", rack, analyst: "ana" }, pending, hour(10))
 }
+
+fn describe(batch: Batch?) -> Text {
+  positions = batch?.positions() else return "none"
+  positions.map(position => "{position.role.name} {position.bottle.label}").join(", ")
+}
+
+// Describes the batch that's formed at hour 10.
+fn layout(rack: RackSize, pending: [Bottle]) -> Text { describe(formed(rack, pending)) }
 
 test "the rack is filled with the bottles that expire soonest" {
   pending = [
@@ -36,4 +42,24 @@ test "a batch needs a sample and a blank that fit the test and haven't lapsed" {
   expect layout(8, [bottle(:blank, "B", 11), bottle(:sample, "S", 10)]) == "none"
   expect layout(8, [bottle(:blank, "B", 11, test: "nitrate"), bottle(:sample, "S", 11)]) == "none"
   expect layout(8, [bottle(:blank, "B", 11), bottle(:sample, "S", 11, test: "nitrate")]) == "none"
+}
+
+fn loaded_rack(blank_expires: Int) -> Batch {
+  samples = [bottle(:sample, "S1", 11), bottle(:sample, "S2", 12), bottle(:sample, "S3", 12)]
+  formed(8, samples + [bottle(:blank, "B", blank_expires)]) else panic("those make a batch")
+}
+
+test "a sample is skipped from the very moment that it lapses, and nothing moves" {
+  batch = loaded_rack(blank_expires: 13)
+  expect describe(batch.started_at(hour(11) - 1us))
+    == "blank B, sample S1, sample S2, sample S3, duplicate S3"
+  expect describe(batch.started_at(each(hour(11), hour(12) - 1us)))
+    == "blank B, skip S1, sample S2, sample S3, duplicate S3"
+}
+
+test "a batch starts once, and only with its blank and a sample" {
+  expect loaded_rack(blank_expires: 13).started_at(hour(12)) is none
+  expect loaded_rack(blank_expires: 11).started_at(hour(11)) is none
+  expect loaded_rack(blank_expires: 11).started_at(hour(11) - 1us) is some(batch)
+    and batch.started_at(hour(10)) is none
 }

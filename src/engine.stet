@@ -237,12 +237,18 @@ fn answer(state: Lab, query: Query) -> Answer {
     result is :batches(list)
       and list.size == state.open_batches.size
       and (every number, batch in state.open_batches {
-        list.has(Heading { number, order: batch.order, expires: batch.expires() })
+        list.has(Heading {
+          number,
+          order: batch.order,
+          expires: batch.expires(),
+          started: batch.started,
+        })
       })
       and every heading in list {
         state.open_batches.get(heading.number) is some(batch)
           and heading.order == batch.order
           and heading.expires == batch.expires()
+          and heading.started == batch.started
       }
   }
 

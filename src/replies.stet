@@ -60,15 +60,23 @@ pub fn failed(failure: error.Error) -> Str {
 fn batch_lines(number: BatchNumber, batch: Batch, now: Moment) -> List<Text> {
   var lines: List<Text> = [heading_line(batch.heading(number), now)]
   for index, Position { role, bottle } in batch.positions() {
-    lines.push("{index + 1} {role.name} {bottle.label} {deadline(bottle.expires, now)}")
+    // A holding time stops at the start, so a started batch reads the same for good.
+    as_of = batch.started else now
+    lines.push("{index + 1} {role.name} {bottle.label} {deadline(bottle.expires, as_of)}")
   }
 
   lines
 }
 
 fn heading_line(heading: Heading, now: Moment) -> Text {
-  Heading { number, order, expires } = heading
-  "batch {Int(number)} {order.test} {order.analyst} {deadline(expires, now)}"
+  Heading { number, order, expires, started } = heading
+  state = if started is some(at) {
+    "started {time.Timestamp.of(at)}"
+  } else {
+    deadline(expires, now)
+  }
+
+  "batch {Int(number)} {order.test} {order.analyst} {state}"
 }
 
 fn bottle_line(bottle: Bottle, now: Moment) -> Text {
