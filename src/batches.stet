@@ -129,6 +129,10 @@ pub spec fn Batch.holds(self, bottle: Bottle) -> Bool {
 // Returns the bottles that were loaded, including any that were skipped.
 pub fn Batch.bottles(self) -> List<Bottle> { @samples + [@blank] }
 
+pub fn Batch.held(self) -> List<Bottle> { @bottles().filter(bottle => not @skips(bottle)) }
+
+pub fn Batch.skipped(self) -> List<Bottle> { @samples.filter(sample => @skips(sample)) }
+
 // The duplicate is run last, so it's drawn from the sample that has the most time left.
 fn Batch.duplicated(self) -> read Bottle {
   claim @samples.has(result) and every sample in @samples { sample.expires <= result.expires }

@@ -11,6 +11,7 @@ import ./refusal { Refusal }
 pub type Command =
   | receive(List<Bottle>)
   | dispatch(Order, now: Moment)
+  | start_batch(BatchNumber, analyst: Name, now: Moment)
   | finish_batch(BatchNumber, analyst: Name)
   | return_batch(BatchNumber, analyst: Name)
   | set_aside_lapsed(now: Moment)
@@ -31,6 +32,7 @@ pub type Answer =
   | bottles(List<Bottle>)
   | lapsed(List<Bottle>)
   | batch(BatchNumber, Batch)
+  | started(BatchNumber, Batch)
   | no_batch(BatchNumber)
   | batches(List<Heading>)
   | list_sizes(ListSizes)
@@ -69,8 +71,9 @@ spec fn is_allowed(state: Lab, command: Command) -> Bool {
   match command {
     :receive(delivery) => state.can_receive(delivery)
     :dispatch(order, now) => state.can_form_batch(order.test, now)
-    :finish_batch(number, analyst) | :return_batch(number, analyst) =>
-      state.open_batches.get(number)?.order.analyst == analyst
+    :start_batch(number, analyst, now) => state.can_start(number, analyst, now)
+    :finish_batch(number, analyst) => state.open_batches.get(number)?.order.analyst == analyst
+    :return_batch(number, analyst) => state.is_unstarted(number, analyst)
     :set_aside_lapsed(_) => true
     :clear(label, now) => state.on_hand.get(label) is some(entry) and lab.is_reported(entry, now)
   }
@@ -81,7 +84,12 @@ spec fn place_after(entry: Entry, command: Command, given: Answer) -> Place? {
   Entry { bottle, place } = entry
   match command {
     :dispatch(_, _) if given is :batch(number, batch) and batch.holds(bottle) => :in_batch(number)
-    :finish_batch(number, _) if place == :in_batch(number) => none
+    :start_batch(number, _, now) if place == :in_batch(number) => if bottle.expires <= now {
+      :set_aside
+    } else {
+      :started(number)
+    }
+    :finish_batch(number, _) if place == :in_batch(number) or place == :started(number) => none
     :return_batch(number, _) if place == :in_batch(number) => :pending
     :set_aside_lapsed(now) if place is :pending and bottle.expires <= now => :set_aside
     :clear(label, _) if label == bottle.label => none
@@ -128,12 +136,26 @@ fn apply(edit state: Lab, command: Command) -> Answer {
   claim if succeeds and command is :dispatch(order, now) and result is :batch(number, batch) {
     batch.order == order
       and batch.formed == now
+      and batch.started is none
       and state.open_batches.get(number) == batch
       and not (old state).open_batches.has(number)
   }
 
+  // A start is answered with the batch on record, which has only gained its start time.
+  claim if succeeds {
+    (result is :started(_, _)) == (command is :start_batch(_, _, _))
+  }
+
+  claim if succeeds and command is :start_batch(number, _, now) {
+    (old state).open_batches.get(number) is some(loaded)
+      and state.open_batches.get(number) is some(batch)
+      and batch.is_start_of(loaded, now)
+      and result == :started(number, batch)
+  }
+
   claim every number, batch in state.open_batches {
-    (old state).open_batches.get(number) == batch or (succeeds and result == :batch(number, batch))
+    (old state).open_batches.get(number) == batch
+      or (succeeds and (result == :batch(number, batch) or result == :started(number, batch)))
   }
 
   claim if succeeds and command is :return_batch(number, _) {
@@ -176,6 +198,7 @@ fn apply(edit state: Lab, command: Command) -> Answer {
       (number, batch) = state.dispatch(order, now)
       :batch(number, batch)
     }
+    :start_batch(number, analyst, now) => :started(number, state.start_batch(number, analyst, now))
     :finish_batch(number, analyst) => {
       state.finish_batch(number, analyst)
       :done

@@ -9,7 +9,8 @@ import ./refusal { Refusal }
 const max_on_hand = 50_000
 const max_labels = 1_000_000
 
-pub type Place = pending | in_batch(BatchNumber) | set_aside
+// A bottle is `in_batch` until its batch starts.
+pub type Place = pending | in_batch(BatchNumber) | started(BatchNumber) | set_aside
 
 pub data Entry { bottle: Bottle, place: Place }
 
@@ -29,13 +30,15 @@ pub type Lab {
   // A batch holds exactly the bottles whose place it is. A bottle has one place, so no two batches
   // share one.
   claim every number, batch in @open_batches {
-    is_in_batch(@on_hand, batch.blank, number)
-      and every sample in batch.samples { is_in_batch(@on_hand, sample, number) }
+    is_at(@on_hand, batch.blank, place_in(number, batch)) and every sample in batch.samples {
+      batch.skips(sample) or is_at(@on_hand, sample, place_in(number, batch))
+    }
   }
   claim every _, entry in @on_hand {
-    if entry.place is :in_batch(number) {
+    if entry.place is :in_batch(number) | :started(number) {
       @open_batches.get(number) is some(batch)
-        and (batch.blank == entry.bottle or batch.samples.has(entry.bottle))
+        and entry.place == place_in(number, batch)
+        and batch.holds(entry.bottle)
     }
   }
 
@@ -55,10 +58,19 @@ pub type Lab {
     @retired == (old self).retired
   }
 
-  // Only a return takes a bottle out of its batch and leaves it on hand.
-  claim every method except [return_batch, restore, restore_whole] {
+  // Only a start or a return moves a bottle that's in a batch and leaves it on hand.
+  claim every method except [start_batch, return_batch, restore, restore_whole] {
     every label, entry in (old self).on_hand {
       if entry.place is not :pending { @on_hand.get(label) == entry or @retired.has(label) }
+    }
+  }
+
+  // Nothing does once it has started or been set aside.
+  claim every method except [restore, restore_whole] {
+    every label, entry in (old self).on_hand {
+      if entry.place is :started(_) | :set_aside {
+        @on_hand.get(label) == entry or @retired.has(label)
+      }
     }
   }
 
@@ -67,18 +79,19 @@ pub type Lab {
     every label, _ in @on_hand { (old self).on_hand.has(label) }
   }
 
-  // Only `set_aside_lapsed` sets a bottle aside, and only `dispatch` puts one in a batch.
-  claim every method except [set_aside_lapsed, restore, restore_whole] {
+  // Only `set_aside_lapsed` and a start set a bottle aside, and only `dispatch` puts one in a
+  // batch.
+  claim every method except [set_aside_lapsed, start_batch, restore, restore_whole] {
     every label, entry in @on_hand {
       if entry.place is :set_aside { (old self).on_hand.get(label) == entry }
     }
   }
-  claim every method except [dispatch, restore, restore_whole] {
+  claim every method except [dispatch, start_batch, restore, restore_whole] {
     every number, batch in @open_batches { (old self).open_batches.get(number) == batch }
   }
 
-  // A batch stays out, as it was formed, until it's finished or returned.
-  claim every method except [finish_batch, return_batch, restore, restore_whole] {
+  // A batch stays out, as it was formed, until it's started, finished or returned.
+  claim every method except [start_batch, finish_batch, return_batch, restore, restore_whole] {
     every number, batch in (old self).open_batches { @open_batches.get(number) == batch }
   }
 
@@ -89,16 +102,18 @@ pub type Lab {
     }
   }
 
-fn is_in_batch(on_hand: Map<Name, Entry>, bottle: Bottle, number: BatchNumber) -> Bool {
-  on_hand.get(bottle.label) is some(entry)
-    and entry.bottle == bottle
-    and entry.place == :in_batch(number)
+spec fn is_at(on_hand: Map<Name, Entry>, bottle: Bottle, place: Place) -> Bool {
+  on_hand.get(bottle.label) is some(entry) and entry.bottle == bottle and entry.place == place
+}
+
+fn place_in(number: BatchNumber, batch: Batch) -> Place {
+  if batch.started is none { :in_batch(number) } else { :started(number) }
 }
 
 pub proof fn no_bottle_is_in_two_batches(lab: Lab, first: BatchNumber, second: BatchNumber) {
   require first != second, lab.open_batches.has(first), lab.open_batches.has(second)
-  claim every one in lab.open_batches[first].bottles() {
-    every other in lab.open_batches[second].bottles() { one.label != other.label }
+  claim every one in lab.open_batches[first].held() {
+    every other in lab.open_batches[second].held() { one.label != other.label }
   }
 }
 
@@ -113,6 +128,18 @@ pub spec fn is_reported(entry: Entry, now: Moment) -> Bool {
 pub spec fn Lab.can_form_batch(self, test: Name, now: Moment) -> Bool {
   @on_hand.any((_, entry) => is_waiting(entry, :sample, test, now))
     and @on_hand.any((_, entry) => is_waiting(entry, :blank, test, now))
+}
+
+pub spec fn Lab.is_unstarted(self, number: BatchNumber, analyst: Name) -> Bool {
+  @open_batches.get(number) is some(batch)
+    and batch.order.analyst == analyst
+    and batch.started is none
+}
+
+pub spec fn Lab.can_start(self, number: BatchNumber, analyst: Name, now: Moment) -> Bool {
+  @open_batches.get(number) is some(batch)
+    and batch.order.analyst == analyst
+    and batch.can_start(now)
 }
 
 // The limits are README.md's, and are written out so that they check the constants.
@@ -238,15 +265,52 @@ pub fn Lab.dispatch(edit self, order: Order, now: Moment) -> (BatchNumber, Batch
 
 fn out_of_batch_numbers() -> never { panic("no lab forms 2^63 batches") }
 
+// Records that a batch's run has begun, and sets aside the samples that lapsed before it.
+pub fn Lab.start_batch(edit self, number: BatchNumber, analyst: Name, now: Moment) -> Batch {
+  claim if fails { identical(self, old self) }
+  claim succeeds == (old self).can_start(number, analyst, now)
+  claim if succeeds {
+    (old @open_batches).get(number) is some(loaded)
+      and result.is_start_of(loaded, now)
+      and @open_batches.get(number) == result
+  }
+
+  claim every other: BatchNumber {
+    other == number or @open_batches.get(other) == (old @open_batches).get(other)
+  }
+
+  claim if succeeds {
+    every label, entry in old @on_hand {
+      @on_hand.get(label)?.place
+        == if entry.place != :in_batch(number) {
+          entry.place
+        } else if entry.bottle.expires <= now {
+          :set_aside
+        } else {
+          :started(number)
+        }
+    }
+  }
+
+  batch = @unstarted_batch_held_by(number, analyst).started_at(now)
+    else fail Refusal.too_late_to_start(number)
+  put_all(edit @on_hand, batch.skipped(), :set_aside)
+  put_all(edit @on_hand, batch.held(), :started(number))
+  @open_batches[number] = batch
+  batch
+}
+
 // Records that a batch was run. Its bottles are gone for good.
 pub fn Lab.finish_batch(edit self, number: BatchNumber, analyst: Name) {
   claim if fails { identical(self, old self) }
   claim succeeds == ((old @open_batches).get(number)?.order.analyst == analyst)
   claim if succeeds {
-    every label, entry in old @on_hand { @retired.has(label) == (entry.place == :in_batch(number)) }
+    every label, entry in old @on_hand {
+      @retired.has(label) == (entry.place == :in_batch(number) or entry.place == :started(number))
+    }
   }
 
-  finished = @batch_held_by(number, analyst).bottles()
+  finished = @batch_held_by(number, analyst).held()
   for at, bottle in finished {
     invariant every label: Name {
       if finished[..at].any(earlier => earlier.label == label) {
@@ -267,7 +331,7 @@ pub fn Lab.finish_batch(edit self, number: BatchNumber, analyst: Name) {
 // Puts the bottles of an unrun batch back in the queue, and returns them.
 pub fn Lab.return_batch(edit self, number: BatchNumber, analyst: Name) -> List<Bottle> {
   claim if fails { identical(self, old self) }
-  claim succeeds == ((old @open_batches).get(number)?.order.analyst == analyst)
+  claim succeeds == (old self).is_unstarted(number, analyst)
   claim if succeeds {
     every label, entry in old @on_hand {
       @on_hand.get(label)?.place
@@ -280,7 +344,7 @@ pub fn Lab.return_batch(edit self, number: BatchNumber, analyst: Name) -> List<B
     (old @open_batches).get(number) is some(batch) and result == batch.samples + [batch.blank]
   }
 
-  returned = @batch_held_by(number, analyst).bottles()
+  returned = @unstarted_batch_held_by(number, analyst).bottles()
   put_all(edit @on_hand, returned, :pending)
   @open_batches.swap_remove(number)
   returned
@@ -290,6 +354,12 @@ pub fn Lab.return_batch(edit self, number: BatchNumber, analyst: Name) -> List<B
 fn Lab.batch_held_by(self, number: BatchNumber, analyst: Name) -> read Batch {
   batch = @open_batches.get(number) else fail Refusal.not_open(number)
   if batch.order.analyst != analyst { fail Refusal.not_yours(number) }
+  batch
+}
+
+fn Lab.unstarted_batch_held_by(self, number: BatchNumber, analyst: Name) -> read Batch {
+  batch = @batch_held_by(number, analyst)
+  if batch.started is not none { fail Refusal.already_started(number) }
   batch
 }
 

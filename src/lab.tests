@@ -13,6 +13,7 @@ type Step =
   | receive_pair(Test, sample_left: Hours, blank_left: Hours)
   | receive_again(Pick)
   | dispatch(Test, Rack)
+  | begin(Pick)
   | finish(Pick)
   | give_back(Pick)
   | clear(Pick)
@@ -20,7 +21,7 @@ type Step =
   | set_aside
   | restart
 
-type Status = waiting | out(batch: Int) | gone
+type Status = waiting | out(batch: Int) | running(batch: Int) | gone
 data Row { label: Text, kind: Kind, test: Test, expires: Int, status: Status = :waiting }
 
 type Trial { lab: Lab = Lab.new(), rows: List<Row> = [], batch_count: Int = 0, hour: Int = 0 }
@@ -74,14 +75,52 @@ fn Trial.dispatch(edit self, test: Test, rack: Rack) {
     == labels + [labels[labels.size - 1]]
 }
 
-// Moves the rows of a batch to `status`, and returns whether the batch was out.
-fn Trial.close_in_model(edit self, batch: Int, status: Status) -> Bool {
-  was_out = @rows.any(row => row.status == :out(batch))
+// Moves the rows that have one status to another, and returns whether there were any.
+fn Trial.move_rows(edit self, from: Status, to: Status) -> Bool {
+  has_any = @rows.any(row => row.status == from)
   for edit row in @rows {
-    if row.status == :out(batch) { row.status = status }
+    if row.status == from { row.status = to }
   }
 
-  was_out
+  has_any
+}
+
+fn Trial.begin(edit self, batch: Int) {
+  number = BatchNumber(batch)
+  now = moment(@hour)
+  rack = @rows.filter(row => row.status == :out(batch))
+  if @rows.any(row => row.status == :running(batch)) {
+    expect @lab.start_batch(number, "ana", now) fails :already_started(_)
+  } else if rack.is_empty() {
+    expect @lab.start_batch(number, "ana", now) fails :not_open(_)
+  } else if Kind.all.any(kind => rack.all(row => row.kind != kind or row.expires <= @hour)) {
+    expect @lab.start_batch(number, "ana", now) fails :too_late_to_start(_)
+  } else {
+    expect @lab.start_batch(number, "ana", now).started == now
+    for edit row in @rows {
+      if rack.has(row) {
+        row.status = if row.expires > @hour { :running(batch) } else { :waiting }
+      }
+    }
+  }
+}
+
+fn Trial.finish(edit self, batch: Int) {
+  if @move_rows(:out(batch), :gone) or @move_rows(:running(batch), :gone) {
+    @lab.finish_batch(BatchNumber(batch), "ana")
+  } else {
+    expect @lab.finish_batch(BatchNumber(batch), "ana") fails :not_open(_)
+  }
+}
+
+fn Trial.give_back(edit self, batch: Int) {
+  if @move_rows(:out(batch), :waiting) {
+    _ = @lab.return_batch(BatchNumber(batch), "ana")
+  } else if @rows.any(row => row.status == :running(batch)) {
+    expect @lab.return_batch(BatchNumber(batch), "ana") fails :already_started(_)
+  } else {
+    expect @lab.return_batch(BatchNumber(batch), "ana") fails :not_open(_)
+  }
 }
 
 fn Trial.clear(edit self, index: Int) {
@@ -105,16 +144,9 @@ fn Trial.run(edit self, step: Step) {
       expect @lab.receive([row.bottle()]) fails :label_in_use(_)
     }
     :dispatch(test, rack) => @dispatch(test, rack)
-    :finish(batch) => if @close_in_model(batch, :gone) {
-      @lab.finish_batch(BatchNumber(batch), "ana")
-    } else {
-      expect @lab.finish_batch(BatchNumber(batch), "ana") fails :not_open(_)
-    }
-    :give_back(batch) => if @close_in_model(batch, :waiting) {
-      _ = @lab.return_batch(BatchNumber(batch), "ana")
-    } else {
-      expect @lab.return_batch(BatchNumber(batch), "ana") fails :not_open(_)
-    }
+    :begin(batch) => @begin(batch)
+    :finish(batch) => @finish(batch)
+    :give_back(batch) => @give_back(batch)
     :clear(index) => @clear(index)
     :pass_hour => @hour += 1
     :set_aside => {
@@ -155,8 +187,8 @@ fn Trial.compare(self) {
   }
 
   for number in 1..=@batch_count {
-    expect labels_of(@lab.open_batches.get(BatchNumber(number))?.bottles() else [])
-      == @labels_where(row => row.status == :out(number))
+    expect labels_of(@lab.open_batches.get(BatchNumber(number))?.held() else [])
+      == @labels_where(row => row.status == :out(number) or row.status == :running(number))
   }
 
   for test in Test.all {

@@ -21,6 +21,7 @@ type Action =
   | deliver_cooler(Test, sample_left: Hours, other_left: Hours, blank_left: Hours)
   | ask(Test, Rack)
   | leave(Pick)
+  | begin(Pick)
   | finish(Pick)
   | give_back(Pick)
   | clear(Pick)
@@ -35,8 +36,9 @@ data Analyst { name: Text, test: Test, rack: Rack }
 
 type Model {
   rows: List<Row> = [],
-  line: List<Analyst> = [],    // in the order that they arrived
-  served: List<Analyst> = [],  // who got each batch
+  line: List<Analyst> = [],               // in the order that they arrived
+  served: List<Analyst> = [],             // who got each batch
+  started: Map<Int, List<Text>> = Map(),  // each started batch's lines, which no longer change
   analyst_count: Int = 0,
   hour: Int = 0,
 }
@@ -53,6 +55,13 @@ fn request(text: Str) -> List<Text> {
   reply = send("desk", text)
   close("desk")
   reply
+}
+
+// Returns the time that ends a reply's first line, which has to be when the request was made.
+fn time_given(reply: [Text], sent: Moment) -> Text {
+  word = reply[1].cut_last(' ').1 else panic("a line has several words")
+  expect time.parse(word) is some(at) and sent <= at <= Clock.now()
+  word
 }
 
 fn reply_of(lines: [Text]) -> List<Text> { [Text("OK {lines.size}")] + lines }
@@ -79,6 +88,7 @@ fn Model.open_batches(self) -> List<Int> {
 }
 
 fn Model.batch_lines(self, number: Int) -> List<Text> {
+  if @started.get(number) is some(lines) { return lines }
   rows = @rows_where(row => row.status == :out(number))
   samples = rows.filter(row => row.kind is :sample)
   rack = rows.filter(row => row.kind is :blank) + samples + samples.last_items(1)
@@ -110,15 +120,54 @@ fn Model.deliver(edit self, test: Test, bottles: [(Kind, Hours)]) {
     == @listing(row => labels.has(row.label))
 }
 
-// Ends one of the batches that are out with `done` or `return`, after a stranger has tried to.
-fn Model.close_batch(edit self, pick: Pick, verb: Str, status: Status) {
+// Picks one of the batches that are out, and has a stranger try `verb` on it. Returns its number,
+// and the request that its own analyst would send.
+fn Model.pick_batch(self, pick: Pick, verb: Str) -> (Int, Text)? {
   open = @open_batches()
-  if open.is_empty() { return }
+  if open.is_empty() { return none }
   number = open[pick % open.size]
   expect request("{verb} {number} stranger")
     == ["ERR not_yours batch {number} is out with another analyst"]
+  (number, "{verb} {number} {@served[number - 1].name}")
+}
 
-  text = "{verb} {number} {@served[number - 1].name}"
+fn Model.begin(edit self, pick: Pick) {
+  (number, text) = @pick_batch(pick, "start") else return
+  in_time = @rows_where(row => row.status == :out(number) and row.expires > @hour)
+  sent = Clock.now()
+  reply = request(text)
+  if @started.has(number) {
+    expect reply == ["ERR started batch {number} has already started"]
+  } else if Kind.all.any(kind => not in_time.any(row => row.kind == kind)) {
+    expect reply
+      == ["ERR lapsed the blank or every sample of batch {number} has lapsed, so return it"]
+  } else {
+    @record_start(number, time_given(reply, sent))
+    expect reply == reply_of(@batch_lines(number))
+  }
+}
+
+fn Model.record_start(edit self, number: Int, at: Str) {
+  var lines = @batch_lines(number).map(line => {
+    if line.contains(" lapsed ") { line.replace(" sample ", " skip ") } else { line }
+  })
+
+  analyst = @served[number - 1]
+  lines[0] = "batch {number} {analyst.test.name} {analyst.name} started {at}"
+  @started[number] = lines
+  for edit row in @rows {
+    if row.status == :out(number) and row.expires <= @hour { row.status = :waiting }
+  }
+}
+
+// Ends one of the batches that are out with `done` or `return`.
+fn Model.close_batch(edit self, pick: Pick, verb: Str, status: Status) {
+  (number, text) = @pick_batch(pick, verb) else return
+  if verb == "return" and @started.has(number) {
+    expect request(text) == ["ERR started batch {number} has already started"]
+    return
+  }
+
   expect request(text) == @listing(row => status is :waiting and row.status == :out(number))
   expect request(text) == ["ERR not_open batch {number} isn't out with an analyst"]
   for edit row in @rows {
@@ -150,6 +199,7 @@ fn Model.act(edit self, action: Action) -> List<Text> {
       return send(name, "next {test.name} {rack} {name}")
     }
     :leave(pick) => if not @line.is_empty() { close(@line.remove(pick % @line.size).name) }
+    :begin(pick) => @begin(pick)
     :finish(pick) => @close_batch(pick, "done", :gone)
     :give_back(pick) => @close_batch(pick, "return", :waiting)
     :clear(pick) => @clear(pick)
@@ -246,5 +296,32 @@ test "the server agrees with a plain model on a busy day" {
     :clear(1),
     :restart(true),
     :give_back(0),
+  ])
+}
+
+// Nor do they often start a batch in which only some of the samples have lapsed.
+test "the server agrees with a plain model on a slow bench" {
+  compare([
+    :deliver_cooler(:ecoli, 1, 2, 3),
+    :ask(:ecoli, 4),
+    :deliver_cooler(:nitrate, 2, 3, 1),
+    :ask(:nitrate, 5),
+    :deliver_cooler(:ecoli, 1, 1, 3),
+    :ask(:ecoli, 5),
+    :pass_hour,
+    :clear(0),
+    :begin(2),
+    :begin(1),
+    :begin(0),
+    :restart(false),
+    :begin(0),
+    :give_back(0),
+    :clear(0),
+    :pass_hour,
+    :restart(true),
+    :finish(1),
+    :finish(0),
+    :give_back(0),
+    :restart(true),
   ])
 }

@@ -11,4 +11,6 @@ pub type Refusal =
   | nothing_to_dispatch
   | not_open(BatchNumber)
   | not_yours(BatchNumber)
+  | already_started(BatchNumber)
+  | too_late_to_start(BatchNumber)
   | not_lapsed(label: Name)

@@ -21,7 +21,7 @@ pub fn answered(answer: Answer, now: Moment) -> Text {
     :bottles(list) => bottles.by_expiry(list).map(bottle => bottle_line(bottle, now))
     // Each is shown as of its expiry, so that it reads as lapsed even if the clock was put back.
     :lapsed(list) => bottles.by_expiry(list).map(bottle => bottle_line(bottle, bottle.expires))
-    :batch(number, batch) => batch_lines(number, batch, now)
+    :batch(number, batch) | :started(number, batch) => batch_lines(number, batch, now)
     :no_batch(number) => return refused(:not_open(number))
     :batches(list) =>
       list.sorted_by(heading => Int(heading.number)).map(heading => heading_line(heading, now))
@@ -42,6 +42,9 @@ pub fn refused(refusal: Refusal) -> Text {
     :too_many_labels => "full the lab has no room for more labels"
     :not_open(number) => "not_open batch {Int(number)} isn't out with an analyst"
     :not_yours(number) => "not_yours batch {Int(number)} is out with another analyst"
+    :already_started(number) => "started batch {Int(number)} has already started"
+    :too_late_to_start(number) =>
+      "lapsed the blank or every sample of batch {Int(number)} has lapsed, so return it"
     :not_lapsed(label) => "not_lapsed {label} isn't on the re-collection report"
     :nothing_to_dispatch => panic("an analyst waits until there's a batch")
   }

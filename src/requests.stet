@@ -11,6 +11,7 @@ pub type DeliverySize = Int where 1 <= it <= 1_000
 pub type Request =
   | receive(DeliverySize)  // That many lines follow, each with an Arrival.
   | next(Order)
+  | start_batch(BatchNumber, analyst: Name)
   | finish_batch(BatchNumber, analyst: Name)
   | return_batch(BatchNumber, analyst: Name)
   | show(BatchNumber)
@@ -27,6 +28,7 @@ pub fn parse(line: [u8]) -> Request? {
       rack: try RackSize.of(try rack.parse_digits(10)),
       analyst: try Name.of(analyst),
     })
+    ["start", number, analyst] => :start_batch(try parse_number(number), try Name.of(analyst))
     ["done", number, analyst] => :finish_batch(try parse_number(number), try Name.of(analyst))
     ["return", number, analyst] => :return_batch(try parse_number(number), try Name.of(analyst))
     ["show", number] => :show(try parse_number(number))

@@ -18,6 +18,7 @@ test "a request with a word missing or left over isn't read" {
   request = each(
     "receive 1",
     "next ecoli 3 ana",
+    "start 1 ana",
     "done 1 ana",
     "return 1 ana",
     "show 1",

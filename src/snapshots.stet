@@ -4,7 +4,7 @@ part of lab
 import bytes { Bytes }
 import server/state_machine
 
-// A part of a snapshot. A batch's bottles are saved with their batch.
+// A part of a snapshot. The bottles that a batch holds are saved with it.
 pub type SavedRow =
   | batch_count(Int)
   | retired(label: Name)
@@ -38,17 +38,19 @@ type WholeLab {
 
 WholeLab is Bytes
 
+fn is_in_batch(on_hand: Map<Name, Entry>, bottle: Bottle, number: BatchNumber) -> Bool {
+  on_hand.get(bottle.label) is some(entry)
+    and entry.bottle == bottle
+    and entry.place == :in_batch(number)
+}
+
 pub Lab is state_machine.InRows {
   fn each_row(self, save: fn(take SavedRow)) {
     save(:batch_count(@batch_count))
     for label in @retired { save(:retired(label)) }
     for number, batch in @open_batches { save(:batch(number, batch)) }
     for _, entry in @on_hand {
-      match entry.place {
-        :pending => save(:pending(entry.bottle))
-        :set_aside => save(:set_aside(entry.bottle))
-        :in_batch(_) => {}
-      }
+      if entry.own_row() is some(row) { save(row) }
     }
   }
 
@@ -69,8 +71,9 @@ pub Lab is state_machine.InRows {
       }
       :batch(number, batch) => {
         if Int(number) > @batch_count or @open_batches.has(number) { unsound_snapshot() }
-        @check_labels_are_new(batch.bottles()) catch _ { unsound_snapshot() }
-        put_all(edit @on_hand, batch.bottles(), :in_batch(number))
+        held = batch.held()
+        @check_labels_are_new(held) catch _ { unsound_snapshot() }
+        put_all(edit @on_hand, held, place_in(number, batch))
         @open_batches[number] = batch
       }
     }
@@ -79,8 +82,22 @@ pub Lab is state_machine.InRows {
   fn restore_whole(edit self, saved: [u8]) -> Bool {
     WholeLab { on_hand, open_batches, batch_count, retired } =
       bytes.try_decode<WholeLab>(saved) else return false
-    self = Lab { on_hand, open_batches, batch_count, retired }
+    @restore(:batch_count(batch_count))
+    for label in take retired { @restore(:retired(label)) }
+    for number, batch in open_batches { @restore(:batch(number, batch)) }
+    for _, entry in on_hand {
+      if entry.own_row() is some(row) { @restore(row) }
+    }
+
     true
+  }
+}
+
+fn Entry.own_row(self) -> SavedRow? {
+  match @place {
+    :pending => :pending(@bottle)
+    :set_aside => :set_aside(@bottle)
+    :in_batch(_) | :started(_) => none
   }
 }
 

@@ -73,6 +73,7 @@ fn serve_request(edit connection: listener.Connection, holding_times: HoldingTim
       if not holding_times.has(order.test) { fail Refusal.unknown_test(order.test) }
       return lobby.wait_for_batch(edit connection, order)
     }
+    :start_batch(number, analyst) => engine.execute(:start_batch(number, analyst, Clock.now()))
     :finish_batch(number, analyst) => engine.execute(:finish_batch(number, analyst))
     :return_batch(number, analyst) => engine.execute(:return_batch(number, analyst))
     :show(number) => engine.look_up(:show(number))

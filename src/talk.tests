@@ -1,6 +1,6 @@
 // What an analyst can do with a batch that's been dispatched.
 import tasks
-import server/scenarios { close, move_clock, send_sigterm, start }
+import server/scenarios { close, move_clock, power_loss, send_sigterm, start }
 import ./scene { deliver, delivery, hear, next_batch, send, summary, with_server }
 
 with scenarios
@@ -48,9 +48,9 @@ test "a batch that was run can't be returned, and its labels can't be entered ag
   })
 }
 
-test "only the analyst who has a batch can close it" {
+test "only the analyst who has a batch can start or close it" {
   with_batch(() => {
-    expect send("ben", "{each("done", "return")} 1 ben")
+    expect send("ben", "{each("start", "done", "return")} 1 ben")
       == ["ERR not_yours batch 1 is out with another analyst"]
     expect summary(send("ben", "show 1")) == "1: B1 E1 E1"
   })
@@ -80,5 +80,55 @@ test "when a batch is finished and returned at once, only one of them counts" {
     pending = send("desk", "pending")[0]
     expect (replies == ["OK 0", not_open] and pending == "OK 0")
       or (replies == [not_open, "OK 2"] and pending == "OK 2")
+  })
+}
+
+const started = "ERR started batch 1 has already started"
+
+test "a sample that lapsed on the bench is skipped, and stays set aside if the clock is put back" {
+  with_server(() => {
+    deliver(["sample E1 ecoli 02:00", "sample E2 ecoli 07:00", "blank B1 ecoli 08:00"])
+    expect next_batch("ana", rack: 8) == "1: B1 E1 E2 E2"
+    deliver(["sample E3 ecoli 08:00"])
+    move_clock(2h)
+    reply = send("ana", "start 1 ana")
+    expect reply[1].starts_with("batch 1 ecoli ana started 2027-03-01T11:00:0")
+    expect reply[2..] == [
+      "1 blank B1 expires 2027-03-01T16:00:00Z",
+      "2 skip E1 lapsed 2027-03-01T10:00:00Z",
+      "3 sample E2 expires 2027-03-01T15:00:00Z",
+      "4 duplicate E2 expires 2027-03-01T15:00:00Z",
+    ]
+
+    move_clock(-2h)
+    if each(true, false) { power_loss() }
+    start([])
+    expect send("later", "show 1") == reply
+    expect send("later", "done 1 ana") == ["OK 0"]
+    expect send("later", "lapsed") == ["OK 1", "sample E1 ecoli lapsed 2027-03-01T10:00:00Z"]
+  })
+}
+
+test "a started batch's bottles never lapse, and it can't be started again or returned" {
+  with_batch(() => {
+    reply = send("ana", "start 1 ana")
+    move_clock(24h * 365)
+    expect send("ana", "{each("start", "return")} 1 ana") == [started]
+    expect send("ana", "show 1") == reply
+    expect send("desk", "batches") == ["OK 1", reply[1]]
+    expect send("desk", "lapsed") == ["OK 0"]
+    expect send("desk", "clear E1") == ["ERR not_lapsed E1 isn't on the re-collection report"]
+    expect send("ana", "done 1 ana") == ["OK 0"]
+  })
+}
+
+test "when a batch is started twice and returned at once, only one of them counts" {
+  with_batch(() => {
+    verbs = ["start", "start", "return"]
+    replies =
+      simulate(only: [], () => tasks.map_index(3, i => send("bench-{i}", "{verbs[i]} 1 ana")[0]))
+    pending = send("desk", "pending")[0]
+    expect (replies.sorted() == [started, started, "OK 4"] and pending == "OK 0")
+      or (replies == [not_open, not_open, "OK 2"] and pending == "OK 2")
   })
 }

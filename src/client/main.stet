@@ -19,6 +19,7 @@ type Number = Int where it >= 1
 type Action =
   | receive                                          // enter the delivery on standard input
   | next(test: Name, rack: RackSize, analyst: Name)  // wait for a batch that fits the rack
+  | start(batch: Number, analyst: Name)              // record that a batch's run has begun
   | done(batch: Number, analyst: Name)               // record that a batch was run
   | return_unrun(batch: Number, analyst: Name)       // give back a batch that wasn't run
   | show(batch: Number)                              // print a batch again
@@ -71,6 +72,7 @@ fn request_for(action: Action) -> Text {
   match action {
     :receive => delivery_request(io.read_stdin(max_input_size).utf8_lossy())
     :next(test, rack, analyst) => "next {test} {rack} {analyst}"
+    :start(batch, analyst) => "start {batch} {analyst}"
     :done(batch, analyst) => "done {batch} {analyst}"
     :return_unrun(batch, analyst) => "return {batch} {analyst}"
     :show(batch) => "show {batch}"

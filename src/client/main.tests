@@ -46,6 +46,9 @@ test "an analyst waits for a batch, returns it, and runs the next" {
     expect client("return 1 ana").stdout == client("pending").stdout
     expect client("next ecoli 3 ben").exit_code == 0
     expect client("batches").stdout == "batch 2 ecoli ben expires 2027-03-01T15:00:00Z\n"
+    started = client("start 2 ben").stdout
+    expect started.starts_with("batch 2 ecoli ben started 2027-03-01T09:05:")
+    expect started == client("show 2").stdout
     expect client("done 2 ben") == CommandResult {}
 
     expect client("lapsed").stdout == "sample E2 ecoli lapsed 2027-02-28T15:00:00Z\n"
