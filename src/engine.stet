@@ -75,7 +75,7 @@ spec fn is_allowed(state: Lab, command: Command) -> Bool {
     :finish_batch(number, analyst) => state.open_batches.get(number)?.order.analyst == analyst
     :return_batch(number, analyst) => state.is_unstarted(number, analyst)
     :set_aside_lapsed(_) => true
-    :clear(label, now) => state.on_hand.get(label) is some(entry) and lab.is_reported(entry, now)
+    :clear(label, now) => state.can_clear(label, now)
   }
 }
 
@@ -216,16 +216,21 @@ fn apply(edit state: Lab, command: Command) -> Answer {
 }
 
 // Nobody loses track of a bottle: it's on exactly one of the three lists that a client can ask for.
+// But one that has lapsed in an unstarted batch is both in that batch and on the lapsed list.
 pub proof fn each_bottle_is_listed_once(state: Lab, label: Name, now: Moment) {
   require state.on_hand.has(label)
   claim answer(state, :pending(now)) is :bottles(pending)
     and answer(state, :lapsed(now)) is :lapsed(lapsed)
     and answer(state, :open_batches) is :batches(out)
     and {
-      bottle = state.on_hand[label].bottle
+      Entry { bottle, place } = state.on_hand[label]
       is_out = out.any(heading => state.open_batches.get(heading.number)?.holds(bottle) == true)
       places = [pending.has(bottle), lapsed.has(bottle), is_out]
-      places.count_of(true) == 1
+      if place is :in_batch(_) and bottle.expires <= now {
+        places == [false, true, true]
+      } else {
+        places.count_of(true) == 1
+      }
     }
 }
 

@@ -96,16 +96,19 @@ test "a lapsed batch isn't sent even if it can't be recalled" {
   })
 }
 
-// The labels of the bottles that are pending, on the report, or in a batch that's out.
-fn labels_on_hand() -> List<Text> {
-  var labels = List<Text>()
-  for request in ["pending", "lapsed"] {
-    for line in send("audit", request)[1..] { labels.push(line.words().list()[1]) }
-  }
+fn labels_listed(request: Str) -> List<Text> {
+  send("audit", request)[1..].map(line => Text(line.words().list()[1]))
+}
 
+// The labels of the bottles that are pending, on the report, or in a batch that's out. One that
+// has lapsed in a batch has to be on the report too, and is counted there.
+fn labels_on_hand() -> List<Text> {
+  reported = labels_listed("lapsed")
+  var labels = labels_listed("pending") + reported
   for heading in send("audit", "batches")[1..] {
     for line in send("audit", "show {heading.words().list()[1]}") {
-      if line.words().list() is [_, "sample" | "blank", label, ..] { labels.push(label) }
+      [_, "sample" | "blank" | "skip", label, state, _] = line.words().list() else continue
+      if state == "lapsed" { expect reported.has(label) } else { labels.push(label) }
     }
   }
 

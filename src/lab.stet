@@ -122,7 +122,12 @@ pub spec fn is_waiting(entry: Entry, kind: Kind, test: Name, now: Moment) -> Boo
 }
 
 pub spec fn is_reported(entry: Entry, now: Moment) -> Bool {
-  entry.place is :set_aside or (entry.place is :pending and entry.bottle.expires <= now)
+  entry.place is :set_aside
+    or (entry.place is :pending | :in_batch(_) and entry.bottle.expires <= now)
+}
+
+pub spec fn Lab.can_clear(self, label: Name, now: Moment) -> Bool {
+  @on_hand.get(label) is some(entry) and is_reported(entry, now) and entry.place is not :in_batch(_)
 }
 
 pub spec fn Lab.can_form_batch(self, test: Name, now: Moment) -> Bool {
@@ -382,12 +387,14 @@ pub fn Lab.set_aside_lapsed(edit self, now: Moment) {
 // Takes a bottle off the re-collection report.
 pub fn Lab.clear(edit self, label: Name, now: Moment) {
   claim if fails { identical(self, old self) }
-  claim succeeds == ((old @on_hand).get(label) is some(entry) and is_reported(entry, now))
+  claim succeeds == (old self).can_clear(label, now)
   claim if succeeds { not @on_hand.has(label) and @retired.has(label) }
   claim every other, entry in old @on_hand { other == label or @on_hand.get(other) == entry }
   claim every other in @retired { other == label or (old @retired).has(other) }
 
-  if @on_hand.get(label)?.needs_recollection(now) != true { fail Refusal.not_lapsed(label) }
+  entry = @on_hand.get(label) else fail Refusal.not_lapsed(label)
+  if not entry.needs_recollection(now) { fail Refusal.not_lapsed(label) }
+  if entry.place is :in_batch(number) { fail Refusal.still_in_batch(label, number) }
   @on_hand.swap_remove(label)
   @retired.add(label)
 }
@@ -468,4 +475,10 @@ fn Entry.is_usable(self, now: Moment) -> Bool { @place is :pending and not @bott
 // An overdue bottle has lapsed, but is yet to be set aside.
 fn Entry.is_overdue(self, now: Moment) -> Bool { @place is :pending and @bottle.has_lapsed(now) }
 
-fn Entry.needs_recollection(self, now: Moment) -> Bool { @place is :set_aside or @is_overdue(now) }
+fn Entry.needs_recollection(self, now: Moment) -> Bool {
+  match @place {
+    :pending | :in_batch(_) => @bottle.has_lapsed(now)
+    :started(_) => false
+    :set_aside => true
+  }
+}

@@ -128,6 +128,8 @@ fn Trial.clear(edit self, index: Int) {
   if row.status is :waiting and row.expires <= @hour {
     @lab.clear(row.label, moment(@hour))
     row.status = :gone
+  } else if row.status is :out(_) and row.expires <= @hour {
+    expect @lab.clear(row.label, moment(@hour)) fails :still_in_batch(_, _)
   } else {
     expect @lab.clear(row.label, moment(@hour)) fails :not_lapsed(_)
   }
@@ -179,7 +181,7 @@ fn Trial.compare(self) {
   expect labels_of(@lab.pending(now))
     == @labels_where(row => row.status is :waiting and row.expires > @hour)
   expect labels_of(@lab.lapsed(now))
-    == @labels_where(row => row.status is :waiting and row.expires <= @hour)
+    == @labels_where(row => row.status is :waiting | :out(_) and row.expires <= @hour)
   expect @lab.list_sizes(now) == ListSizes {
     pending: @lab.pending(now).size,
     lapsed: @lab.lapsed(now).size,

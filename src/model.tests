@@ -181,6 +181,10 @@ fn Model.clear(edit self, pick: Pick) {
   if row.status is :waiting and row.expires <= @hour {
     expect reply == ["OK 0"]
     row.status = :gone
+  } else if row.status is :out(number) and row.expires <= @hour and not @started.has(number) {
+    expect reply == [
+      "ERR in_batch {row.label} is in batch {number}, which has to be started or returned first",
+    ]
   } else {
     expect reply == ["ERR not_lapsed {row.label} isn't on the re-collection report"]
   }
@@ -248,9 +252,14 @@ fn Model.compare_line(edit self, sent_to_newcomer: [Text]) {
   }
 }
 
+fn Model.is_on_report(self, row: Row) -> Bool {
+  row.expires <= @hour
+    and (row.status is :waiting or (row.status is :out(number) and not @started.has(number)))
+}
+
 fn Model.compare_lists(self) {
   expect request("pending") == @listing(row => row.status is :waiting and row.expires > @hour)
-  expect request("lapsed") == @listing(row => row.status is :waiting and row.expires <= @hour)
+  expect request("lapsed") == @listing(row => @is_on_report(row))
   expect request("batches") == reply_of(@open_batches().map(number => @batch_lines(number)[0]))
   for number in @open_batches() {
     expect request("show {number}") == reply_of(@batch_lines(number))

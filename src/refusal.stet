@@ -14,3 +14,4 @@ pub type Refusal =
   | already_started(BatchNumber)
   | too_late_to_start(BatchNumber)
   | not_lapsed(label: Name)
+  | still_in_batch(label: Name, BatchNumber)

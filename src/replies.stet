@@ -46,6 +46,8 @@ pub fn refused(refusal: Refusal) -> Text {
     :too_late_to_start(number) =>
       "lapsed the blank or every sample of batch {Int(number)} has lapsed, so return it"
     :not_lapsed(label) => "not_lapsed {label} isn't on the re-collection report"
+    :still_in_batch(label, number) =>
+      "in_batch {label} is in batch {Int(number)}, which has to be started or returned first"
     :nothing_to_dispatch => panic("an analyst waits until there's a batch")
   }
 

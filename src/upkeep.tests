@@ -21,15 +21,20 @@ test "a sample that lapses while an analyst waits is reported, and isn't dispatc
   })
 }
 
-test "a bottle that lapsed while its batch was out is reported when the batch is returned" {
+test "a bottle that lapsed in an unstarted batch is reported, and is cleared after a return" {
   with_server(() => {
     deliver(["sample E1 ecoli 01:01", "blank B1 ecoli 08:00"])
     expect next_batch("ana") == "1: B1 E1 E1"
     move_clock(1h)
-    expect send("desk", "lapsed") == ["OK 0"]
+    expect send("desk", "lapsed") == e1_reported
+    expect send("desk", "clear E1")
+      == ["ERR in_batch E1 is in batch 1, which has to be started or returned first"]
+    expect send("desk", "clear B1") == ["ERR not_lapsed B1 isn't on the re-collection report"]
+
     expect send("ana", "return 1 ana")[0] == "OK 2"
     expect send("desk", "lapsed") == e1_reported
     expect next_batch("ana") == ""
+    expect send("desk", "clear E1") == ["OK 0"]
   })
 }
 
