@@ -107,6 +107,21 @@ pub fn Batch.started_at(self, now: Moment) -> Batch? {
   Batch { ..self, started: now }
 }
 
+pub spec fn Batch.can_finish(self, now: Moment) -> Bool {
+  @started is not none
+    or (now < @blank.expires and every sample in @samples { now < sample.expires })
+}
+
+// Returns the batch as it was run, given that it's done now. If it hasn't started, it starts now.
+// Returns none if that would leave a bottle out, since the analyst wouldn't be told.
+pub fn Batch.as_run(self, now: Moment) -> Batch? {
+  claim (result is not none) == @can_finish(now)
+  claim if result is some(batch) { batch.is_start_of(self, @started else now) }
+
+  if @started is not none { return self }
+  if bottles.has_lapsed(@expires(), now) { none } else { @started_at(now) }
+}
+
 pub spec fn Batch.is_start_of(self, loaded: Batch, now: Moment) -> Bool {
   @started == now
     and @order == loaded.order

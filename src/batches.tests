@@ -63,3 +63,10 @@ test "a batch starts once, and only with its blank and a sample" {
   expect loaded_rack(blank_expires: 11).started_at(hour(11) - 1us) is some(batch)
     and batch.started_at(hour(10)) is none
 }
+
+test "an unstarted batch can only be done while nothing in it has lapsed" {
+  batch = loaded_rack(blank_expires: 13)
+  expect batch.as_run(hour(11) - 1us)?.started == hour(11) - 1us
+  expect batch.as_run(hour(11)) is none
+  expect batch.started_at(hour(11))?.as_run(hour(99))?.started == hour(11)
+}

@@ -12,12 +12,15 @@ pub type Command =
   | receive(List<Bottle>)
   | dispatch(Order, now: Moment)
   | start_batch(BatchNumber, analyst: Name, now: Moment)
-  | finish_batch(BatchNumber, analyst: Name)
+  | finish_run(BatchNumber, analyst: Name, now: Moment)
   | return_batch(BatchNumber, analyst: Name)
   | set_aside_lapsed(now: Moment)
   | clear(label: Name, now: Moment)
+  // This is only in the logs of builds that kept no records.
+  | finish_unrecorded(BatchNumber, analyst: Name)
 
-pub Command is Bytes
+// An old command keeps the name that it was saved under.
+pub Command is Bytes { finish_unrecorded as "finish_batch" }
 
 pub type Query =
   | pending(now: Moment)
@@ -50,7 +53,7 @@ pub fn run(folder: Path, serve: concurrent fn() fails error.Error) {
 }
 
 pub fn execute(take command: Command) -> Answer {
-  proved require command is not :dispatch(_, _)
+  proved require command is not :dispatch(_, _) | :finish_unrecorded(_, _)
 
   state_machine.execute(Engine, command)
 }
@@ -72,8 +75,9 @@ spec fn is_allowed(state: Lab, command: Command) -> Bool {
     :receive(delivery) => state.can_receive(delivery)
     :dispatch(order, now) => state.can_form_batch(order.test, now)
     :start_batch(number, analyst, now) => state.can_start(number, analyst, now)
-    :finish_batch(number, analyst) => state.open_batches.get(number)?.order.analyst == analyst
-    :return_batch(number, analyst) => state.is_unstarted(number, analyst)
+    :finish_run(number, analyst, now) => state.can_finish(number, analyst, now)
+    :return_batch(number, analyst) | :finish_unrecorded(number, analyst) =>
+      state.is_unstarted(number, analyst)
     :set_aside_lapsed(_) => true
     :clear(label, now) => state.can_clear(label, now)
   }
@@ -89,7 +93,8 @@ spec fn place_after(entry: Entry, command: Command, given: Answer) -> Place? {
     } else {
       :started(number)
     }
-    :finish_batch(number, _) if place == :in_batch(number) or place == :started(number) => none
+    :finish_run(number, _, _) if place == :in_batch(number) or place == :started(number) => none
+    :finish_unrecorded(number, _) if place == :in_batch(number) => none
     :return_batch(number, _) if place == :in_batch(number) => :pending
     :set_aside_lapsed(now) if place is :pending and bottle.expires <= now => :set_aside
     :clear(label, _) if label == bottle.label => none
@@ -199,8 +204,8 @@ fn apply(edit state: Lab, command: Command) -> Answer {
       :batch(number, batch)
     }
     :start_batch(number, analyst, now) => :started(number, state.start_batch(number, analyst, now))
-    :finish_batch(number, analyst) => {
-      state.finish_batch(number, analyst)
+    :finish_run(number, analyst, now) => {
+      state.finish_batch(number, analyst, now)
       :done
     }
     :return_batch(number, analyst) => :bottles(state.return_batch(number, analyst))
@@ -210,6 +215,10 @@ fn apply(edit state: Lab, command: Command) -> Answer {
     }
     :clear(label, now) => {
       state.clear(label, now)
+      :done
+    }
+    :finish_unrecorded(number, analyst) => {
+      state.finish_unrecorded(number, analyst)
       :done
     }
   }

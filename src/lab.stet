@@ -1,6 +1,6 @@
 // The lab's bottles, and the rules for moving them. Nothing here waits or reads the clock. A change
 // isn't rolled back if it fails, so each one makes all of its checks before its first edit.
-part snapshots
+part snapshots, unrecorded
 
 import ./batches { Batch, BatchNumber, Order }
 import ./bottles { Bottle, Kind, Name }
@@ -54,7 +54,7 @@ pub type Lab {
   }
 
   // A bottle is only gone once its batch has been run, or it's been cleared from the report.
-  claim every method except [finish_batch, clear, restore, restore_whole] {
+  claim every method except [finish_batch, finish_unrecorded, clear, restore, restore_whole] {
     @retired == (old self).retired
   }
 
@@ -91,7 +91,14 @@ pub type Lab {
   }
 
   // A batch stays out, as it was formed, until it's started, finished or returned.
-  claim every method except [start_batch, finish_batch, return_batch, restore, restore_whole] {
+  claim every method except [
+    start_batch,
+    finish_batch,
+    finish_unrecorded,
+    return_batch,
+    restore,
+    restore_whole,
+  ] {
     every number, batch in (old self).open_batches { @open_batches.get(number) == batch }
   }
 
@@ -145,6 +152,12 @@ pub spec fn Lab.can_start(self, number: BatchNumber, analyst: Name, now: Moment)
   @open_batches.get(number) is some(batch)
     and batch.order.analyst == analyst
     and batch.can_start(now)
+}
+
+pub spec fn Lab.can_finish(self, number: BatchNumber, analyst: Name, now: Moment) -> Bool {
+  @open_batches.get(number) is some(batch)
+    and batch.order.analyst == analyst
+    and batch.can_finish(now)
 }
 
 // The limits are README.md's, and are written out so that they check the constants.
@@ -305,32 +318,48 @@ pub fn Lab.start_batch(edit self, number: BatchNumber, analyst: Name, now: Momen
   batch
 }
 
-// Records that a batch was run. Its bottles are gone for good.
-pub fn Lab.finish_batch(edit self, number: BatchNumber, analyst: Name) {
+// Records that a batch was run. The bottles that it holds are gone for good.
+pub fn Lab.finish_batch(edit self, number: BatchNumber, analyst: Name, now: Moment) {
   claim if fails { identical(self, old self) }
-  claim succeeds == ((old @open_batches).get(number)?.order.analyst == analyst)
+  claim succeeds == (old self).can_finish(number, analyst, now)
   claim if succeeds {
     every label, entry in old @on_hand {
-      @retired.has(label) == (entry.place == :in_batch(number) or entry.place == :started(number))
+      if entry.place == :in_batch(number) or entry.place == :started(number) {
+        @retired.has(label)
+      } else {
+        @on_hand.get(label) == entry
+      }
     }
   }
 
-  finished = @batch_held_by(number, analyst).held()
-  for at, bottle in finished {
+  batch = @batch_held_by(number, analyst).as_run(now) else fail Refusal.not_started(number)
+  retire_all(edit @on_hand, edit @retired, batch.held())
+  @open_batches.swap_remove(number)
+}
+
+fn retire_all(edit on_hand: Map<Name, Entry>, edit retired: Set<Name>, list: [Bottle]) {
+  claim every label: Name {
+    if list.any(bottle => bottle.label == label) {
+      not on_hand.has(label) and retired.has(label)
+    } else {
+      on_hand.get(label) == (old on_hand).get(label)
+        and retired.has(label) == (old retired).has(label)
+    }
+  }
+
+  for at, bottle in list {
     invariant every label: Name {
-      if finished[..at].any(earlier => earlier.label == label) {
-        not @on_hand.has(label) and @retired.has(label)
+      if list[..at].any(earlier => earlier.label == label) {
+        not on_hand.has(label) and retired.has(label)
       } else {
-        @on_hand.get(label) == (old @on_hand).get(label)
-          and @retired.has(label) == (old @retired).has(label)
+        on_hand.get(label) == (old on_hand).get(label)
+          and retired.has(label) == (old retired).has(label)
       }
     }
 
-    @on_hand.swap_remove(bottle.label)
-    @retired.add(bottle.label)
+    on_hand.swap_remove(bottle.label)
+    retired.add(bottle.label)
   }
-
-  @open_batches.swap_remove(number)
 }
 
 // Puts the bottles of an unrun batch back in the queue, and returns them.

@@ -106,10 +106,14 @@ fn Trial.begin(edit self, batch: Int) {
 }
 
 fn Trial.finish(edit self, batch: Int) {
-  if @move_rows(:out(batch), :gone) or @move_rows(:running(batch), :gone) {
-    @lab.finish_batch(BatchNumber(batch), "ana")
+  number = BatchNumber(batch)
+  now = moment(@hour)
+  if @rows.any(row => row.status == :out(batch) and row.expires <= @hour) {
+    expect @lab.finish_batch(number, "ana", now) fails :not_started(_)
+  } else if @move_rows(:out(batch), :gone) or @move_rows(:running(batch), :gone) {
+    @lab.finish_batch(number, "ana", now)
   } else {
-    expect @lab.finish_batch(BatchNumber(batch), "ana") fails :not_open(_)
+    expect @lab.finish_batch(number, "ana", now) fails :not_open(_)
   }
 }
 

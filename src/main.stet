@@ -19,7 +19,10 @@ claim never uses Engine except [engine.run, engine.execute, engine.dispatch, eng
 
 // Whether a bottle has lapsed is judged by the clock's latest reading.
 claim before engine.execute(command) inside talk.serve_request, upkeep.catch_up {
-  if command is :set_aside_lapsed(now) | :start_batch(_, _, now) | :clear(_, now) {
+  if command is :set_aside_lapsed(now)
+      | :start_batch(_, _, now)
+      | :finish_run(_, _, now)
+      | :clear(_, now) {
     last Clock.now returned now
   }
 }

@@ -168,6 +168,12 @@ fn Model.close_batch(edit self, pick: Pick, verb: Str, status: Status) {
     return
   }
 
+  if verb == "done" and @rows.any(row => row.status == :out(number) and @is_on_report(row)) {
+    expect request(text)
+      == ["ERR not_started a bottle in batch {number} has lapsed, so start it or return it"]
+    return
+  }
+
   expect request(text) == @listing(row => status is :waiting and row.status == :out(number))
   expect request(text) == ["ERR not_open batch {number} isn't out with an analyst"]
   for edit row in @rows {
@@ -319,6 +325,8 @@ test "the server agrees with a plain model on a slow bench" {
     :ask(:ecoli, 5),
     :pass_hour,
     :clear(0),
+    :finish(0),
+    :finish(1),
     :begin(2),
     :begin(1),
     :begin(0),

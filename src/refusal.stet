@@ -12,6 +12,7 @@ pub type Refusal =
   | not_open(BatchNumber)
   | not_yours(BatchNumber)
   | already_started(BatchNumber)
+  | not_started(BatchNumber)
   | too_late_to_start(BatchNumber)
   | not_lapsed(label: Name)
   | still_in_batch(label: Name, BatchNumber)

@@ -43,6 +43,8 @@ pub fn refused(refusal: Refusal) -> Text {
     :not_open(number) => "not_open batch {Int(number)} isn't out with an analyst"
     :not_yours(number) => "not_yours batch {Int(number)} is out with another analyst"
     :already_started(number) => "started batch {Int(number)} has already started"
+    :not_started(number) =>
+      "not_started a bottle in batch {Int(number)} has lapsed, so start it or return it"
     :too_late_to_start(number) =>
       "lapsed the blank or every sample of batch {Int(number)} has lapsed, so return it"
     :not_lapsed(label) => "not_lapsed {label} isn't on the re-collection report"

@@ -74,7 +74,7 @@ fn serve_request(edit connection: listener.Connection, holding_times: HoldingTim
       return lobby.wait_for_batch(edit connection, order)
     }
     :start_batch(number, analyst) => engine.execute(:start_batch(number, analyst, Clock.now()))
-    :finish_batch(number, analyst) => engine.execute(:finish_batch(number, analyst))
+    :finish_batch(number, analyst) => engine.execute(:finish_run(number, analyst, Clock.now()))
     :return_batch(number, analyst) => engine.execute(:return_batch(number, analyst))
     :show(number) => engine.look_up(:show(number))
     :open_batches => {
