@@ -35,6 +35,9 @@ pub type Batch {
 
 pub Batch is Bytes
 
+// The record of a batch that's done.
+pub data Run { batch: Batch, done: Moment }
+
 // What a batch's first line says. A list of these doesn't have to copy the batches' bottles.
 pub data Heading { number: BatchNumber, order: Order, expires: Moment, started: Moment? }
 
@@ -139,6 +142,10 @@ pub fn Batch.skips(self, bottle: Bottle) -> Bool {
 
 pub spec fn Batch.holds(self, bottle: Bottle) -> Bool {
   (@blank == bottle or @samples.has(bottle)) and not @skips(bottle)
+}
+
+pub spec fn Batch.holds_label(self, label: Name) -> Bool {
+  @blank.label == label or any sample in @samples { sample.label == label and not @skips(sample) }
 }
 
 // Returns the bottles that were loaded, including any that were skipped.

@@ -15,12 +15,15 @@ pub type Command =
   | finish_run(BatchNumber, analyst: Name, now: Moment)
   | return_batch(BatchNumber, analyst: Name)
   | set_aside_lapsed(now: Moment)
-  | clear(label: Name, now: Moment)
-  // This is only in the logs of builds that kept no records.
+  | clear_bottle(label: Name, now: Moment)
+  // These are only in the logs of builds that kept no records.
   | finish_unrecorded(BatchNumber, analyst: Name)
+  | clear_unrecorded(label: Name, now: Moment)
 
 // An old command keeps the name that it was saved under.
-pub Command is Bytes { finish_unrecorded as "finish_batch" }
+pub Command is Bytes {
+  finish_unrecorded as "finish_batch", clear_unrecorded as "clear"
+}
 
 pub type Query =
   | pending(now: Moment)
@@ -53,7 +56,7 @@ pub fn run(folder: Path, serve: concurrent fn() fails error.Error) {
 }
 
 pub fn execute(take command: Command) -> Answer {
-  proved require command is not :dispatch(_, _) | :finish_unrecorded(_, _)
+  proved require command is not :dispatch(_, _) | :finish_unrecorded(_, _) | :clear_unrecorded(_, _)
 
   state_machine.execute(Engine, command)
 }
@@ -79,7 +82,7 @@ spec fn is_allowed(state: Lab, command: Command) -> Bool {
     :return_batch(number, analyst) | :finish_unrecorded(number, analyst) =>
       state.is_unstarted(number, analyst)
     :set_aside_lapsed(_) => true
-    :clear(label, now) => state.can_clear(label, now)
+    :clear_bottle(label, now) | :clear_unrecorded(label, now) => state.can_clear(label, now)
   }
 }
 
@@ -97,7 +100,7 @@ spec fn place_after(entry: Entry, command: Command, given: Answer) -> Place? {
     :finish_unrecorded(number, _) if place == :in_batch(number) => none
     :return_batch(number, _) if place == :in_batch(number) => :pending
     :set_aside_lapsed(now) if place is :pending and bottle.expires <= now => :set_aside
-    :clear(label, _) if label == bottle.label => none
+    :clear_bottle(label, _) | :clear_unrecorded(label, _) if label == bottle.label => none
     else => place
   }
 }
@@ -119,10 +122,34 @@ fn apply(edit state: Lab, command: Command) -> Answer {
     }
   }
 
-  // A retired label stays so, and one that was never received stays free.
-  claim every label in (old state).retired { state.retired.has(label) }
-  claim every label in state.retired {
+  // A retired label keeps its fate, and one that was never received stays free.
+  claim every label, fate in (old state).retired { state.retired.get(label) == fate }
+  claim every label, _ in state.retired {
     (old state).retired.has(label) or (old state).on_hand.has(label)
+  }
+
+  // A bottle that goes leaves a record of how, unless the command is from an old log.
+  claim every label, entry in (old state).on_hand {
+    if state.retired.get(label) is some(fate) {
+      match fate {
+        :run(number) => command is :finish_run(finished, _, _) and finished == number
+        :cleared(bottle) => command is :clear_bottle(_, _) and bottle.value == entry.bottle
+        :unrecorded => command is :finish_unrecorded(_, _) | :clear_unrecorded(_, _)
+      }
+    }
+  }
+
+  // Only `done` makes a run's record, which is the batch as it stood. Nothing changes one.
+  claim every number, run in (old state).runs { state.runs.get(number) == run }
+  claim every number, _ in state.runs {
+    (old state).runs.has(number) or (command is :finish_run(finished, _, _) and finished == number)
+  }
+
+  claim if succeeds and command is :finish_run(number, _, now) {
+    (old state).open_batches.get(number) is some(batch)
+      and state.runs.get(number) is some(run)
+      and run.batch.is_start_of(batch, batch.started else now)
+      and run.done == now
   }
 
   // The only new bottles are a delivery's, and all of those join the queue.
@@ -213,12 +240,16 @@ fn apply(edit state: Lab, command: Command) -> Answer {
       state.set_aside_lapsed(now)
       :done
     }
-    :clear(label, now) => {
+    :clear_bottle(label, now) => {
       state.clear(label, now)
       :done
     }
     :finish_unrecorded(number, analyst) => {
       state.finish_unrecorded(number, analyst)
+      :done
+    }
+    :clear_unrecorded(label, now) => {
+      state.clear_unrecorded(label, now)
       :done
     }
   }

@@ -2,7 +2,7 @@
 // isn't rolled back if it fails, so each one makes all of its checks before its first edit.
 part snapshots, unrecorded
 
-import ./batches { Batch, BatchNumber, Order }
+import ./batches { Batch, BatchNumber, Order, Run }
 import ./bottles { Bottle, Kind, Name }
 import ./refusal { Refusal }
 
@@ -14,6 +14,9 @@ pub type Place = pending | in_batch(BatchNumber) | started(BatchNumber) | set_as
 
 pub data Entry { bottle: Bottle, place: Place }
 
+// What became of a bottle that's gone. There can be a million of these, so they're kept small.
+pub type Fate = run(BatchNumber) | cleared(Box<Bottle>) | unrecorded
+
 // How many lines there are in each of the lists that a client can ask for.
 pub data ListSizes { pending: Int, lapsed: Int, batches: Int }
 
@@ -22,7 +25,8 @@ pub type Lab {
   pub readonly open_batches: Map<BatchNumber, Batch> = Map(),
   batch_count: Int = 0,
   // The labels of bottles that are gone. If a delivery were entered again, they'd be run twice.
-  pub readonly retired: Set<Name> = Set(),
+  pub readonly retired: Map<Name, Fate> = Map(),
+  pub readonly runs: Map<BatchNumber, Run> = Map(),
 }
   claim every label, entry in @on_hand { entry.bottle.label == label and not @retired.has(label) }
   claim every number, _ in @open_batches { Int(number) <= @batch_count }
@@ -42,21 +46,48 @@ pub type Lab {
     }
   }
 
+  // A run's record holds exactly the bottles whose fate it was, so no two runs share one either.
+  claim every number, run in @runs {
+    Int(number) <= @batch_count and not @open_batches.has(number) and run.batch.started is not none
+  }
+  claim every number, run in @runs {
+    @retired.get(run.batch.blank.label) == :run(number) and every sample in run.batch.samples {
+      run.batch.skips(sample) or @retired.get(sample.label) == :run(number)
+    }
+  }
+  claim every label, fate in @retired {
+    match fate {
+      :run(number) => @runs.get(number) is some(run) and run.batch.holds_label(label)
+      :cleared(bottle) => bottle.label == label
+      :unrecorded => true
+    }
+  }
+
   // The rest are about changes to a lab, so they leave out the methods that load one.
-  // A bottle's details never change, and a label that's been retired never comes back.
+  // A bottle's details never change, a label that's been retired never comes back, and nor does
+  // a record change.
   claim every method except [restore, restore_whole] {
     every label, entry in (old self).on_hand {
       @on_hand.get(label)?.bottle == entry.bottle or @retired.has(label)
     }
   }
   claim every method except [restore, restore_whole] {
-    every label in (old self).retired { @retired.has(label) }
+    every label, fate in (old self).retired { @retired.get(label) == fate }
+  }
+  claim every method except [restore, restore_whole] {
+    every number, run in (old self).runs { @runs.get(number) == run }
   }
 
   // A bottle is only gone once its batch has been run, or it's been cleared from the report.
-  claim every method except [finish_batch, finish_unrecorded, clear, restore, restore_whole] {
-    @retired == (old self).retired
-  }
+  claim every method except [
+    finish_batch,
+    finish_unrecorded,
+    clear,
+    clear_unrecorded,
+    restore,
+    restore_whole,
+  ] { @retired == (old self).retired }
+  claim every method except [finish_batch, restore, restore_whole] { @runs == (old self).runs }
 
   // Only a start or a return moves a bottle that's in a batch and leaves it on hand.
   claim every method except [start_batch, return_batch, restore, restore_whole] {
@@ -199,11 +230,13 @@ fn Lab.check_labels_are_new(self, delivery: [Bottle]) {
 
   var labels = Set<Name>()
   for bottle in delivery {
-    if @on_hand.has(bottle.label) or @retired.has(bottle.label) or not labels.add(bottle.label) {
+    if @is_used(bottle.label) or not labels.add(bottle.label) {
       fail Refusal.label_in_use(bottle.label)
     }
   }
 }
+
+fn Lab.is_used(self, label: Name) -> Bool { @on_hand.has(label) or @retired.has(label) }
 
 spec fn are_labels_unique(list: [Bottle]) -> Bool {
   every one in list {
@@ -325,40 +358,55 @@ pub fn Lab.finish_batch(edit self, number: BatchNumber, analyst: Name, now: Mome
   claim if succeeds {
     every label, entry in old @on_hand {
       if entry.place == :in_batch(number) or entry.place == :started(number) {
-        @retired.has(label)
+        @retired.get(label) == :run(number)
       } else {
         @on_hand.get(label) == entry
       }
     }
   }
 
+  claim if succeeds {
+    (old @open_batches).get(number) is some(batch)
+      and @runs.get(number) is some(run)
+      and run.batch.is_start_of(batch, batch.started else now)
+      and run.done == now
+  }
+
+  claim every other, _ in @runs { other == number or (old @runs).has(other) }
+
   batch = @batch_held_by(number, analyst).as_run(now) else fail Refusal.not_started(number)
-  retire_all(edit @on_hand, edit @retired, batch.held())
+  retire_all(edit @on_hand, edit @retired, batch.held(), :run(number))
   @open_batches.swap_remove(number)
+  @runs[number] = Run { batch, done: now }
 }
 
-fn retire_all(edit on_hand: Map<Name, Entry>, edit retired: Set<Name>, list: [Bottle]) {
+fn retire_all(
+  edit on_hand: Map<Name, Entry>,
+  edit retired: Map<Name, Fate>,
+  list: [Bottle],
+  fate: Fate,
+) {
   claim every label: Name {
     if list.any(bottle => bottle.label == label) {
-      not on_hand.has(label) and retired.has(label)
+      not on_hand.has(label) and retired.get(label) == fate
     } else {
       on_hand.get(label) == (old on_hand).get(label)
-        and retired.has(label) == (old retired).has(label)
+        and retired.get(label) == (old retired).get(label)
     }
   }
 
   for at, bottle in list {
     invariant every label: Name {
       if list[..at].any(earlier => earlier.label == label) {
-        not on_hand.has(label) and retired.has(label)
+        not on_hand.has(label) and retired.get(label) == fate
       } else {
         on_hand.get(label) == (old on_hand).get(label)
-          and retired.has(label) == (old retired).has(label)
+          and retired.get(label) == (old retired).get(label)
       }
     }
 
     on_hand.swap_remove(bottle.label)
-    retired.add(bottle.label)
+    retired[bottle.label] = fate
   }
 }
 
@@ -417,15 +465,24 @@ pub fn Lab.set_aside_lapsed(edit self, now: Moment) {
 pub fn Lab.clear(edit self, label: Name, now: Moment) {
   claim if fails { identical(self, old self) }
   claim succeeds == (old self).can_clear(label, now)
-  claim if succeeds { not @on_hand.has(label) and @retired.has(label) }
-  claim every other, entry in old @on_hand { other == label or @on_hand.get(other) == entry }
-  claim every other in @retired { other == label or (old @retired).has(other) }
+  claim if succeeds {
+    not @on_hand.has(label)
+      and @retired.get(label) is some(:cleared(bottle))
+      and (old @on_hand).get(label)?.bottle == bottle.value
+  }
 
+  claim every other, entry in old @on_hand { other == label or @on_hand.get(other) == entry }
+  claim every other, _ in @retired { other == label or (old @retired).has(other) }
+
+  @retired[label] = :cleared(Box.of(@bottle_to_clear(label, now)))
+  @on_hand.swap_remove(label)
+}
+
+fn Lab.bottle_to_clear(self, label: Name, now: Moment) -> read Bottle {
   entry = @on_hand.get(label) else fail Refusal.not_lapsed(label)
   if not entry.needs_recollection(now) { fail Refusal.not_lapsed(label) }
   if entry.place is :in_batch(number) { fail Refusal.still_in_batch(label, number) }
-  @on_hand.swap_remove(label)
-  @retired.add(label)
+  entry.bottle
 }
 
 // Returns the tests for which `dispatch` would succeed.

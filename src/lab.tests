@@ -21,7 +21,7 @@ type Step =
   | set_aside
   | restart
 
-type Status = waiting | out(batch: Int) | running(batch: Int) | gone
+type Status = waiting | out(batch: Int) | running(batch: Int) | run(batch: Int) | cleared
 data Row { label: Text, kind: Kind, test: Test, expires: Int, status: Status = :waiting }
 
 type Trial { lab: Lab = Lab.new(), rows: List<Row> = [], batch_count: Int = 0, hour: Int = 0 }
@@ -110,7 +110,7 @@ fn Trial.finish(edit self, batch: Int) {
   now = moment(@hour)
   if @rows.any(row => row.status == :out(batch) and row.expires <= @hour) {
     expect @lab.finish_batch(number, "ana", now) fails :not_started(_)
-  } else if @move_rows(:out(batch), :gone) or @move_rows(:running(batch), :gone) {
+  } else if @move_rows(:out(batch), :run(batch)) or @move_rows(:running(batch), :run(batch)) {
     @lab.finish_batch(number, "ana", now)
   } else {
     expect @lab.finish_batch(number, "ana", now) fails :not_open(_)
@@ -131,7 +131,7 @@ fn Trial.clear(edit self, index: Int) {
   edit row = @rows.get(index) else return
   if row.status is :waiting and row.expires <= @hour {
     @lab.clear(row.label, moment(@hour))
-    row.status = :gone
+    row.status = :cleared
   } else if row.status is :out(_) and row.expires <= @hour {
     expect @lab.clear(row.label, moment(@hour)) fails :still_in_batch(_, _)
   } else {
@@ -195,6 +195,16 @@ fn Trial.compare(self) {
   for number in 1..=@batch_count {
     expect labels_of(@lab.open_batches.get(BatchNumber(number))?.held() else [])
       == @labels_where(row => row.status == :out(number) or row.status == :running(number))
+    expect labels_of(@lab.runs.get(BatchNumber(number))?.batch.held() else [])
+      == @labels_where(row => row.status == :run(number))
+  }
+
+  for row in @rows {
+    expect @lab.retired.get(row.label) == match row.status {
+      :run(number) => :run(BatchNumber(number))
+      :cleared => :cleared(Box.of(row.bottle()))
+      :waiting | :out(_) | :running(_) => none
+    }
   }
 
   for test in Test.all {
@@ -210,7 +220,31 @@ test "the Lab agrees with a plain model" (steps: List<Step>) {
   }
 }
 
-// The Lab that `every_place` leaves, as it was written by a build that saved it whole.
+// Random steps seldom finish a batch that skipped a sample.
+test "the Lab agrees with a plain model when a skipped sample outlasts its batch, or doesn't" {
+  var trial = Trial {}
+  steps: [Step] = [
+    :receive_pair(:ecoli, 1, 3),
+    :receive(:sample, :ecoli, 1),
+    :receive(:sample, :ecoli, 2),
+    :dispatch(:ecoli, 5),
+    :pass_hour,
+    :finish(1),
+    :begin(1),
+    :clear(0),
+    :pass_hour,
+    :restart,
+    :finish(1),
+    :restart,
+    :clear(2),
+  ]
+  for step in steps {
+    trial.run(step)
+    trial.compare()
+  }
+}
+
+// The Lab that `with_every_place` returns, as it was written by a build that saved it whole.
 const whole_snapshot: [Str] = [
   "hFkOz2bn1R3xaEVMMDAwMIIgqSr6hFA7Nd5q4Q35wEQURWVjb2xpRUwwMDAwHABIJ60BwZZ1AUVMMDAwMYIgqSr6",
   "hFA7Nd5q4Q35wK5zRWVjb2xpRUwwMDAxHADsuoMCwZZ1AUVMMDAwNIIgqSr6hFA7Nd5q4Q35wEQUR25pdHJhdGVF",
@@ -219,25 +253,29 @@ const whole_snapshot: [Str] = [
   "aUVMMDAwMBwASCetAQACYkVMMDAwMkVMMDAwMw==",
 ]
 
-const every_place: [Step] = [
-  :receive_pair(:ecoli, 2, 3),
-  :dispatch(:ecoli, 3),
-  :receive_pair(:ecoli, 1, 1),
-  :dispatch(:ecoli, 3),
-  :finish(2),
-  :receive_pair(:nitrate, 0, 4),
-  :set_aside,
-]
+fn with_every_place() -> Lab {
+  var trial = Trial {}
+  steps: [Step] = [
+    :receive_pair(:ecoli, 2, 3),
+    :dispatch(:ecoli, 3),
+    :receive_pair(:ecoli, 1, 1),
+    :dispatch(:ecoli, 3),
+    :receive_pair(:nitrate, 0, 4),
+    :set_aside,
+  ]
+  for step in steps { trial.run(step) }
+  trial.lab.finish_unrecorded(BatchNumber(2), "ana")
+  trial.lab
+}
 
 test "a snapshot is read back, whether it's in rows or whole" {
-  var trial = Trial {}
-  for step in every_place { trial.run(step) }
-  expect saved_and_loaded(trial.lab) == trial.lab
+  lab = with_every_place()
+  expect saved_and_loaded(lab) == lab
 
   saved = codec.from_base64(whole_snapshot.join("")) else panic("that's valid base64")
   var loaded = Lab.new()
   expect not loaded.restore_whole(saved[..saved.size - 1])
   expect not loaded.restore_whole(saved.replace("L0003", "L0005"))  // both retired and on hand
   expect loaded.restore_whole(saved)
-  expect loaded == trial.lab
+  expect loaded == lab
 }

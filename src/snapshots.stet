@@ -7,7 +7,9 @@ import server/state_machine
 // A part of a snapshot. The bottles that a batch holds are saved with it.
 pub type SavedRow =
   | batch_count(Int)
-  | retired(label: Name)
+  | retired(label: Name)  // by a build that kept no records
+  | cleared(Bottle)
+  | run(BatchNumber, Run)
   | pending(Bottle)
   | set_aside(Bottle)
   | batch(BatchNumber, Batch)
@@ -47,7 +49,15 @@ fn is_in_batch(on_hand: Map<Name, Entry>, bottle: Bottle, number: BatchNumber) -
 pub Lab is state_machine.InRows {
   fn each_row(self, save: fn(take SavedRow)) {
     save(:batch_count(@batch_count))
-    for label in @retired { save(:retired(label)) }
+    for label, fate in @retired {
+      match fate {
+        :unrecorded => save(:retired(label))
+        :cleared(bottle) => save(:cleared(bottle.value))
+        :run(_) => {}
+      }
+    }
+
+    for number, run in @runs { save(:run(number, run)) }
     for number, batch in @open_batches { save(:batch(number, batch)) }
     for _, entry in @on_hand {
       if entry.own_row() is some(row) { save(row) }
@@ -57,22 +67,30 @@ pub Lab is state_machine.InRows {
   fn restore(edit self, row: SavedRow) {
     match row {
       :batch_count(count) => {
-        if not @open_batches.is_empty() { unsound_snapshot() }
+        if not @open_batches.is_empty() or not @runs.is_empty() { unsound_snapshot() }
         @batch_count = count
       }
       :retired(label) => {
-        if @on_hand.has(label) { unsound_snapshot() }
-        @retired.add(label)
+        if @is_used(label) { unsound_snapshot() }
+        @retired[label] = :unrecorded
+      }
+      :cleared(bottle) => {
+        if @is_used(bottle.label) { unsound_snapshot() }
+        @retired[bottle.label] = :cleared(Box.of(bottle))
+      }
+      :run(number, run) => {
+        if run.batch.started is none { unsound_snapshot() }
+        held = @new_bottles_of(number, run.batch)
+        retire_all(edit @on_hand, edit @retired, held, :run(number))
+        @runs[number] = run
       }
       :pending(bottle) | :set_aside(bottle) => {
-        if @on_hand.has(bottle.label) or @retired.has(bottle.label) { unsound_snapshot() }
+        if @is_used(bottle.label) { unsound_snapshot() }
         place: Place = if row is :pending(_) { :pending } else { :set_aside }
         @on_hand[bottle.label] = Entry { bottle, place }
       }
       :batch(number, batch) => {
-        if Int(number) > @batch_count or @open_batches.has(number) { unsound_snapshot() }
-        held = batch.held()
-        @check_labels_are_new(held) catch _ { unsound_snapshot() }
+        held = @new_bottles_of(number, batch)
         put_all(edit @on_hand, held, place_in(number, batch))
         @open_batches[number] = batch
       }
@@ -91,6 +109,17 @@ pub Lab is state_machine.InRows {
 
     true
   }
+}
+
+// Returns the bottles that a saved batch holds, having checked that none of it is loaded yet.
+fn Lab.new_bottles_of(self, number: BatchNumber, batch: Batch) -> List<Bottle> {
+  if Int(number) > @batch_count or @open_batches.has(number) or @runs.has(number) {
+    unsound_snapshot()
+  }
+
+  held = batch.held()
+  @check_labels_are_new(held) catch _ { unsound_snapshot() }
+  held
 }
 
 fn Entry.own_row(self) -> SavedRow? {

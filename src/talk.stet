@@ -89,7 +89,7 @@ fn serve_request(edit connection: listener.Connection, holding_times: HoldingTim
       connection.reserve_memory(list_sizes().lapsed * memory_per_line)
       engine.look_up(:lapsed(Clock.now()))
     }
-    :clear(label) => engine.execute(:clear(label, Clock.now()))
+    :clear(label) => engine.execute(:clear_bottle(label, Clock.now()))
   }
 
   replies.answered(answer, Clock.now())

@@ -8,7 +8,7 @@ pub fn Lab.finish_unrecorded(edit self, number: BatchNumber, analyst: Name) {
   claim if succeeds {
     every label, entry in old @on_hand {
       if entry.place == :in_batch(number) {
-        @retired.has(label)
+        @retired.get(label) == :unrecorded
       } else {
         @on_hand.get(label) == entry
       }
@@ -16,6 +16,20 @@ pub fn Lab.finish_unrecorded(edit self, number: BatchNumber, analyst: Name) {
   }
 
   finished = @unstarted_batch_held_by(number, analyst).bottles()
-  retire_all(edit @on_hand, edit @retired, finished)
+  retire_all(edit @on_hand, edit @retired, finished, :unrecorded)
   @open_batches.swap_remove(number)
+}
+
+pub fn Lab.clear_unrecorded(edit self, label: Name, now: Moment) {
+  claim if fails { identical(self, old self) }
+  claim succeeds == (old self).can_clear(label, now)
+  claim if succeeds {
+    not @on_hand.has(label) and @retired.get(label) == :unrecorded
+  }
+
+  claim every other, entry in old @on_hand { other == label or @on_hand.get(other) == entry }
+
+  _ = @bottle_to_clear(label, now)
+  @retired[label] = :unrecorded
+  @on_hand.swap_remove(label)
 }
