@@ -153,6 +153,13 @@ pub fn Batch.bottles(self) -> List<Bottle> { @samples + [@blank] }
 
 pub fn Batch.held(self) -> List<Bottle> { @bottles().filter(bottle => not @skips(bottle)) }
 
+pub fn Batch.held_bottle(self, label: Name) -> read Bottle {
+  proved require @holds_label(label)
+  claim result.label == label and @holds(result)
+
+  @samples.first_where(sample => sample.label == label and not @skips(sample)) else @blank
+}
+
 pub fn Batch.skipped(self) -> List<Bottle> { @samples.filter(sample => @skips(sample)) }
 
 // The duplicate is run last, so it's drawn from the sample that has the most time left.

@@ -7,6 +7,7 @@ import ./batches { Batch, BatchNumber, Heading, Order }
 import ./bottles { Bottle, Name }
 import ./lab { Entry, Lab, ListSizes, Place }
 import ./refusal { Refusal }
+import ./traces { Trace }
 
 pub type Command =
   | receive(List<Bottle>)
@@ -30,6 +31,7 @@ pub type Query =
   | lapsed(now: Moment)
   | open_batches
   | show(BatchNumber)
+  | trace(label: Name)
   | list_sizes(now: Moment)
   | outlook(now: Moment)
 
@@ -40,6 +42,8 @@ pub type Answer =
   | batch(BatchNumber, Batch)
   | started(BatchNumber, Batch)
   | no_batch(BatchNumber)
+  | trace(Trace)
+  | no_trace(label: Name)
   | batches(List<Heading>)
   | list_sizes(ListSizes)
   | outlook(Outlook)
@@ -274,6 +278,16 @@ pub proof fn each_bottle_is_listed_once(state: Lab, label: Name, now: Moment) {
     }
 }
 
+// A trace says that a bottle is pending or lapsed exactly when it's on that list.
+pub proof fn a_trace_agrees_with_the_lists(state: Lab, label: Name, now: Moment) {
+  claim if answer(state, :trace(label)) is :trace(found) {
+    answer(state, :pending(now)) is :bottles(pending)
+      and answer(state, :lapsed(now)) is :lapsed(lapsed)
+      and (found.as_of(now) is :pending(_)) == pending.any(bottle => bottle.label == label)
+      and (found.as_of(now) is :lapsed(_)) == lapsed.any(bottle => bottle.label == label)
+  }
+}
+
 // Whether `list` has each wanted bottle once, and no others.
 spec fn lists_exactly(list: [Bottle], state: Lab, is_wanted: fn(Entry) -> Bool) -> Bool {
   bottles.has_no_label_twice(list)
@@ -327,6 +341,15 @@ fn answer(state: Lab, query: Query) -> Answer {
     }
   }
 
+  // Every label that was ever received can be traced.
+  claim if query is :trace(label) {
+    if state.on_hand.has(label) or state.retired.has(label) {
+      result is :trace(found) and traces.is_true(found, state, label)
+    } else {
+      result == :no_trace(label)
+    }
+  }
+
   claim if query is :outlook(now) {
     result is :outlook(outlook)
       and (every test: Name {
@@ -340,6 +363,7 @@ fn answer(state: Lab, query: Query) -> Answer {
     :lapsed(now) => :lapsed(state.lapsed(now))
     :open_batches => :batches(state.open_batches.map((number, batch) => batch.heading(number)))
     :show(number) => :batch(number, state.open_batches.get(number) else return :no_batch(number))
+    :trace(label) => :trace(traces.find(state, label) else return :no_trace(label))
     :list_sizes(now) => :list_sizes(state.list_sizes(now))
     :outlook(now) =>
       :outlook(Outlook { ready_tests: state.ready_tests(now), has_overdue: state.has_overdue(now) })

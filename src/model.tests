@@ -30,7 +30,7 @@ type Action =
 
 type Actions = List<Action> where it.size <= 24
 
-type Status = waiting | out(batch: Int) | gone
+type Status = waiting | out(batch: Int) | run(batch: Int) | cleared
 data Row { label: Text, kind: Kind, test: Test, expires: Int, status: Status = :waiting }
 data Analyst { name: Text, test: Test, rack: Rack }
 
@@ -38,7 +38,7 @@ type Model {
   rows: List<Row> = [],
   line: List<Analyst> = [],               // in the order that they arrived
   served: List<Analyst> = [],             // who got each batch
-  started: Map<Int, List<Text>> = Map(),  // each started batch's lines, which no longer change
+  started: Map<Int, List<Text>> = Map(),  // each started batch's lines
   analyst_count: Int = 0,
   hour: Int = 0,
 }
@@ -57,9 +57,9 @@ fn request(text: Str) -> List<Text> {
   reply
 }
 
-// Returns the time that ends a reply's first line, which has to be when the request was made.
-fn time_given(reply: [Text], sent: Moment) -> Text {
-  word = reply[1].cut_last(' ').1 else panic("a line has several words")
+// Returns the time that ends a line, which has to be when a request was made.
+fn time_given(line: Str, sent: Moment) -> Text {
+  word = line.cut_last(' ').1 else panic("a line has several words")
   expect time.parse(word) is some(at) and sent <= at <= Clock.now()
   word
 }
@@ -142,7 +142,7 @@ fn Model.begin(edit self, pick: Pick) {
     expect reply
       == ["ERR lapsed the blank or every sample of batch {number} has lapsed, so return it"]
   } else {
-    @record_start(number, time_given(reply, sent))
+    @record_start(number, time_given(reply[1], sent))
     expect reply == reply_of(@batch_lines(number))
   }
 }
@@ -160,21 +160,36 @@ fn Model.record_start(edit self, number: Int, at: Str) {
   }
 }
 
-// Ends one of the batches that are out with `done` or `return`.
-fn Model.close_batch(edit self, pick: Pick, verb: Str, status: Status) {
-  (number, text) = @pick_batch(pick, verb) else return
-  if verb == "return" and @started.has(number) {
-    expect request(text) == ["ERR started batch {number} has already started"]
-    return
-  }
-
-  if verb == "done" and @rows.any(row => row.status == :out(number) and @is_on_report(row)) {
+fn Model.finish(edit self, pick: Pick) {
+  (number, text) = @pick_batch(pick, "done") else return
+  rows = @rows_where(row => row.status == :out(number))
+  if rows.any(row => @is_on_report(row)) {
     expect request(text)
       == ["ERR not_started a bottle in batch {number} has lapsed, so start it or return it"]
     return
   }
 
-  expect request(text) == @listing(row => status is :waiting and row.status == :out(number))
+  sent = Clock.now()
+  expect request(text) == ["OK 0"]
+  done = time_given(request("trace {rows[0].label}")[2], sent)
+  if not @started.has(number) { @record_start(number, done) }
+  @started[number][0].add(" done {done}")
+  @close_batch(number, text, :run(number))
+}
+
+fn Model.give_back(edit self, pick: Pick) {
+  (number, text) = @pick_batch(pick, "return") else return
+  if @started.has(number) {
+    expect request(text) == ["ERR started batch {number} has already started"]
+    return
+  }
+
+  expect request(text) == @listing(row => row.status == :out(number))
+  @close_batch(number, text, :waiting)
+}
+
+// `text` is the request that has just closed the batch, which mustn't work twice.
+fn Model.close_batch(edit self, number: Int, text: Str, status: Status) {
   expect request(text) == ["ERR not_open batch {number} isn't out with an analyst"]
   for edit row in @rows {
     if row.status == :out(number) { row.status = status }
@@ -186,7 +201,7 @@ fn Model.clear(edit self, pick: Pick) {
   reply = request("clear {row.label}")
   if row.status is :waiting and row.expires <= @hour {
     expect reply == ["OK 0"]
-    row.status = :gone
+    row.status = :cleared
   } else if row.status is :out(number) and row.expires <= @hour and not @started.has(number) {
     expect reply == [
       "ERR in_batch {row.label} is in batch {number}, which has to be started or returned first",
@@ -210,8 +225,8 @@ fn Model.act(edit self, action: Action) -> List<Text> {
     }
     :leave(pick) => if not @line.is_empty() { close(@line.remove(pick % @line.size).name) }
     :begin(pick) => @begin(pick)
-    :finish(pick) => @close_batch(pick, "done", :gone)
-    :give_back(pick) => @close_batch(pick, "return", :waiting)
+    :finish(pick) => @finish(pick)
+    :give_back(pick) => @give_back(pick)
     :clear(pick) => @clear(pick)
     :pass_hour => {
       move_clock(1h)
@@ -272,6 +287,27 @@ fn Model.compare_lists(self) {
   }
 }
 
+fn Model.trace_lines(self, row: Row) -> List<Text> {
+  (state, batch): (Str, List<Text>) = match row.status {
+    _ if @is_on_report(row) => ("lapsed", [])
+    :waiting => ("pending", [])
+    :cleared => ("cleared", [])
+    :out(number) => (if @started.has(number) { "started" } else { "out" }, @batch_lines(number))
+    :run(number) => ("run", @batch_lines(number))
+  }
+
+  first = "{row.kind.name} {row.label} {row.test.name} {state} deadline {timestamp(row.expires)}"
+  [first] + batch
+}
+
+// These go in one write, since there are many.
+fn Model.compare_traces(self) {
+  requests = @rows.map(row => "trace {row.label}\n").join("")
+  expect request("{requests}trace L0")
+    == @rows.flat_map(row => reply_of(@trace_lines(row)))
+      + ["ERR unknown_label the lab never received L0"]
+}
+
 fn compare(actions: [Action]) {
   with_server(() => {
     var model = Model {}
@@ -279,6 +315,7 @@ fn compare(actions: [Action]) {
       sent = model.act(action)
       model.compare_line(sent)
       model.compare_lists()
+      model.compare_traces()
     }
   })
 }

@@ -14,5 +14,6 @@ pub type Refusal =
   | already_started(BatchNumber)
   | not_started(BatchNumber)
   | too_late_to_start(BatchNumber)
+  | unknown_label(Name)
   | not_lapsed(label: Name)
   | still_in_batch(label: Name, BatchNumber)

@@ -5,6 +5,7 @@ import ./batches { Batch, BatchNumber, Heading, Position }
 import ./bottles { Bottle }
 import ./engine { Answer }
 import ./refusal { Refusal }
+import ./traces { Trace }
 
 pub const bad_request = "ERR bad_request that isn't a request\n"
 pub const too_long = "ERR bad_request that line is too long\n"
@@ -23,6 +24,8 @@ pub fn answered(answer: Answer, now: Moment) -> Text {
     :lapsed(list) => bottles.by_expiry(list).map(bottle => bottle_line(bottle, bottle.expires))
     :batch(number, batch) | :started(number, batch) => batch_lines(number, batch, now)
     :no_batch(number) => return refused(:not_open(number))
+    :trace(found) => trace_lines(found.as_of(now), now)
+    :no_trace(label) => return refused(:unknown_label(label))
     :batches(list) =>
       list.sorted_by(heading => Int(heading.number)).map(heading => heading_line(heading, now))
     :list_sizes(_) | :outlook(_) => panic("no request is answered with that")
@@ -47,6 +50,7 @@ pub fn refused(refusal: Refusal) -> Text {
       "not_started a bottle in batch {Int(number)} has lapsed, so start it or return it"
     :too_late_to_start(number) =>
       "lapsed the blank or every sample of batch {Int(number)} has lapsed, so return it"
+    :unknown_label(label) => "unknown_label the lab never received {label}"
     :not_lapsed(label) => "not_lapsed {label} isn't on the re-collection report"
     :still_in_batch(label, number) =>
       "in_batch {label} is in batch {Int(number)}, which has to be started or returned first"
@@ -62,6 +66,28 @@ pub fn failed(failure: error.Error) -> Str {
   } else {
     "ERR unconfirmed this may have been saved, so check before you try again\n"
   }
+}
+
+fn trace_lines(found: Trace, now: Moment) -> List<Text> {
+  match found {
+    :pending(bottle) => [state_line(bottle, "pending")]
+    :lapsed(bottle) => [state_line(bottle, "lapsed")]
+    :cleared(bottle) => [state_line(bottle, "cleared")]
+    :out(bottle, number, batch) => [state_line(bottle, "out")] + batch_lines(number, batch, now)
+    :started(bottle, number, batch) =>
+      [state_line(bottle, "started")] + batch_lines(number, batch, now)
+    :run(bottle, number, run) => {
+      var lines = batch_lines(number, run.batch, now)
+      lines[0].add(" done {time.Timestamp.of(run.done)}")
+      [state_line(bottle, "run")] + lines
+    }
+    :unrecorded(label) => ["{label} unrecorded"]
+  }
+}
+
+fn state_line(bottle: Bottle, state: Str) -> Text {
+  Bottle { kind, label, test, expires } = bottle
+  "{kind.name} {label} {test} {state} deadline {time.Timestamp.of(expires)}"
 }
 
 fn batch_lines(number: BatchNumber, batch: Batch, now: Moment) -> List<Text> {

@@ -19,6 +19,7 @@ pub type Request =
   | pending
   | lapsed
   | clear(label: Name)
+  | trace(label: Name)
 
 pub fn parse(line: [u8]) -> Request? {
   match (try line.utf8()).words().list() {
@@ -36,6 +37,7 @@ pub fn parse(line: [u8]) -> Request? {
     ["pending"] => :pending
     ["lapsed"] => :lapsed
     ["clear", label] => :clear(try Name.of(label))
+    ["trace", label] => :trace(try Name.of(label))
     else => none
   }
 }

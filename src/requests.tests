@@ -23,6 +23,7 @@ test "a request with a word missing or left over isn't read" {
     "return 1 ana",
     "show 1",
     "clear E1",
+    "trace E1",
     "lapsed",
   )
   expect parse(request) is not none

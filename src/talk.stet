@@ -90,6 +90,7 @@ fn serve_request(edit connection: listener.Connection, holding_times: HoldingTim
       engine.look_up(:lapsed(Clock.now()))
     }
     :clear(label) => engine.execute(:clear_bottle(label, Clock.now()))
+    :trace(label) => engine.look_up(:trace(label))
   }
 
   replies.answered(answer, Clock.now())

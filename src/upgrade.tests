@@ -1,6 +1,6 @@
 // Starts the server on folders that were written by the last build that kept no records.
 import codec
-import server/scenarios { kill, start, start_build, write_file }
+import server/scenarios { start, write_file }
 import ./main
 import ./scene { delivery, next_batch, send, settings }
 
@@ -79,10 +79,25 @@ test "old data opens with nothing lost, and its batch that's out is unstarted" {
     for label in ["B1", "S1", "S3"] {
       expect send("desk", delivery(["sample {label} ecoli 08:00"]))
         == ["ERR label_in_use another bottle has the label {label}"]
+      expect send("desk", "trace {label}") == ["OK 1", "{label} unrecorded"]
     }
 
+    expect send("desk", "trace S2")[1] == "sample S2 ecoli out deadline 2027-03-01T15:00:00Z"
     expect send("ana", "start 2 ana")[1].starts_with("batch 2 ecoli ana started ")
     expect send("desk", delivery(["blank B3 ecoli 08:00"]))[0] == "OK 1"
     expect next_batch("ben") == "3: B3 S5 S5"
+  })
+}
+
+test "an old bottle that's finished or cleared from now on leaves a record" {
+  with_old_data(() => {
+    expect send("ana", "done 2 ana") == ["OK 0"]
+    expect send("ana", "clear S4") == ["OK 0"]
+    start([])
+    expect send("desk", "trace S2")[..2]
+      == ["OK 5", "sample S2 ecoli run deadline 2027-03-01T15:00:00Z"]
+    expect send("desk", "trace S4")
+      == ["OK 1", "sample S4 ecoli cleared deadline 2026-03-02T00:00:00Z"]
+    expect send("desk", "trace S1") == ["OK 1", "S1 unrecorded"]
   })
 }

@@ -27,6 +27,7 @@ type Action =
   | pending                                          // list the bottles that are waiting
   | lapsed                                           // list the bottles to collect again
   | clear(label: Name)                               // take a bottle off that list
+  | trace(label: Name)                               // say where a bottle is, or how it was run
 
 Action is cli.Cli { return_unrun as "return" }
 
@@ -80,6 +81,7 @@ fn request_for(action: Action) -> Text {
     :pending => "pending"
     :lapsed => "lapsed"
     :clear(label) => "clear {label}"
+    :trace(label) => "trace {label}"
   }
 }
 

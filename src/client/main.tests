@@ -53,6 +53,7 @@ test "an analyst waits for a batch, returns it, and runs the next" {
 
     expect client("lapsed").stdout == "sample E2 ecoli lapsed 2027-02-28T15:00:00Z\n"
     expect client("clear E2") == CommandResult {}
+    expect client("trace E2").stdout == "sample E2 ecoli cleared deadline 2027-02-28T15:00:00Z\n"
   })
 }
 
