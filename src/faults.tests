@@ -191,3 +191,85 @@ test "whatever fails, a batch that was run never goes back in the queue" {
       == ["ERR label_in_use another bottle has the label E2"]
   })
 }
+
+// Starts the server with E1 and E2 in batch 1, shortly before E1 lapses.
+fn with_batch_about_to_lapse(margin: Duration, scenario: fn()) {
+  with_server(() => {
+    deliver(stock.map(((bottle, _)) => bottle))
+    expect summary(send("ana", "next ecoli 4 ana")) == "1: B1 E1 E2 E2"
+    wait_until_before_first_lapse(margin)
+    scenario()
+  })
+}
+
+// Returns the bottle's state, having checked that it isn't recorded as started late.
+fn traced_state(label: Str) -> Text {
+  reply = send("audit", "trace {label}")
+  state = reply[1].words().list()[3]
+  if state is "started" | "run" {
+    expect time.parse(reply[2].words().list()[5]) is some(started) and started < expiry_of(label)
+  }
+
+  state
+}
+
+test "a sample that lapses while its start is being saved was started in time" {
+  with_batch_about_to_lapse(1s, () => {
+    set_disk_fault(:slow(2s))
+    reply = send_patiently("bench", "start 1 ana")
+    expect Clock.now() > expiry_of("E1")
+    expect reply.contains("\n2 sample E1 expires 2027-03-01T09:01:00Z\n")
+
+    set_disk_fault(:ok)
+    expect traced_state("E1") == "started"
+    expect send("audit", "lapsed") == ["OK 0"]
+  })
+}
+
+test "whatever fails, a start is kept whole or not at all, and is never late" {
+  set_time_limit(120s)
+  with_batch_about_to_lapse(each(200ms, -200ms), () => {
+    reply = simulate(() => send_patiently("bench", "start 1 ana"))
+    power_loss()
+    start([])
+    wait(1s)
+
+    shown = send("audit", "show 1")
+    is_started = shown[1].contains(" started ")
+    if reply.starts_with("OK") { expect reply == "{shown.join("\n")}\n" and is_started }
+    if reply.starts_with("ERR unavailable") { expect not is_started }
+
+    for label in ["B1", "E2"] {
+      expect traced_state(label) == if is_started { "started" } else { "out" }
+    }
+
+    is_late = not is_started or shown[3].starts_with("2 skip E1 ")
+    expect traced_state("E1") == if is_late { "lapsed" } else { "started" }
+    expect labels_on_hand() == ["B1", "B2", "E1", "E2", "E3"]
+  })
+}
+
+test "whatever fails, a record never changes, and a bottle that goes leaves one" {
+  set_time_limit(120s)
+  with_batch_about_to_lapse(-1s, () => {
+    expect send("bench", "start 1 ana")[3].starts_with("2 skip E1 ")
+    expect send("bench", "done 1 ana") == ["OK 0"]
+    record = send("bench", "trace E2")
+    expect take_batch("ben") == "2: B2 E3 E3"
+
+    requests = ["done 2 ben", "clear E1"]
+    replies = simulate(() => tasks.map_index(2, i => send_patiently("desk-{i}", requests[i])))
+    if each(true, false) { power_loss() }
+    start([])
+
+    expect send("audit", "trace E2") == record
+    expect traced_state("B2") == traced_state("E3")
+    outcomes: [(Str, Str, Str)] = [("E3", "out", "run"), ("E1", "lapsed", "cleared")]
+    for index, (label, before, after) in outcomes {
+      state = traced_state(label)
+      if replies[index].starts_with("OK") { expect state == after }
+      if replies[index].starts_with("ERR unavailable") { expect state == before }
+      expect state == before or state == after
+    }
+  })
+}
