@@ -6,7 +6,7 @@ import ./batches { Batch, BatchNumber, Order, Run }
 import ./bottles { Bottle, Kind, Name }
 import ./refusal { Refusal }
 
-const max_on_hand = 50_000
+pub const max_on_hand = 50_000
 const max_labels = 1_000_000
 
 // A bottle is `in_batch` until its batch starts.
@@ -17,8 +17,9 @@ pub data Entry { bottle: Bottle, place: Place }
 // What became of a bottle that's gone. There can be a million of these, so they're kept small.
 pub type Fate = run(BatchNumber) | cleared(Box<Bottle>) | unrecorded
 
-// How many lines there are in each of the lists that a client can ask for.
-pub data ListSizes { pending: Int, lapsed: Int, batches: Int }
+// How many lines there are in each of the lists that a client can ask for, and how many bottles
+// there are in all.
+pub data ListSizes { pending: Int, lapsed: Int, batches: Int, on_hand: Int }
 
 pub type Lab {
   pub readonly on_hand: Map<Name, Entry> = Map(),
@@ -546,6 +547,7 @@ pub fn Lab.list_sizes(self, now: Moment) -> ListSizes {
     pending: @on_hand.count((_, entry) => entry.is_usable(now)),
     lapsed: @on_hand.count((_, entry) => entry.needs_recollection(now)),
     batches: @open_batches.size,
+    on_hand: @on_hand.size,
   }
 }
 

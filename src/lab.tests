@@ -190,6 +190,7 @@ fn Trial.compare(self) {
     pending: @lab.pending(now).size,
     lapsed: @lab.lapsed(now).size,
     batches: @lab.open_batches.size,
+    on_hand: @rows.count(row => row.status is not :run(_) | :cleared),
   }
 
   for number in 1..=@batch_count {

@@ -1,6 +1,7 @@
 // Handles one connection: it reads each request, carries it out, and sends the reply.
 import error
 import net
+import server/config
 import server/listener
 import ./bottles { Bottle }
 import ./engine
@@ -13,6 +14,9 @@ import ./requests { DeliverySize, max_line_size }
 
 // Roughly the bytes that it takes to make one line of a list, with the longest names.
 const memory_per_line = 900
+
+// Roughly the most by which a bottle's record is larger than the bottle was while it waited.
+const memory_per_record = 350
 
 pub const options: listener.Options = listener.Options {
   request_read_timeout: 30s,
@@ -67,7 +71,13 @@ fn serve_request(edit connection: listener.Connection, holding_times: HoldingTim
     :receive(size) => {
       arrivals = read_arrivals(edit connection, size)
       now = Clock.now()
-      engine.execute(:receive(arrivals.map(arrival => arrival.to_bottle(holding_times, now))))
+      delivery = arrivals.map(arrival => arrival.to_bottle(holding_times, now))
+      if not has_memory_for_records() {
+        Log.line("a delivery was refused, since memory is full")
+        return replies.unavailable
+      }
+
+      engine.execute(:receive(delivery))
     }
     :next(order) => {
       if not holding_times.has(order.test) { fail Refusal.unknown_test(order.test) }
@@ -94,6 +104,13 @@ fn serve_request(edit connection: listener.Connection, holding_times: HoldingTim
   }
 
   replies.answered(answer, Clock.now())
+}
+
+// Working off the queue takes memory, so a delivery mustn't use what the bottles on hand will need.
+// The Lab is only asked how many those are if it could matter.
+fn has_memory_for_records() -> Bool {
+  config.has_memory_for_growth(lab.max_on_hand * memory_per_record)
+    or config.has_memory_for_growth(list_sizes().on_hand * memory_per_record)
 }
 
 fn list_sizes() -> ListSizes {

@@ -28,8 +28,8 @@ class Client:
         return self.hear()
 
 
-def start_server(data="data", megabytes=256, log=None):
-    """README.md says that 256 MB is enough. STET_MEMORY stands in for a machine of that size."""
+def start_server(data="data", megabytes=1_024, log=None):
+    """README.md says that 1 GB is enough. STET_MEMORY stands in for a machine of that size."""
     options = ["--listen", f"127.0.0.1:{PORT}", "--data", data, "--test", f"{TEST}=48h"]
     command = [os.environ["PROGRAM"], *options]
     environment = {**os.environ, "STET_MEMORY": f"{megabytes}M"}

@@ -30,7 +30,7 @@ def take_full_rack():
     return batch[0][1]
 
 
-server = start_server()
+server = start_server(megabytes=256)  # Only the records need more.
 try:
     desk = Client()
 
@@ -60,15 +60,25 @@ try:
     for reader in readers:
         assert len(reader.hear()) == ON_HAND
     numbers = [take_full_rack() for _ in range(25)]
+    started = [desk.ask(f"start {number} ana") for number in numbers[:10]]
     server.kill()
     server.wait()
-    server = start_server()
+    server = start_server(megabytes=256)
     desk = Client()
     assert len(desk.ask("batches")) == len(numbers)
+    assert [desk.ask(f"show {number}") for number in numbers[:10]] == started
     assert len(desk.ask(f"return {numbers.pop()} ana")) == RACK - 1
     for number in numbers:
         assert desk.ask(f"done {number} ana") == []
 
+    trace = f"trace {started[0][1][2]}"
+    record = desk.ask(trace)
+    assert record[0][3] == "run" and record[2:] == started[0][1:]
+
+    server.terminate()
+    assert server.wait(30) == 0
+    server = start_server()
+    desk = Client()
     while used + RACK - 1 <= LABELS:
         deliver_all(used, used + RACK - 1)
         used += RACK - 1
@@ -81,6 +91,7 @@ try:
     desk = Client()
     assert deliver(LABELS, 1) == "ERR full the lab has no room for more labels"
     assert deliver(0, 1).startswith("ERR label_in_use")
+    assert desk.ask(trace) == record
     take_full_rack()
 finally:
     server.kill()

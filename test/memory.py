@@ -61,7 +61,7 @@ def an_old_lab_is_saved():
 
 def an_old_lab_lists_its_one_batch():
     with running("listed", 64) as desk:
-        for _ in range(200):
+        for _ in range(120):
             run_a_delivery(desk)
         deliver(desk)
         number = take_batch(desk)

@@ -45,3 +45,8 @@ kill "$server"
 wait "$server"
 start_server
 client pending | expect 'blank B1 ecoli,sample E1 ecoli'
+
+client next ecoli 8 ana > /dev/null
+client start 2 ana | expect 'batch 2 ecoli,1 blank B1,2 sample E1,3 duplicate E1'
+client done 2 ana
+client trace E1 | expect 'sample E1 ecoli,batch 2 ecoli,1 blank B1,2 sample E1,3 duplicate E1'
