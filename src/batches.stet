@@ -151,7 +151,12 @@ pub spec fn Batch.holds_label(self, label: Name) -> Bool {
 // Returns the bottles that were loaded, including any that were skipped.
 pub fn Batch.bottles(self) -> List<Bottle> { @samples + [@blank] }
 
-pub fn Batch.held(self) -> List<Bottle> { @bottles().filter(bottle => not @skips(bottle)) }
+pub fn Batch.held(self) -> List<Bottle> {
+  claim every bottle in result { @holds(bottle) }
+  claim result.has(@blank) and every sample in @samples { @skips(sample) or result.has(sample) }
+
+  @bottles().filter(bottle => not @skips(bottle))
+}
 
 pub fn Batch.held_bottle(self, label: Name) -> read Bottle {
   proved require @holds_label(label)
@@ -160,7 +165,12 @@ pub fn Batch.held_bottle(self, label: Name) -> read Bottle {
   @samples.first_where(sample => sample.label == label and not @skips(sample)) else @blank
 }
 
-pub fn Batch.skipped(self) -> List<Bottle> { @samples.filter(sample => @skips(sample)) }
+pub fn Batch.skipped(self) -> List<Bottle> {
+  claim every bottle in result { @samples.has(bottle) and @skips(bottle) }
+  claim every sample in @samples { not @skips(sample) or result.has(sample) }
+
+  @samples.filter(sample => @skips(sample))
+}
 
 // The duplicate is run last, so it's drawn from the sample that has the most time left.
 fn Batch.duplicated(self) -> read Bottle {

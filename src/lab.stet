@@ -346,8 +346,18 @@ pub fn Lab.start_batch(edit self, number: BatchNumber, analyst: Name, now: Momen
 
   batch = @unstarted_batch_held_by(number, analyst).started_at(now)
     else fail Refusal.too_late_to_start(number)
-  put_all(edit @on_hand, batch.skipped(), :set_aside)
-  put_all(edit @on_hand, batch.held(), :started(number))
+  skipped = batch.skipped()
+  held = batch.held()
+  prove every bottle in skipped { is_at(@on_hand, bottle, :in_batch(number)) }
+  prove every bottle in held { is_at(@on_hand, bottle, :in_batch(number)) }
+  prove every _, entry in @on_hand {
+    if entry.place == :in_batch(number) {
+      if entry.bottle.expires <= now { skipped.has(entry.bottle) } else { held.has(entry.bottle) }
+    }
+  }
+
+  put_all(edit @on_hand, skipped, :set_aside)
+  put_all(edit @on_hand, held, :started(number))
   @open_batches[number] = batch
   batch
 }
@@ -376,7 +386,16 @@ pub fn Lab.finish_batch(edit self, number: BatchNumber, analyst: Name, now: Mome
   claim every other, _ in @runs { other == number or (old @runs).has(other) }
 
   batch = @batch_held_by(number, analyst).as_run(now) else fail Refusal.not_started(number)
-  retire_all(edit @on_hand, edit @retired, batch.held(), :run(number))
+  held = batch.held()
+  spec place = place_in(number, @open_batches[number])
+  prove every bottle in held { is_at(@on_hand, bottle, place) }
+  prove every _, entry in @on_hand {
+    if entry.place == :in_batch(number) or entry.place == :started(number) {
+      held.has(entry.bottle)
+    }
+  }
+
+  retire_all(edit @on_hand, edit @retired, held, :run(number))
   @open_batches.swap_remove(number)
   @runs[number] = Run { batch, done: now }
 }

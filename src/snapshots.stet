@@ -92,6 +92,11 @@ pub Lab is state_machine.InRows {
       :batch(number, batch) => {
         held = @new_bottles_of(number, batch)
         put_all(edit @on_hand, held, place_in(number, batch))
+        prove every label, entry in @on_hand {
+          (old @on_hand).get(label) == entry
+            or (entry.place == place_in(number, batch) and batch.holds(entry.bottle))
+        }
+
         @open_batches[number] = batch
       }
     }
