@@ -143,6 +143,15 @@ fn apply(edit state: Lab, command: Command) -> Answer {
     }
   }
 
+  // The bottle in a run's record is the one that was on hand, with the same expiry.
+  claim every label, entry in (old state).on_hand {
+    if state.retired.get(label) is some(:run(number)) {
+      state.runs.get(number) is some(run)
+        and run.batch.holds(entry.bottle)
+        and every bottle in run.batch.held() { bottle.label != label or bottle == entry.bottle }
+    }
+  }
+
   // Only `done` makes a run's record, which is the batch as it stood. Nothing changes one.
   claim every number, run in (old state).runs { state.runs.get(number) == run }
   claim every number, _ in state.runs {
@@ -285,6 +294,15 @@ pub proof fn a_trace_agrees_with_the_lists(state: Lab, label: Name, now: Moment)
       and answer(state, :lapsed(now)) is :lapsed(lapsed)
       and (found.as_of(now) is :pending(_)) == pending.any(bottle => bottle.label == label)
       and (found.as_of(now) is :lapsed(_)) == lapsed.any(bottle => bottle.label == label)
+  }
+}
+
+// An auditor is never shown a bottle that started at or after the moment that it lapsed.
+pub proof fn nothing_starts_late(state: Lab, label: Name) {
+  claim match answer(state, :trace(label)) {
+    :trace(:started(bottle, _, batch)) => batch.started is some(at) and at < bottle.expires
+    :trace(:run(bottle, _, run)) => run.batch.started is some(at) and at < bottle.expires
+    else => true
   }
 }
 

@@ -65,8 +65,7 @@ pub type Lab {
   }
 
   // The rest are about changes to a lab, so they leave out the methods that load one.
-  // A bottle's details never change, a label that's been retired never comes back, and nor does
-  // a record change.
+  // A bottle's details never change, a retired label never comes back, and a record never changes.
   claim every method except [restore, restore_whole] {
     every label, entry in (old self).on_hand {
       @on_hand.get(label)?.bottle == entry.bottle or @retired.has(label)
@@ -97,7 +96,7 @@ pub type Lab {
     }
   }
 
-  // Nothing does once it has started or been set aside.
+  // A bottle that has started or been set aside stays so until it's gone.
   claim every method except [restore, restore_whole] {
     every label, entry in (old self).on_hand {
       if entry.place is :started(_) | :set_aside {
@@ -111,8 +110,8 @@ pub type Lab {
     every label, _ in @on_hand { (old self).on_hand.has(label) }
   }
 
-  // Only `set_aside_lapsed` and a start set a bottle aside, and only `dispatch` puts one in a
-  // batch.
+  // Only `set_aside_lapsed` or a start sets a bottle aside. Only `dispatch` makes a batch, and only
+  // a start changes one.
   claim every method except [set_aside_lapsed, start_batch, restore, restore_whole] {
     every label, entry in @on_hand {
       if entry.place is :set_aside { (old self).on_hand.get(label) == entry }
@@ -153,6 +152,15 @@ pub proof fn no_bottle_is_in_two_batches(lab: Lab, first: BatchNumber, second: B
   require first != second, lab.open_batches.has(first), lab.open_batches.has(second)
   claim every one in lab.open_batches[first].held() {
     every other in lab.open_batches[second].held() { one.label != other.label }
+  }
+}
+
+// A bottle that's been run isn't in another record, or in a batch that's out.
+pub proof fn no_bottle_is_run_twice(lab: Lab, number: BatchNumber, other: BatchNumber) {
+  require number != other, lab.runs.has(number)
+  claim every bottle in lab.runs[number].batch.held() {
+    (if lab.runs.get(other) is some(run) { not run.batch.holds_label(bottle.label) })
+      and if lab.open_batches.get(other) is some(batch) { not batch.holds_label(bottle.label) }
   }
 }
 
