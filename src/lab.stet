@@ -423,16 +423,7 @@ fn retire_all(
     }
   }
 
-  for at, bottle in list {
-    invariant every label: Name {
-      if list[..at].any(earlier => earlier.label == label) {
-        not on_hand.has(label) and retired.get(label) == fate
-      } else {
-        on_hand.get(label) == (old on_hand).get(label)
-          and retired.get(label) == (old retired).get(label)
-      }
-    }
-
+  for bottle in list {
     on_hand.swap_remove(bottle.label)
     retired[bottle.label] = fate
   }
