@@ -62,6 +62,9 @@ pub spec fn is_true(found: Trace, state: Lab, label: Name) -> Bool {
 }
 
 pub fn Trace.as_of(self, now: Moment) -> Trace {
+  claim result == self
+    or (self is :pending(bottle) | :out(bottle, _, _) and result == :lapsed(bottle))
+
   match self {
     :pending(bottle) | :out(bottle, _, _) if bottle.has_lapsed(now) => :lapsed(bottle)
     else => self
