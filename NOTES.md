@@ -1,7 +1,7 @@
 # Notes
 
 ## Open questions about the spec
-- **What if a run fails after it has started?** Here a started batch can only be closed with `done`, so its samples trace as `run`, and nobody is asked to collect them again. The same goes for a `start` with the number of another of that name's batches.
+- **What if the sample that breaks in an unstarted batch is the one that's duplicated?** Skipping it would leave a duplicate of a sample that doesn't start, against rule 9, and a loaded rack's positions don't change. So here `start` is refused with `lapsed`, as it is for a broken blank, and the analyst has to return the batch and load another. To spare them that, `start` could name another sample to duplicate, but they'd have to refill that position before the run.
 
 ## Rules that must always hold
 1. Every batch that I'm sent has a field blank, and a duplicate of one of its own samples.
@@ -14,6 +14,8 @@
 8. No bottle is ever recorded as started at or after the moment that it lapsed.
 9. A batch only starts with its blank, and a duplicate of a sample that starts with it. A bottle that has started is never in another batch.
 10. Every bottle can be traced, and a finished batch's record never changes, even through crashes and restarts. The only exception is a bottle that was finished or cleared by a build that kept no records.
+11. Once a bottle is reported broken, it's never put in a batch or recorded as started.
+12. A broken bottle stays on the list to collect again until it's cleared, even through crashes and restarts.
 
 ## Other rules
 - A holding time has lapsed at the very moment that it ends. It stops when the bottle's batch starts.
@@ -28,12 +30,15 @@
 - A collection time that's later than the server's clock is refused. A bottle that has already lapsed is accepted, and goes straight on the lapsed list.
 - A bottle's expiry is fixed when it's received. Changing a `--test` doesn't change the bottles on hand.
 - A label is never used twice, so a re-collected sample needs a new one. Labels and names are case-sensitive.
-- A bottle can't be corrected or withdrawn once it's entered. A broken or mistyped one keeps its place until it's run or lapses, and those of a test that's dropped from `--test` wait until they lapse.
+- A bottle can't be corrected once it's entered. A mistyped one keeps its place until it's run, lapses or is reported broken, and so do those of a test that's dropped from `--test`.
+- Anyone can report a bottle broken while it traces as `pending` or `out`. That can't be taken back, and the bottle reads `broken` from then on, whatever the clock says.
 - Bottles that expire at the same time go in the order of their labels.
 - The blank is first in the rack. The duplicate is last, and is of the sample that has the most time left.
 - A batch stays out until the analyst named on it sends `done` or `return`, even if the connection is lost, since it may be on the instrument.
 - A bottle that lapses in an unstarted batch is on the lapsed list at once, and `batches` marks the batch as lapsed. It isn't set aside until the batch is started or returned, so until then it can't be cleared, and it leaves the list if the clock is put back.
-- A sample that was skipped at the start traces as `lapsed` or `cleared`, without the batch. It stays on the lapsed list when that batch is done.
+- A bottle that breaks in an unstarted batch is treated like one that lapsed there, but the batch's first line takes no notice of it. A batch that was formed before the report is still sent as it was formed, so the analyst may first hear of it from `start` or `done`.
+- A sample that was skipped at the start traces as `lapsed`, `broken` or `cleared`, without the batch. It stays on the lapsed list when that batch is done.
+- `run` says that a test began in time, and not that it went well. A run that fails after its start is closed with `done`, and so is a batch that was started by mistake. Nobody is asked to collect their samples again.
 - A batch that's replaced before it's sent doesn't count as dispatched. Its number is skipped, and its analyst stays first in line. If its recall can't be saved, the analyst gets `unconfirmed`, and it stays out under their name, unsent, until they close it.
 - An analyst loses their place in line if they close either side of the connection, the server restarts, or their batch can't be saved.
 - A delivery is refused as `unavailable` if the memory that's left is needed for the records of the bottles on hand.
