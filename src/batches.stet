@@ -33,6 +33,11 @@ pub type Batch {
     started < @blank.expires and started < @samples[@samples.size - 1].expires
   }
 
+  // Nor does it start if either of those is broken.
+  claim if @started is not none {
+    not @blank.is_broken and not @samples[@samples.size - 1].is_broken
+  }
+
 pub Batch is Bytes
 
 // The record of a batch that's done.
@@ -45,11 +50,11 @@ pub type Role = blank | sample | skip | duplicate
 pub data Position { role: Role, bottle: Bottle }
 
 pub spec fn fits(bottle: Bottle, kind: Kind, test: Name, now: Moment) -> Bool {
-  bottle.kind == kind and bottle.test == test and now < bottle.expires
+  bottle.kind == kind and bottle.test == test and bottle.is_good(now)
 }
 
 // Forms a batch from the bottles that expire soonest. Returns none unless `pending` has a sample
-// and a blank for the test that haven't lapsed.
+// and a blank for the test that aren't spoiled.
 pub fn form(order: Order, pending: [Bottle], now: Moment) -> Batch? {
   proved require has_no_label_twice(pending)
   claim (result is not none)
@@ -81,7 +86,7 @@ pub fn form(order: Order, pending: [Bottle], now: Moment) -> Batch? {
     }
   }
 
-  usable = pending.filter(bottle => bottle.test == order.test and not bottle.has_lapsed(now))
+  usable = pending.filter(bottle => bottle.test == order.test and not bottle.is_spoiled(now))
   prove has_no_label_twice(usable)
   prove has_no_label_twice(usable.filter(bottle => bottle.kind is :sample))
   blanks = bottles.by_expiry(usable.filter(bottle => bottle.kind is :blank))
@@ -96,23 +101,48 @@ pub fn form(order: Order, pending: [Bottle], now: Moment) -> Batch? {
   }
 }
 
+// Marks the bottle that has this label as broken. It keeps its position.
+pub fn Batch.mark_broken(edit self, label: Name) {
+  proved require @started is none
+  claim @is_after_report(old self, label)
+
+  if @blank.label == label { @blank.is_broken = true }
+  for edit sample in @samples {
+    if sample.label == label { sample.is_broken = true }
+  }
+}
+
+pub spec fn Batch.is_after_report(self, before: Batch, label: Name) -> Bool {
+  @order == before.order
+    and @formed == before.formed
+    and @started == before.started
+    and @blank == before.blank.after_report(label)
+    and @samples.size == before.samples.size
+    and every at, sample in before.samples { @samples[at] == sample.after_report(label) }
+}
+
+pub fn Batch.has_broken_control(self) -> Bool { @blank.is_broken or @duplicated().is_broken }
+
 pub spec fn Batch.can_start(self, now: Moment) -> Bool {
-  @started is none and now < @blank.expires and any sample in @samples { now < sample.expires }
+  @started is none
+    and @blank.is_good(now)
+    and (any sample in @samples { sample.is_good(now) })
+    and not @samples[@samples.size - 1].is_broken
 }
 
 // Returns the batch as it is once it has started. Returns none if it has already, or if its blank
-// or all of its samples have lapsed.
+// or its duplicated sample is spoiled. That sample only lapses once all of the others have.
 pub fn Batch.started_at(self, now: Moment) -> Batch? {
   claim (result is not none) == @can_start(now)
   claim if result is some(batch) { batch.is_start_of(self, now) }
 
-  if @started is not none or @blank.has_lapsed(now) or @duplicated().has_lapsed(now) { return none }
+  if @started is not none { return none }
+  if @blank.is_spoiled(now) or @duplicated().is_spoiled(now) { return none }
   Batch { ..self, started: now }
 }
 
 pub spec fn Batch.can_finish(self, now: Moment) -> Bool {
-  @started is not none
-    or (now < @blank.expires and every sample in @samples { now < sample.expires })
+  @started is not none or (@blank.is_good(now) and every sample in @samples { sample.is_good(now) })
 }
 
 // Returns the batch as it was run, given that it's done now. If it hasn't started, it starts now.
@@ -122,7 +152,7 @@ pub fn Batch.as_run(self, now: Moment) -> Batch? {
   claim if result is some(batch) { batch.is_start_of(self, @started else now) }
 
   if @started is not none { return self }
-  if bottles.has_lapsed(@expires(), now) { none } else { @started_at(now) }
+  if @samples.any(sample => sample.is_spoiled(now)) { none } else { @started_at(now) }
 }
 
 pub spec fn Batch.is_start_of(self, loaded: Batch, now: Moment) -> Bool {
@@ -133,11 +163,11 @@ pub spec fn Batch.is_start_of(self, loaded: Batch, now: Moment) -> Bool {
     and @samples == loaded.samples
 }
 
-// A sample that had lapsed by the start has left the batch, though it keeps its position.
+// A sample that was spoiled by the start has left the batch, though it keeps its position.
 pub fn Batch.skips(self, bottle: Bottle) -> Bool {
-  claim result == (@started is some(started) and bottle.expires <= started)
+  claim result == (@started is some(started) and not bottle.is_good(started))
 
-  @started is some(started) and bottle.has_lapsed(started)
+  @started is some(started) and bottle.is_spoiled(started)
 }
 
 pub spec fn Batch.holds(self, bottle: Bottle) -> Bool {
@@ -228,9 +258,9 @@ pub fn Batch.positions(self) -> List<Position> {
     }
   }
 
-  // Nothing that's run was started late, and the duplicate is of a sample that's run.
+  // Nothing that's run was started late or broken, and the duplicate is of a sample that's run.
   claim if @started is some(started) {
-    every position in result { position.role is :skip or started < position.bottle.expires }
+    every position in result { position.role is :skip or position.bottle.is_good(started) }
   }
 
   claim result.has(Position { role: :sample, bottle: result[result.size - 1].bottle })

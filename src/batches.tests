@@ -70,3 +70,39 @@ test "an unstarted batch can only be done while nothing in it has lapsed" {
   expect batch.as_run(hour(11)) is none
   expect batch.started_at(hour(11))?.as_run(hour(99))?.started == hour(11)
 }
+
+fn rack_with_broken(label: Name) -> Batch {
+  var batch = loaded_rack(blank_expires: 13)
+  batch.mark_broken(label)
+  batch
+}
+
+test "a broken bottle is never put in a batch" {
+  broken = [bottle(:blank, "B1", 11), bottle(:sample, "S1", 11)].map(whole => Bottle {
+    ..whole,
+    is_broken: true,
+  })
+
+  (blank, sample) = (bottle(:blank, "B2", 12), bottle(:sample, "S2", 12))
+  expect layout(8, broken + [each(blank, sample)]) == "none"
+  expect layout(8, broken + [blank, sample]) == "blank B2, sample S2, duplicate S2"
+}
+
+test "a sample that breaks in the rack is skipped at the start, and nothing moves" {
+  batch = rack_with_broken("S2")
+  expect describe(batch) == "blank B, sample S1, sample S2, sample S3, duplicate S3"
+  expect describe(batch.started_at(hour(10)))
+    == "blank B, sample S1, skip S2, sample S3, duplicate S3"
+  expect describe(batch.started_at(hour(11)))
+    == "blank B, skip S1, skip S2, sample S3, duplicate S3"
+}
+
+test "a batch can't start once its blank or its duplicated sample is broken" {
+  expect rack_with_broken(each("B", "S3")).started_at(hour(10)) is none
+}
+
+test "an unstarted batch with a broken bottle can't be done, and expires when it would have" {
+  batch = rack_with_broken(each("B", "S1", "S2", "S3"))
+  expect batch.as_run(hour(10)) is none
+  expect batch.expires() == hour(11)
+}

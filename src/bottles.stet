@@ -1,4 +1,4 @@
-// A bottle of seawater, and when its holding time lapses.
+// A bottle of seawater, and whether it can still be tested.
 import bytes { Bytes }
 
 const max_name_size = 64
@@ -13,12 +13,26 @@ fn is_name(text: Str) -> Bool {
 
 pub type Kind = sample | blank
 
-pub data Bottle { label: Name, kind: Kind, test: Name, expires: Moment }
+pub data Bottle { label: Name, kind: Kind, test: Name, expires: Moment, is_broken: Bool = false }
 pub Bottle is Bytes
 
 pub fn has_lapsed(expires: Moment, now: Moment) -> Bool { now >= expires }
 
 pub fn Bottle.has_lapsed(self, now: Moment) -> Bool { has_lapsed(@expires, now) }
+
+// A spoiled bottle can't be tested, and has to be collected again.
+pub fn Bottle.is_spoiled(self, now: Moment) -> Bool {
+  claim result == (@is_broken or @expires <= now)
+
+  @is_broken or @has_lapsed(now)
+}
+
+pub spec fn Bottle.is_good(self, now: Moment) -> Bool { now < @expires and not @is_broken }
+
+// The bottle as it is once `label` has been reported broken.
+pub spec fn Bottle.after_report(self, label: Name) -> Bottle {
+  if @label == label { Bottle { ..self, is_broken: true } } else { self }
+}
 
 // The order in which bottles are used.
 pub spec fn goes_before(one: Bottle, other: Bottle) -> Bool {

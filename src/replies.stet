@@ -86,7 +86,7 @@ fn trace_lines(found: Trace, now: Moment) -> List<Text> {
 }
 
 fn state_line(bottle: Bottle, state: Str) -> Text {
-  Bottle { kind, label, test, expires } = bottle
+  Bottle { kind, label, test, expires, is_broken: _ } = bottle
   "{kind.name} {label} {test} {state} deadline {time.Timestamp.of(expires)}"
 }
 
