@@ -121,6 +121,10 @@ pub spec fn Batch.is_after_report(self, before: Batch, label: Name) -> Bool {
     and every at, sample in before.samples { @samples[at] == sample.after_report(label) }
 }
 
+pub fn Batch.has_broken(self) -> Bool {
+  @blank.is_broken or @samples.any(sample => sample.is_broken)
+}
+
 pub fn Batch.has_broken_control(self) -> Bool { @blank.is_broken or @duplicated().is_broken }
 
 pub spec fn Batch.can_start(self, now: Moment) -> Bool {

@@ -95,7 +95,7 @@ spec fn place_after(entry: Entry, command: Command, given: Answer) -> Place? {
   Entry { bottle, place } = entry
   match command {
     :dispatch(_, _) if given is :batch(number, batch) and batch.holds(bottle) => :in_batch(number)
-    :start_batch(number, _, now) if place == :in_batch(number) => if bottle.expires <= now {
+    :start_batch(number, _, now) if place == :in_batch(number) => if not bottle.is_good(now) {
       :set_aside
     } else {
       :started(number)
@@ -269,7 +269,7 @@ fn apply(edit state: Lab, command: Command) -> Answer {
 }
 
 // Nobody loses track of a bottle: it's on exactly one of the three lists that a client can ask for.
-// But one that has lapsed in an unstarted batch is both in that batch and on the lapsed list.
+// But one that's spoiled in an unstarted batch is both in that batch and on the lapsed list.
 pub proof fn each_bottle_is_listed_once(state: Lab, label: Name, now: Moment) {
   require state.on_hand.has(label)
   claim answer(state, :pending(now)) is :bottles(pending)
@@ -279,7 +279,7 @@ pub proof fn each_bottle_is_listed_once(state: Lab, label: Name, now: Moment) {
       Entry { bottle, place } = state.on_hand[label]
       is_out = out.any(heading => state.open_batches.get(heading.number)?.holds(bottle) == true)
       places = [pending.has(bottle), lapsed.has(bottle), is_out]
-      if place is :in_batch(_) and bottle.expires <= now {
+      if place is :in_batch(_) and not bottle.is_good(now) {
         places == [false, true, true]
       } else {
         places.count_of(true) == 1
@@ -322,11 +322,7 @@ fn answer(state: Lab, query: Query) -> Answer {
 
   claim if query is :pending(now) {
     result is :bottles(list)
-      and lists_exactly(
-        list,
-        state,
-        entry => entry.place is :pending and now < entry.bottle.expires,
-      )
+      and lists_exactly(list, state, entry => entry.place is :pending and entry.bottle.is_good(now))
   }
 
   claim if query is :lapsed(now) {

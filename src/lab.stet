@@ -9,7 +9,8 @@ import ./refusal { Refusal }
 pub const max_on_hand = 50_000
 const max_labels = 1_000_000
 
-// A bottle is `in_batch` until its batch starts.
+// A bottle is `in_batch` until its batch starts. One that's `pending` may be spoiled, and is then
+// on the re-collection report and not in the queue.
 pub type Place = pending | in_batch(BatchNumber) | started(BatchNumber) | set_aside
 
 pub data Entry { bottle: Bottle, place: Place }
@@ -65,8 +66,9 @@ pub type Lab {
   }
 
   // The rest are about changes to a lab, so they leave out the methods that load one.
-  // A bottle's details never change, a retired label never comes back, and a record never changes.
-  claim every method except [restore, restore_whole] {
+  // Only a report that it's broken changes a bottle's details. A retired label never comes back,
+  // and a record never changes.
+  claim every method except [report_broken, restore, restore_whole] {
     every label, entry in (old self).on_hand {
       @on_hand.get(label)?.bottle == entry.bottle or @retired.has(label)
     }
@@ -92,7 +94,9 @@ pub type Lab {
   // Only a start or a return moves a bottle that's in a batch and leaves it on hand.
   claim every method except [start_batch, return_batch, restore, restore_whole] {
     every label, entry in (old self).on_hand {
-      if entry.place is not :pending { @on_hand.get(label) == entry or @retired.has(label) }
+      if entry.place is not :pending {
+        @on_hand.get(label)?.place == entry.place or @retired.has(label)
+      }
     }
   }
 
@@ -111,22 +115,24 @@ pub type Lab {
   }
 
   // Only `set_aside_lapsed` or a start sets a bottle aside. Only `dispatch` makes a batch, and only
-  // a start changes one.
+  // a start or a broken bottle changes one.
   claim every method except [set_aside_lapsed, start_batch, restore, restore_whole] {
     every label, entry in @on_hand {
       if entry.place is :set_aside { (old self).on_hand.get(label) == entry }
     }
   }
-  claim every method except [dispatch, start_batch, restore, restore_whole] {
+  claim every method except [dispatch, start_batch, report_broken, restore, restore_whole] {
     every number, batch in @open_batches { (old self).open_batches.get(number) == batch }
   }
 
-  // A batch stays out, as it was formed, until it's started, finished or returned.
+  // A batch stays out, as it was formed, until it's started, finished or returned, or a bottle in
+  // it breaks.
   claim every method except [
     start_batch,
     finish_batch,
     finish_unrecorded,
     return_batch,
+    report_broken,
     restore,
     restore_whole,
   ] {
@@ -170,7 +176,13 @@ pub spec fn is_waiting(entry: Entry, kind: Kind, test: Name, now: Moment) -> Boo
 
 pub spec fn is_reported(entry: Entry, now: Moment) -> Bool {
   entry.place is :set_aside
-    or (entry.place is :pending | :in_batch(_) and entry.bottle.expires <= now)
+    or (entry.place is :pending | :in_batch(_) and not entry.bottle.is_good(now))
+}
+
+pub spec fn Lab.can_report_broken(self, label: Name, now: Moment) -> Bool {
+  @on_hand.get(label) is some(entry)
+    and entry.place is :pending | :in_batch(_)
+    and entry.bottle.is_good(now)
 }
 
 pub spec fn Lab.can_clear(self, label: Name, now: Moment) -> Bool {
@@ -325,7 +337,7 @@ pub fn Lab.dispatch(edit self, order: Order, now: Moment) -> (BatchNumber, Batch
 
 fn out_of_batch_numbers() -> never { panic("no lab forms 2^63 batches") }
 
-// Records that a batch's run has begun, and sets aside the samples that lapsed before it.
+// Records that a batch's run has begun, and sets aside the samples that were spoiled before it.
 pub fn Lab.start_batch(edit self, number: BatchNumber, analyst: Name, now: Moment) -> Batch {
   claim if fails { identical(self, old self) }
   claim succeeds == (old self).can_start(number, analyst, now)
@@ -344,7 +356,7 @@ pub fn Lab.start_batch(edit self, number: BatchNumber, analyst: Name, now: Momen
       @on_hand.get(label)?.place
         == if entry.place != :in_batch(number) {
           entry.place
-        } else if entry.bottle.expires <= now {
+        } else if not entry.bottle.is_good(now) {
           :set_aside
         } else {
           :started(number)
@@ -352,15 +364,16 @@ pub fn Lab.start_batch(edit self, number: BatchNumber, analyst: Name, now: Momen
     }
   }
 
-  batch = @unstarted_batch_held_by(number, analyst).started_at(now)
-    else fail Refusal.too_late_to_start(number)
+  loaded = @unstarted_batch_held_by(number, analyst)
+  if loaded.has_broken_control() { fail Refusal.broken_control(number) }
+  batch = loaded.started_at(now) else fail Refusal.too_late_to_start(number)
   skipped = batch.skipped()
   held = batch.held()
   prove every bottle in skipped { is_at(@on_hand, bottle, :in_batch(number)) }
   prove every bottle in held { is_at(@on_hand, bottle, :in_batch(number)) }
   prove every _, entry in @on_hand {
     if entry.place == :in_batch(number) {
-      if entry.bottle.expires <= now { skipped.has(entry.bottle) } else { held.has(entry.bottle) }
+      if entry.bottle.is_good(now) { held.has(entry.bottle) } else { skipped.has(entry.bottle) }
     }
   }
 
@@ -393,7 +406,12 @@ pub fn Lab.finish_batch(edit self, number: BatchNumber, analyst: Name, now: Mome
 
   claim every other, _ in @runs { other == number or (old @runs).has(other) }
 
-  batch = @batch_held_by(number, analyst).as_run(now) else fail Refusal.not_started(number)
+  loaded = @batch_held_by(number, analyst)
+  batch = loaded.as_run(now) else {
+    if loaded.has_broken() { fail Refusal.broken_in_batch(number) }
+    fail Refusal.not_started(number)
+  }
+
   held = batch.held()
   spec place = place_in(number, @open_batches[number])
   prove every bottle in held { is_at(@on_hand, bottle, place) }
@@ -480,6 +498,40 @@ pub fn Lab.set_aside_lapsed(edit self, now: Moment) {
   }
 }
 
+// Marks a bottle as broken for good, which puts it on the re-collection report. One that's in a
+// batch stays there until the batch is started or returned.
+pub fn Lab.report_broken(edit self, label: Name, now: Moment) {
+  claim if fails { identical(self, old self) }
+  claim succeeds == (old self).can_report_broken(label, now)
+  claim if succeeds {
+    every other, entry in old @on_hand {
+      @on_hand.get(other) == Entry { bottle: entry.bottle.after_report(label), place: entry.place }
+    }
+  }
+
+  claim if succeeds {
+    every number, before in old @open_batches {
+      @open_batches.get(number) is some(batch)
+        and if (old @on_hand)[label].place == :in_batch(number) {
+          batch.is_after_report(before, label)
+        } else {
+          batch == before
+        }
+    }
+  }
+
+  claim every number, _ in @open_batches { (old @open_batches).has(number) }
+
+  if @retired.has(label) { fail Refusal.too_late_to_report(label) }
+  edit entry = @on_hand.get(label) else fail Refusal.unknown_label(label)
+  if entry.place is :started(_) or entry.needs_recollection(now) {
+    fail Refusal.too_late_to_report(label)
+  }
+
+  entry.bottle.is_broken = true
+  if entry.place is :in_batch(number) { @open_batches[number].mark_broken(label) }
+}
+
 // Takes a bottle off the re-collection report.
 pub fn Lab.clear(edit self, label: Name, now: Moment) {
   claim if fails { identical(self, old self) }
@@ -533,11 +585,11 @@ pub fn Lab.ready_tests(self, now: Moment) -> Set<Name> {
 // Returns the bottles that a batch could still take, in no particular order.
 pub fn Lab.pending(self, now: Moment) -> List<Bottle> {
   claim every _, entry in @on_hand {
-    if entry.place is :pending and now < entry.bottle.expires { result.has(entry.bottle) }
+    if entry.place is :pending and entry.bottle.is_good(now) { result.has(entry.bottle) }
   }
 
   claim every bottle in result {
-    @on_hand.get(bottle.label) == Entry { bottle, place: :pending } and now < bottle.expires
+    @on_hand.get(bottle.label) == Entry { bottle, place: :pending } and bottle.is_good(now)
   }
 
   claim bottles.has_no_label_twice(result)
@@ -545,7 +597,7 @@ pub fn Lab.pending(self, now: Moment) -> List<Bottle> {
   @on_hand.filter_map((_, entry) => if entry.is_usable(now) { entry.bottle } else { none })
 }
 
-// Returns the bottles that lapsed before they could be run, in no particular order.
+// Returns the bottles that lapsed or broke before they could be run, in no particular order.
 pub fn Lab.lapsed(self, now: Moment) -> List<Bottle> {
   claim every _, entry in @on_hand {
     if is_reported(entry, now) { result.has(entry.bottle) }
@@ -576,14 +628,14 @@ pub fn Lab.has_overdue(self, now: Moment) -> Bool {
   @on_hand.any((_, entry) => entry.is_overdue(now))
 }
 
-fn Entry.is_usable(self, now: Moment) -> Bool { @place is :pending and not @bottle.has_lapsed(now) }
+fn Entry.is_usable(self, now: Moment) -> Bool { @place is :pending and not @bottle.is_spoiled(now) }
 
 // An overdue bottle has lapsed, but is yet to be set aside.
 fn Entry.is_overdue(self, now: Moment) -> Bool { @place is :pending and @bottle.has_lapsed(now) }
 
 fn Entry.needs_recollection(self, now: Moment) -> Bool {
   match @place {
-    :pending | :in_batch(_) => @bottle.has_lapsed(now)
+    :pending | :in_batch(_) => @bottle.is_spoiled(now)
     :started(_) => false
     :set_aside => true
   }

@@ -17,20 +17,37 @@ type Step =
   | finish(Pick)
   | give_back(Pick)
   | clear(Pick)
+  | drop(Pick)
   | pass_hour
   | set_aside
   | restart
 
 type Status = waiting | out(batch: Int) | running(batch: Int) | run(batch: Int) | cleared
-data Row { label: Text, kind: Kind, test: Test, expires: Int, status: Status = :waiting }
+
+data Row {
+  label: Text,
+  kind: Kind,
+  test: Test,
+  expires: Int,
+  status: Status = :waiting,
+  is_broken: Bool = false,
+}
 
 type Trial { lab: Lab = Lab.new(), rows: List<Row> = [], batch_count: Int = 0, hour: Int = 0 }
 
 fn moment(hour: Int) -> Moment { Moment.epoch() + 1h * hour }
 
 fn Row.bottle(self) -> Bottle {
-  Bottle { label: @label, kind: @kind, test: @test.name, expires: moment(@expires) }
+  Bottle {
+    label: @label,
+    kind: @kind,
+    test: @test.name,
+    expires: moment(@expires),
+    is_broken: @is_broken,
+  }
 }
+
+fn Row.is_lost(self, hour: Int) -> Bool { @is_broken or @expires <= hour }
 
 fn Trial.receive(edit self, kind: Kind, test: Test, left: Hours) {
   row = Row { label: "L{@rows.size.zero_pad(4)}", kind, test, expires: @hour + left }
@@ -44,7 +61,7 @@ fn Trial.in_line(self, kind: Kind, test: Test) -> List<Text> {
   for expires in @hour + 1..=@hour + 4 {
     for row in @rows {
       is_match = row.kind == kind and row.test == test and row.expires == expires
-      if is_match and row.status is :waiting { labels.push(row.label) }
+      if is_match and row.status is :waiting and not row.is_broken { labels.push(row.label) }
     }
   }
 
@@ -85,6 +102,12 @@ fn Trial.move_rows(edit self, from: Status, to: Status) -> Bool {
   has_any
 }
 
+// Returns the blank, and the sample that's duplicated.
+fn controls_of(rack: [Row]) -> List<Row> {
+  samples = rack.filter(row => row.kind is :sample).sorted_by(row => row.expires)
+  rack.filter(row => row.kind is :blank) + samples.last_items(1)
+}
+
 fn Trial.begin(edit self, batch: Int) {
   number = BatchNumber(batch)
   now = moment(@hour)
@@ -93,13 +116,15 @@ fn Trial.begin(edit self, batch: Int) {
     expect @lab.start_batch(number, "ana", now) fails :already_started(_)
   } else if rack.is_empty() {
     expect @lab.start_batch(number, "ana", now) fails :not_open(_)
+  } else if controls_of(rack).any(row => row.is_broken) {
+    expect @lab.start_batch(number, "ana", now) fails :broken_control(_)
   } else if Kind.all.any(kind => rack.all(row => row.kind != kind or row.expires <= @hour)) {
     expect @lab.start_batch(number, "ana", now) fails :too_late_to_start(_)
   } else {
     expect @lab.start_batch(number, "ana", now).started == now
     for edit row in @rows {
       if rack.has(row) {
-        row.status = if row.expires > @hour { :running(batch) } else { :waiting }
+        row.status = if row.is_lost(@hour) { :waiting } else { :running(batch) }
       }
     }
   }
@@ -108,7 +133,9 @@ fn Trial.begin(edit self, batch: Int) {
 fn Trial.finish(edit self, batch: Int) {
   number = BatchNumber(batch)
   now = moment(@hour)
-  if @rows.any(row => row.status == :out(batch) and row.expires <= @hour) {
+  if @rows.any(row => row.status == :out(batch) and row.is_broken) {
+    expect @lab.finish_batch(number, "ana", now) fails :broken_in_batch(_)
+  } else if @rows.any(row => row.status == :out(batch) and row.expires <= @hour) {
     expect @lab.finish_batch(number, "ana", now) fails :not_started(_)
   } else if @move_rows(:out(batch), :run(batch)) or @move_rows(:running(batch), :run(batch)) {
     @lab.finish_batch(number, "ana", now)
@@ -129,13 +156,25 @@ fn Trial.give_back(edit self, batch: Int) {
 
 fn Trial.clear(edit self, index: Int) {
   edit row = @rows.get(index) else return
-  if row.status is :waiting and row.expires <= @hour {
+  if row.status is :waiting and row.is_lost(@hour) {
     @lab.clear(row.label, moment(@hour))
     row.status = :cleared
-  } else if row.status is :out(_) and row.expires <= @hour {
+  } else if row.status is :out(_) and row.is_lost(@hour) {
     expect @lab.clear(row.label, moment(@hour)) fails :still_in_batch(_, _)
   } else {
     expect @lab.clear(row.label, moment(@hour)) fails :not_lapsed(_)
+  }
+}
+
+fn Trial.drop(edit self, index: Int) {
+  now = moment(@hour)
+  expect @lab.report_broken("Z1", now) fails :unknown_label(_)
+  edit row = @rows.get(index) else return
+  if row.status is :waiting | :out(_) and not row.is_lost(@hour) {
+    @lab.report_broken(row.label, now)
+    row.is_broken = true
+  } else {
+    expect @lab.report_broken(row.label, now) fails :too_late_to_report(_)
   }
 }
 
@@ -154,6 +193,7 @@ fn Trial.run(edit self, step: Step) {
     :finish(batch) => @finish(batch)
     :give_back(batch) => @give_back(batch)
     :clear(index) => @clear(index)
+    :drop(index) => @drop(index)
     :pass_hour => @hour += 1
     :set_aside => {
       @lab.set_aside_lapsed(moment(@hour))
@@ -183,9 +223,9 @@ fn Trial.compare(self) {
 
   now = moment(@hour)
   expect labels_of(@lab.pending(now))
-    == @labels_where(row => row.status is :waiting and row.expires > @hour)
+    == @labels_where(row => row.status is :waiting and not row.is_lost(@hour))
   expect labels_of(@lab.lapsed(now))
-    == @labels_where(row => row.status is :waiting | :out(_) and row.expires <= @hour)
+    == @labels_where(row => row.status is :waiting | :out(_) and row.is_lost(@hour))
   expect @lab.list_sizes(now) == ListSizes {
     pending: @lab.pending(now).size,
     lapsed: @lab.lapsed(now).size,
@@ -238,6 +278,34 @@ test "the Lab agrees with a plain model when a skipped sample outlasts its batch
     :finish(1),
     :restart,
     :clear(2),
+  ]
+  for step in steps {
+    trial.run(step)
+    trial.compare()
+  }
+}
+
+// Nor do they often break a bottle that's in a batch.
+test "the Lab agrees with a plain model whichever bottle of a batch breaks" {
+  var trial = Trial {}
+  index = each(0..=3)
+  steps: [Step] = [
+    :receive_pair(:ecoli, 1, 3),
+    :receive(:sample, :ecoli, 2),
+    :receive(:sample, :ecoli, 2),
+    :dispatch(:ecoli, 5),
+    :drop(index),
+    :drop(index),
+    :clear(index),
+    :finish(1),
+    each(Step.restart, Step.pass_hour),
+    each(Step.begin(1), Step.give_back(1)),
+    :dispatch(:ecoli, 5),
+    :drop(each(0, 3)),
+    :finish(1),
+    :set_aside,
+    :clear(index),
+    :drop(index),
   ]
   for step in steps {
     trial.run(step)

@@ -14,6 +14,9 @@ pub type Refusal =
   | already_started(BatchNumber)
   | not_started(BatchNumber)
   | too_late_to_start(BatchNumber)
+  | broken_in_batch(BatchNumber)
+  | broken_control(BatchNumber)
+  | too_late_to_report(label: Name)
   | unknown_label(Name)
   | not_lapsed(label: Name)
   | still_in_batch(label: Name, BatchNumber)

@@ -50,6 +50,11 @@ pub fn refused(refusal: Refusal) -> Text {
       "not_started a bottle in batch {Int(number)} has lapsed, so start it or return it"
     :too_late_to_start(number) =>
       "lapsed the blank or every sample of batch {Int(number)} has lapsed, so return it"
+    :broken_in_batch(number) =>
+      "not_started a bottle in batch {Int(number)} is broken, so start it or return it"
+    :broken_control(number) =>
+      "lapsed the blank or the duplicated sample of batch {Int(number)} is broken, so return it"
+    :too_late_to_report(label) => "too_late {label} isn't pending or out"
     :unknown_label(label) => "unknown_label the lab never received {label}"
     :not_lapsed(label) => "not_lapsed {label} isn't on the re-collection report"
     :still_in_batch(label, number) =>
