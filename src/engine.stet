@@ -16,6 +16,7 @@ pub type Command =
   | finish_run(BatchNumber, analyst: Name, now: Moment)
   | return_batch(BatchNumber, analyst: Name)
   | set_aside_lapsed(now: Moment)
+  | report_broken(label: Name, now: Moment)
   | clear_bottle(label: Name, now: Moment)
   // These are only in the logs of builds that kept no records.
   | finish_unrecorded(BatchNumber, analyst: Name)
@@ -86,6 +87,7 @@ spec fn is_allowed(state: Lab, command: Command) -> Bool {
     :return_batch(number, analyst) | :finish_unrecorded(number, analyst) =>
       state.is_unstarted(number, analyst)
     :set_aside_lapsed(_) => true
+    :report_broken(label, now) => state.can_report_broken(label, now)
     :clear_bottle(label, now) | :clear_unrecorded(label, now) => state.can_clear(label, now)
   }
 }
@@ -109,6 +111,10 @@ spec fn place_after(entry: Entry, command: Command, given: Answer) -> Place? {
   }
 }
 
+spec fn bottle_after(bottle: Bottle, command: Command) -> Bottle {
+  if command is :report_broken(label, _) { bottle.after_report(label) } else { bottle }
+}
+
 fn apply(edit state: Lab, command: Command) -> Answer {
   // A panic here would end the server, and again at each start, when the log is run.
   claim never panics except [lab.out_of_batch_numbers]
@@ -116,11 +122,12 @@ fn apply(edit state: Lab, command: Command) -> Answer {
   claim succeeds == is_allowed(old state, command)
   claim if fails { identical(state, old state) }
 
-  // A command moves the bottles that it's about, and no others. A label that goes is retired.
+  // A command changes the bottles that it's about, and no others. A label that goes is retired.
   claim if succeeds {
     every label, entry in (old state).on_hand {
       match place_after(entry, command, result) {
-        some(place) => state.on_hand.get(label) == Entry { bottle: entry.bottle, place }
+        some(place) => state.on_hand.get(label)
+          == Entry { bottle: bottle_after(entry.bottle, command), place }
         none => not state.on_hand.has(label) and state.retired.has(label)
       }
     }
@@ -201,6 +208,9 @@ fn apply(edit state: Lab, command: Command) -> Answer {
   claim every number, batch in state.open_batches {
     (old state).open_batches.get(number) == batch
       or (succeeds and (result == :batch(number, batch) or result == :started(number, batch)))
+      or (command is :report_broken(label, _)
+        and (old state).open_batches.get(number) is some(before)
+        and batch.is_after_report(before, label))
   }
 
   claim if succeeds and command is :return_batch(number, _) {
@@ -253,6 +263,10 @@ fn apply(edit state: Lab, command: Command) -> Answer {
       state.set_aside_lapsed(now)
       :done
     }
+    :report_broken(label, now) => {
+      state.report_broken(label, now)
+      :done
+    }
     :clear_bottle(label, now) => {
       state.clear(label, now)
       :done
@@ -287,13 +301,14 @@ pub proof fn each_bottle_is_listed_once(state: Lab, label: Name, now: Moment) {
     }
 }
 
-// A trace says that a bottle is pending or lapsed exactly when it's on that list.
+// A trace says that a bottle is pending, or else lapsed or broken, exactly when it's on that list.
 pub proof fn a_trace_agrees_with_the_lists(state: Lab, label: Name, now: Moment) {
   claim if answer(state, :trace(label)) is :trace(found) {
     answer(state, :pending(now)) is :bottles(pending)
       and answer(state, :lapsed(now)) is :lapsed(lapsed)
       and (found.as_of(now) is :pending(_)) == pending.any(bottle => bottle.label == label)
-      and (found.as_of(now) is :lapsed(_)) == lapsed.any(bottle => bottle.label == label)
+      and (found.as_of(now) is :lapsed(_) | :broken(_))
+        == lapsed.any(bottle => bottle.label == label)
   }
 }
 

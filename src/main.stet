@@ -22,6 +22,7 @@ claim before engine.execute(command) inside talk.serve_request, upkeep.catch_up 
   if command is :set_aside_lapsed(now)
       | :start_batch(_, _, now)
       | :finish_run(_, _, now)
+      | :report_broken(_, now)
       | :clear_bottle(_, now) {
     last Clock.now returned now
   }

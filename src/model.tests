@@ -24,6 +24,7 @@ type Action =
   | begin(Pick)
   | finish(Pick)
   | give_back(Pick)
+  | drop(Pick)
   | clear(Pick)
   | pass_hour
   | restart(is_clean: Bool)
@@ -31,7 +32,16 @@ type Action =
 type Actions = List<Action> where it.size <= 24
 
 type Status = waiting | out(batch: Int) | run(batch: Int) | cleared
-data Row { label: Text, kind: Kind, test: Test, expires: Int, status: Status = :waiting }
+
+data Row {
+  label: Text,
+  kind: Kind,
+  test: Test,
+  expires: Int,
+  status: Status = :waiting,
+  is_broken: Bool = false,
+}
+
 data Analyst { name: Text, test: Test, rack: Rack }
 
 type Model {
@@ -70,6 +80,12 @@ fn Model.deadline(self, expires: Int) -> Text {
   "{if expires > @hour { "expires" } else { "lapsed" }} {timestamp(expires)}"
 }
 
+fn Model.condition(self, row: Row) -> Text {
+  if row.is_broken { "broken {timestamp(row.expires)}" } else { @deadline(row.expires) }
+}
+
+fn Row.is_lost(self, hour: Int) -> Bool { @is_broken or @expires <= hour }
+
 // Returns the wanted rows, soonest first.
 fn Model.rows_where(self, is_wanted: fn(Row) -> Bool) -> List<Row> {
   @rows.filter(row => is_wanted(row)).sorted_by(row => (row.expires, row.label[..]))
@@ -77,7 +93,7 @@ fn Model.rows_where(self, is_wanted: fn(Row) -> Bool) -> List<Row> {
 
 fn Model.listing(self, is_wanted: fn(Row) -> Bool) -> List<Text> {
   reply_of(@rows_where(row => is_wanted(row)).map(row => {
-    "{row.kind.name} {row.label} {row.test.name} {@deadline(row.expires)}"
+    "{row.kind.name} {row.label} {row.test.name} {@condition(row)}"
   }))
 }
 
@@ -99,7 +115,7 @@ fn Model.batch_lines(self, number: Int) -> List<Text> {
   ]
   for at, row in rack {
     role = if at == rack.size - 1 { "duplicate" } else { row.kind.name }
-    lines.push("{at + 1} {role} {row.label} {@deadline(row.expires)}")
+    lines.push("{at + 1} {role} {row.label} {@condition(row)}")
   }
 
   lines
@@ -131,6 +147,10 @@ fn Model.pick_batch(self, pick: Pick, verb: Str) -> (Int, Text)? {
   (number, "{verb} {number} {@served[number - 1].name}")
 }
 
+fn is_broken_control(line: Str) -> Bool {
+  line.words().list() is [_, "blank" | "duplicate", _, "broken", _]
+}
+
 fn Model.begin(edit self, pick: Pick) {
   (number, text) = @pick_batch(pick, "start") else return
   in_time = @rows_where(row => row.status == :out(number) and row.expires > @hour)
@@ -138,6 +158,9 @@ fn Model.begin(edit self, pick: Pick) {
   reply = request(text)
   if @started.has(number) {
     expect reply == ["ERR started batch {number} has already started"]
+  } else if @batch_lines(number).any(line => is_broken_control(line)) {
+    expect reply
+      == ["ERR lapsed the blank or the duplicated sample of batch {number} is broken, so return it"]
   } else if Kind.all.any(kind => not in_time.any(row => row.kind == kind)) {
     expect reply
       == ["ERR lapsed the blank or every sample of batch {number} has lapsed, so return it"]
@@ -149,14 +172,14 @@ fn Model.begin(edit self, pick: Pick) {
 
 fn Model.record_start(edit self, number: Int, at: Str) {
   var lines = @batch_lines(number).map(line => {
-    if line.contains(" lapsed ") { line.replace(" sample ", " skip ") } else { line }
+    if line.contains(" expires ") { line } else { line.replace(" sample ", " skip ") }
   })
 
   analyst = @served[number - 1]
   lines[0] = "batch {number} {analyst.test.name} {analyst.name} started {at}"
   @started[number] = lines
   for edit row in @rows {
-    if row.status == :out(number) and row.expires <= @hour { row.status = :waiting }
+    if row.status == :out(number) and row.is_lost(@hour) { row.status = :waiting }
   }
 }
 
@@ -164,8 +187,9 @@ fn Model.finish(edit self, pick: Pick) {
   (number, text) = @pick_batch(pick, "done") else return
   rows = @rows_where(row => row.status == :out(number))
   if rows.any(row => @is_on_report(row)) {
+    reason = if rows.any(row => row.is_broken) { "is broken" } else { "has lapsed" }
     expect request(text)
-      == ["ERR not_started a bottle in batch {number} has lapsed, so start it or return it"]
+      == ["ERR not_started a bottle in batch {number} {reason}, so start it or return it"]
     return
   }
 
@@ -196,13 +220,24 @@ fn Model.close_batch(edit self, number: Int, text: Str, status: Status) {
   }
 }
 
+fn Model.drop(edit self, pick: Pick) {
+  row = @rows.get(pick) else return
+  reply = request("broken {row.label}")
+  if @trace_lines(row)[0].words().list()[3] is "pending" | "out" {
+    expect reply == ["OK 0"]
+    @rows[pick].is_broken = true
+  } else {
+    expect reply == ["ERR too_late {row.label} isn't pending or out"]
+  }
+}
+
 fn Model.clear(edit self, pick: Pick) {
   edit row = @rows.get(pick) else return
   reply = request("clear {row.label}")
-  if row.status is :waiting and row.expires <= @hour {
+  if row.status is :waiting and row.is_lost(@hour) {
     expect reply == ["OK 0"]
     row.status = :cleared
-  } else if row.status is :out(number) and row.expires <= @hour and not @started.has(number) {
+  } else if row.status is :out(number) and row.is_lost(@hour) and not @started.has(number) {
     expect reply == [
       "ERR in_batch {row.label} is in batch {number}, which has to be started or returned first",
     ]
@@ -227,6 +262,7 @@ fn Model.act(edit self, action: Action) -> List<Text> {
     :begin(pick) => @begin(pick)
     :finish(pick) => @finish(pick)
     :give_back(pick) => @give_back(pick)
+    :drop(pick) => @drop(pick)
     :clear(pick) => @clear(pick)
     :pass_hour => {
       move_clock(1h)
@@ -244,8 +280,9 @@ fn Model.act(edit self, action: Action) -> List<Text> {
 
 // Returns the lines of the batch that an analyst should be sent now, if there is one.
 fn Model.serve(edit self, analyst: Analyst) -> List<Text>? {
-  usable =
-    @rows_where(row => row.status is :waiting and row.test == analyst.test and row.expires > @hour)
+  usable = @rows_where(
+    row => row.status is :waiting and row.test == analyst.test and not row.is_lost(@hour)
+  )
   blank = try usable.first_where(row => row.kind is :blank)
   samples = usable.filter(row => row.kind is :sample)
   if samples.is_empty() { return none }
@@ -274,12 +311,12 @@ fn Model.compare_line(edit self, sent_to_newcomer: [Text]) {
 }
 
 fn Model.is_on_report(self, row: Row) -> Bool {
-  row.expires <= @hour
+  row.is_lost(@hour)
     and (row.status is :waiting or (row.status is :out(number) and not @started.has(number)))
 }
 
 fn Model.compare_lists(self) {
-  expect request("pending") == @listing(row => row.status is :waiting and row.expires > @hour)
+  expect request("pending") == @listing(row => row.status is :waiting and not row.is_lost(@hour))
   expect request("lapsed") == @listing(row => @is_on_report(row))
   expect request("batches") == reply_of(@open_batches().map(number => @batch_lines(number)[0]))
   for number in @open_batches() {
@@ -289,7 +326,7 @@ fn Model.compare_lists(self) {
 
 fn Model.trace_lines(self, row: Row) -> List<Text> {
   (state, batch): (Str, List<Text>) = match row.status {
-    _ if @is_on_report(row) => ("lapsed", [])
+    _ if @is_on_report(row) => (if row.is_broken { "broken" } else { "lapsed" }, [])
     :waiting => ("pending", [])
     :cleared => ("cleared", [])
     :out(number) => (if @started.has(number) { "started" } else { "out" }, @batch_lines(number))
@@ -377,5 +414,29 @@ test "the server agrees with a plain model on a slow bench" {
     :finish(0),
     :give_back(0),
     :restart(true),
+  ])
+}
+
+// Nor do they often break a bottle that's in a batch. This breaks each of the four in turn.
+test "the server agrees with a plain model on a clumsy day" {
+  pick = each(0..=3)
+  compare([
+    :deliver(:ecoli, :sample, 2),
+    :deliver_cooler(:ecoli, 1, 3, 3),
+    :ask(:ecoli, 5),
+    :ask(:ecoli, 5),
+    :drop(pick),
+    :drop(pick),
+    :clear(pick),
+    :finish(0),
+    each(Action.restart(false), Action.restart(true), Action.pass_hour),
+    :begin(0),
+    :drop(1),
+    :give_back(0),
+    :deliver(:ecoli, :blank, 3),
+    :clear(pick),
+    :finish(0),
+    :restart(true),
+    :drop(0),
   ])
 }

@@ -77,6 +77,7 @@ fn trace_lines(found: Trace, now: Moment) -> List<Text> {
   match found {
     :pending(bottle) => [state_line(bottle, "pending")]
     :lapsed(bottle) => [state_line(bottle, "lapsed")]
+    :broken(bottle) => [state_line(bottle, "broken")]
     :cleared(bottle) => [state_line(bottle, "cleared")]
     :out(bottle, number, batch) => [state_line(bottle, "out")] + batch_lines(number, batch, now)
     :started(bottle, number, batch) =>
@@ -100,7 +101,7 @@ fn batch_lines(number: BatchNumber, batch: Batch, now: Moment) -> List<Text> {
   for index, Position { role, bottle } in batch.positions() {
     // A holding time stops at the start, so a started batch reads the same for good.
     as_of = batch.started else now
-    lines.push("{index + 1} {role.name} {bottle.label} {deadline(bottle.expires, as_of)}")
+    lines.push("{index + 1} {role.name} {bottle.label} {condition(bottle, as_of)}")
   }
 
   lines
@@ -118,7 +119,12 @@ fn heading_line(heading: Heading, now: Moment) -> Text {
 }
 
 fn bottle_line(bottle: Bottle, now: Moment) -> Text {
-  "{bottle.kind.name} {bottle.label} {bottle.test} {deadline(bottle.expires, now)}"
+  "{bottle.kind.name} {bottle.label} {bottle.test} {condition(bottle, now)}"
+}
+
+fn condition(bottle: Bottle, now: Moment) -> Text {
+  if bottle.is_broken { return "broken {time.Timestamp.of(bottle.expires)}" }
+  deadline(bottle.expires, now)
 }
 
 fn deadline(expires: Moment, now: Moment) -> Text {

@@ -18,6 +18,7 @@ pub type Request =
   | open_batches
   | pending
   | lapsed
+  | broken(label: Name)
   | clear(label: Name)
   | trace(label: Name)
 
@@ -36,6 +37,7 @@ pub fn parse(line: [u8]) -> Request? {
     ["batches"] => :open_batches
     ["pending"] => :pending
     ["lapsed"] => :lapsed
+    ["broken", label] => :broken(try Name.of(label))
     ["clear", label] => :clear(try Name.of(label))
     ["trace", label] => :trace(try Name.of(label))
     else => none

@@ -22,6 +22,7 @@ test "a request with a word missing or left over isn't read" {
     "done 1 ana",
     "return 1 ana",
     "show 1",
+    "broken E1",
     "clear E1",
     "trace E1",
     "lapsed",

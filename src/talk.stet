@@ -99,6 +99,7 @@ fn serve_request(edit connection: listener.Connection, holding_times: HoldingTim
       connection.reserve_memory(list_sizes().lapsed * memory_per_line)
       engine.look_up(:lapsed(Clock.now()))
     }
+    :broken(label) => engine.execute(:report_broken(label, Clock.now()))
     :clear(label) => engine.execute(:clear_bottle(label, Clock.now()))
     :trace(label) => engine.look_up(:trace(label))
   }

@@ -6,6 +6,7 @@ import ./lab { Entry, Lab }
 pub type Trace =
   | pending(Bottle)
   | lapsed(Bottle)
+  | broken(Bottle)
   | cleared(Bottle)
   | out(Bottle, BatchNumber, Batch)
   | started(Bottle, BatchNumber, Batch)
@@ -20,6 +21,7 @@ pub fn find(state: Lab, label: Name) -> Trace? {
 
   if state.on_hand.get(label) is some(Entry { bottle, place }) {
     return match place {
+      _ if bottle.is_broken => :broken(bottle)
       :pending => :pending(bottle)
       :set_aside => :lapsed(bottle)
       :in_batch(number) => :out(bottle, number, state.open_batches[number])
@@ -40,14 +42,18 @@ pub fn find(state: Lab, label: Name) -> Trace? {
 // Whether `found` is what the Lab has for that label, with the batch that holds its bottle.
 pub spec fn is_true(found: Trace, state: Lab, label: Name) -> Bool {
   match found {
-    :pending(bottle) => state.on_hand.get(label) == Entry { bottle, place: :pending }
-    :lapsed(bottle) => state.on_hand.get(label) == Entry { bottle, place: :set_aside }
+    :pending(bottle) =>
+      state.on_hand.get(label) == Entry { bottle, place: :pending } and not bottle.is_broken
+    :lapsed(bottle) =>
+      state.on_hand.get(label) == Entry { bottle, place: :set_aside } and not bottle.is_broken
+    :broken(bottle) => state.on_hand.get(label)?.bottle == bottle and bottle.is_broken
     :cleared(bottle) => state.retired.get(label) is some(:cleared(kept)) and kept.value == bottle
     :out(bottle, number, batch) => state.on_hand.get(label)
         == Entry { bottle, place: :in_batch(number) }
       and state.open_batches.get(number) == batch
       and batch.holds(bottle)
       and batch.started is none
+      and not bottle.is_broken
     :started(bottle, number, batch) => state.on_hand.get(label)
         == Entry { bottle, place: :started(number) }
       and state.open_batches.get(number) == batch

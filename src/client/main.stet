@@ -25,6 +25,7 @@ type Action =
   | show(batch: Number)                              // print a batch again
   | batches                                          // list the batches that are out
   | pending                                          // list the bottles that are waiting
+  | broken(label: Name)                              // report that a bottle is broken
   | lapsed                                           // list the bottles to collect again
   | clear(label: Name)                               // take a bottle off that list
   | trace(label: Name)                               // say where a bottle is, or how it was run
@@ -79,6 +80,7 @@ fn request_for(action: Action) -> Text {
     :show(batch) => "show {batch}"
     :batches => "batches"
     :pending => "pending"
+    :broken(label) => "broken {label}"
     :lapsed => "lapsed"
     :clear(label) => "clear {label}"
     :trace(label) => "trace {label}"

@@ -57,6 +57,17 @@ test "an analyst waits for a batch, returns it, and runs the next" {
   })
 }
 
+test "a bottle is reported broken, once" {
+  with_server(() => {
+    expect client("receive", input: cooler).exit_code == 0
+    expect client("broken E1") == CommandResult {}
+    expect client("trace E1").stdout == "sample E1 ecoli broken deadline 2027-03-01T15:00:00Z\n"
+
+    again = client("broken E1")
+    expect again.exit_code == 1 and again.stderr.contains("too_late")
+  })
+}
+
 test "a refusal or a bad line is reported, and enters nothing" {
   with_server(() => {
     refused = client("done 7 ana")
