@@ -132,3 +132,31 @@ test "when a batch is started twice and returned at once, only one of them count
       or (replies == [not_open, not_open, "OK 2"] and pending == "OK 2")
   })
 }
+
+test "a batch whose blank or duplicated sample breaks has to be returned, and the rest go again" {
+  with_server(() => {
+    deliver(["sample E1 ecoli 06:00", "sample E2 ecoli 07:00", "blank B1 ecoli 07:00"])
+    expect next_batch("ana", rack: 8) == "1: B1 E1 E2 E2"
+    deliver(["blank B2 ecoli 08:00"])
+    label = each("B1", "E2")
+    expect send("desk", "broken {label}") == ["OK 0"]
+    expect send("ana", "start 1 ana")
+      == ["ERR lapsed the blank or the duplicated sample of batch 1 is broken, so return it"]
+    expect send("ana", "done 1 ana")
+      == ["ERR not_started a bottle in batch 1 is broken, so start it or return it"]
+    expect send("ana", "return 1 ana")[0] == "OK 3"
+    expect next_batch("ana", rack: 8)
+      == if label == "B1" { "2: B2 E1 E2 E2" } else { "2: B1 E1 E1" }
+  })
+}
+
+test "a bottle that broke in a batch stays on the list, whatever the clock does" {
+  with_batch(() => {
+    expect send("desk", "broken E1") == ["OK 0"]
+    move_clock(each(-24h, 24h * 365))
+    expect send("desk", "lapsed").has("sample E1 ecoli broken 2027-03-01T15:00:00Z")
+    expect send("ana", "return 1 ana")[1] == "sample E1 ecoli broken 2027-03-01T15:00:00Z"
+    expect send("desk", "trace E1")
+      == ["OK 1", "sample E1 ecoli broken deadline 2027-03-01T15:00:00Z"]
+  })
+}

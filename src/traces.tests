@@ -155,17 +155,130 @@ fn return_for_a_lapsed_only_sample(v: Moment) {
   expect ask("pending") == ["OK 1", blank]
 }
 
+// Returns the second at which the last of them began.
+fn close_four_batches() -> Moment {
+  t = next_second()
+  started = start_with_a_lapsed_sample(t)
+  run_past_an_expiry(t, started)
+  finish_through_restarts(t, started)
+
+  u = next_second()
+  return_for_a_lapsed_blank(u)
+  finish_with_no_start(u)
+
+  v = next_second()
+  return_for_a_lapsed_only_sample(v)
+  v
+}
+
 test "four batches are started, finished or returned, and their bottles are traced" {
+  with_server(() => _ = close_four_batches())
+}
+
+fn break_waiting_bottles(v: Moment, w: Moment) {
+  receive([
+    ("blank B5", w + 2h),
+    ("sample S6", w + 10m),
+    ("sample S7", w + 20m),
+    ("sample S8", w + 30m),
+    ("sample S9", w + 40m),
+  ])
+  for label in ["S6", "B4"] { expect ask("broken {label}") == ["OK 0"] }
+  expect ask("pending") == [
+    "OK 4",
+    "sample S7 ecoli expires {text_of(w + 20m)}",
+    "sample S8 ecoli expires {text_of(w + 30m)}",
+    "sample S9 ecoli expires {text_of(w + 40m)}",
+    "blank B5 ecoli expires {text_of(w + 2h)}",
+  ]
+  expect ask("trace S6") == ["OK 1", "sample S6 ecoli broken deadline {text_of(w + 10m)}"]
+  expect ask("lapsed") == [
+    "OK 3",
+    "sample S5 ecoli lapsed {text_of(v + 2s)}",
+    "sample S6 ecoli broken {text_of(w + 10m)}",
+    "blank B4 ecoli broken {text_of(v + 1h)}",
+  ]
+}
+
+fn clear_broken_bottles(w: Moment) {
+  for label in ["S6", "S5", "S1", "S2"] { expect refusal("broken {label}") == "too_late" }
+  expect refusal("broken Z1") == "unknown_label"
+  for label in ["S5", "S6", "B4"] { expect ask("clear {label}") == ["OK 0"] }
+  expect ask("trace S6") == ["OK 1", "sample S6 ecoli cleared deadline {text_of(w + 10m)}"]
+  expect refusal("receive 1\nsample S6 ecoli {text_of(w)}") == "label_in_use"
+}
+
+// Batch 5's positions, where `role` is what the broken sample's is called.
+fn rack_with_a_broken_sample(w: Moment, role: Str) -> List<Text> {
+  [
+    "1 blank B5 expires {text_of(w + 2h)}",
+    "2 sample S7 expires {text_of(w + 20m)}",
+    "3 {role} S8 broken {text_of(w + 30m)}",
+    "4 sample S9 expires {text_of(w + 40m)}",
+    "5 duplicate S9 expires {text_of(w + 40m)}",
+  ]
+}
+
+fn break_a_sample_in_the_rack(w: Moment) {
+  expect summary(ask("next ecoli 24 ana")) == "5: B5 S7 S8 S9 S9"
+  expect ask("broken S8") == ["OK 0"]
+  expect ask("lapsed") == ["OK 1", "sample S8 ecoli broken {text_of(w + 30m)}"]
+  expect refusal("clear S8") == "in_batch"
+  expect refusal("done 5 ana") == "not_started"
+  expect ask("show 5")
+    == [Text("OK 6"), "batch 5 ecoli ana expires {text_of(w + 20m)}"]
+      + rack_with_a_broken_sample(w, "sample")
+}
+
+fn skip_the_broken_sample(w: Moment) {
+  kill()
+  start([])
+  start_sent = Clock.now()
+  started = time_given(ask("start 5 ana")[1], start_sent)
+  expect refusal("broken S7") == "too_late"
+  expect ask("clear S8") == ["OK 0"]
+  done_sent = Clock.now()
+  expect ask("done 5 ana") == ["OK 0"]
+
+  record = ask("trace S7")
+  expect record[..3] == [
+    "OK 7",
+    "sample S7 ecoli run deadline {text_of(w + 20m)}",
+    "batch 5 ecoli ana started {started} done {time_given(record[2], done_sent)}",
+  ]
+  expect record[3..] == rack_with_a_broken_sample(w, "skip")
+
+  send_sigterm()
+  start([])
+  expect ask("trace S7") == record
+}
+
+fn return_a_broken_sample_after_its_expiry(x: Moment) {
+  receive([("blank B6", x + 2h), ("sample S10", x + 3s), ("sample S11", x + 1h)])
+  expect summary(ask("next ecoli 24 ben")) == "6: B6 S10 S11 S11"
+  expect ask("broken S10") == ["OK 0"]
+
+  wait_until(x + 4s)
+  sample = "sample S10 ecoli broken {text_of(x + 3s)}"
+  expect ask("lapsed") == ["OK 1", sample]
+  expect ask("batches") == ["OK 1", "batch 6 ecoli ben lapsed {text_of(x + 3s)}"]
+  expect ask("return 6 ben") == [
+    "OK 3",
+    sample,
+    "sample S11 ecoli expires {text_of(x + 1h)}",
+    "blank B6 ecoli expires {text_of(x + 2h)}",
+  ]
+  expect summary(ask("next ecoli 24 ben")) == "7: B6 S11 S11"
+}
+
+test "bottles break in the queue and in the rack, and are collected again" {
   with_server(() => {
-    t = next_second()
-    started = start_with_a_lapsed_sample(t)
-    run_past_an_expiry(t, started)
-    finish_through_restarts(t, started)
-
-    u = next_second()
-    return_for_a_lapsed_blank(u)
-    finish_with_no_start(u)
-
-    return_for_a_lapsed_only_sample(next_second())
+    v = close_four_batches()
+    w = next_second()
+    break_waiting_bottles(v, w)
+    clear_broken_bottles(w)
+    break_a_sample_in_the_rack(w)
+    skip_the_broken_sample(w)
+    return_a_broken_sample_after_its_expiry(next_second())
   })
 }
