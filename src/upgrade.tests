@@ -1,4 +1,4 @@
-// Starts the server on folders that were written by the last build that kept no records.
+// Starts the server on folders that were written by earlier builds.
 import codec
 import server/scenarios { start, write_file }
 import ./main
@@ -6,7 +6,7 @@ import ./scene { delivery, next_batch, send, settings }
 
 with scenarios
 
-// That build was sent these, with every bottle for ecoli:
+// The last build that kept no records was sent these, with every bottle for ecoli:
 // - the blanks B1 and B2 and the samples S1 and S2, which expire at 15:00
 // - `next ecoli 3 ana`, `done 1 ana` and `next ecoli 3 ana`
 // - the samples S3 and S4, which had lapsed, and S5, which expires at 15:00
@@ -57,10 +57,11 @@ const killed: List<OldFile> = [
   },
 ]
 
-fn with_old_data(scenario: fn()) {
+// Starts the server on each of an earlier build's two folders.
+fn with_folders(when_stopped: [OldFile], when_killed: [OldFile], scenario: fn()) {
   scenarios.run(main.main, autostart: false, settings: settings, () => {
     was_killed = each(false, true)
-    for index, file in (if was_killed { killed } else { stopped }) {
+    for index, file in (if was_killed { when_killed } else { when_stopped }) {
       var contents = codec.from_base64(file.lines.join("")) else panic("that's valid base64")
       contents.grow_to(file.size, 0)
       write_file("data/state_machine.{index}", contents)
@@ -70,6 +71,8 @@ fn with_old_data(scenario: fn()) {
     scenario()
   })
 }
+
+fn with_old_data(scenario: fn()) { with_folders(stopped, killed, scenario) }
 
 test "old data opens with nothing lost, and its batch that's out is unstarted" {
   with_old_data(() => {
@@ -99,5 +102,89 @@ test "an old bottle that's finished or cleared from now on leaves a record" {
     expect send("desk", "trace S4")
       == ["OK 1", "sample S4 ecoli cleared deadline 2026-03-02T00:00:00Z"]
     expect send("desk", "trace S1") == ["OK 1", "S1 unrecorded"]
+  })
+}
+
+// The last build that had no `broken` was sent these:
+// - for ecoli, the blank B1 (12:00) and the samples S1 (10:00) and S2 (11:00)
+// - `next ecoli 24 ana`
+// - for nitrate, the blanks B2 and B3 and the samples N1 to N3 (15:00), and the lapsed N4 and N5
+// - `next nitrate 3 ben`, `done 2 ben`, `next nitrate 3 ben`, `start 3 ben` and `clear N4`
+const stopped_with_records: List<OldFile> = [
+  OldFile {
+    size: 64,
+    lines: [
+      "Ci0tLS0tLS0tLS0tLS0tLS0tLS0tLS0tLS0tLS0tLS0tLS0tLS0tLS0tLS0tLS0tLS0tLS0tLS0tLS0tLS0tCg==",
+    ],
+  },
+  OldFile {
+    size: 564,
+    lines: [
+      "CgoKCgoKCgoKCgoKCgoKCgoKCgoKCgoKCgoKCgoKCgoKCgoKCgoKCgoKCgoKCjI3MDgzNzg0NzkgIzIgNTY0Cgox",
+      "OTQ5Njg2MDI4IDAgUsHn1QPBGvSEUDs13mrhDfnARBRHbml0cmF0ZUJONB4AwBtq5KIFwgdkAoKCpvjFHvwbT1Z7",
+      "ZAaFu2Ouc5qvUtjH24PJM65ANd4DQ2JlbkduaXRyYXRlhFA7Nd5q4Q35wK5zR25pdHJhdGVCQjIeANx9RaZoBqEE",
+      "UDs13mrhDfnARBRHbml0cmF0ZUJOMR4A3H1FpmgGHjQbT1Z7ZAYe/BtPVntkBsL4xQGFu2Ouc5qvUtjH24PJM65A",
+      "Nd4YGENhbmFFZWNvbGmEUDs13mrhDfnArnNFZWNvbGlCQjEeAPDCwaNoBqIEUDs13mrhDfnARBRFZWNvbGlCUzEe",
+      "AKibFKJoBsBEFEVlY29saUJTMh4ATC/romgGHtAZT1Z7ZAbgwvjFA4W7Y65zmq9S2Mfbg8kzrkA13gNDYmVuR25p",
+      "dHJhdGWEUDs13mrhDfnArnNHbml0cmF0ZUJCMx4A3H1FpmgGoQRQOzXeauEN+cBEFEduaXRyYXRlQk4yHgDcfUWm",
+      "aAYeVBxPVntkBh6lHE9We2QGwYPmhFA7Nd5q4Q35wEQUR25pdHJhdGVCTjMeANx9RaZoBsF8CIRQOzXeauEN+cBE",
+      "FEduaXRyYXRlQk41HgDAG2rkogUKCjIxODQyMTM0OTYgMSAK",
+    ],
+  },
+]
+
+const killed_with_records: List<OldFile> = [
+  OldFile {
+    size: 69_632,
+    lines: [
+      "CjIxODQyMTM0OTYgMSAKCjQxMzgyNDI0MjYgMTUgUsHn1QAKCjcwOTIwMjE2MCAzNiBUYnVpbGSTPpg791nRhQoK",
+      "MjIyMzYxOTMxNCAzNiBDwXU4owRQOzXeauEN+cCuc0VlY29saUJCMR4A8MLBo2gGwEQURWVjb2xpQlMxHgComxSi",
+      "aAbARBRFZWNvbGlCUzIeAEwv66JoBgoKMzQ2MjkzNjIyMCAxNTUgQ8I+hIPJM65ANd4YGENhbmFFZWNvbGkeQH1i",
+      "VntkBgoKNjM1NjQwNzggMjAzIEPBdTinBFA7Nd5q4Q35wK5zR25pdHJhdGVCQjIeANx9RaZoBsCuc0duaXRyYXRl",
+      "QkIzHgDcfUWmaAbARBRHbml0cmF0ZUJOMR4A3H1FpmgGwEQUR25pdHJhdGVCTjIeANx9RaZoBsBEFEduaXRyYXRl",
+      "Qk4zHgDcfUWmaAbARBRHbml0cmF0ZUJONB4AwBtq5KIFwEQUR25pdHJhdGVCTjUeAMAbauSiBQoKMzYwNTMxMjc1",
+      "NSAzODYgQ8EDNR4cfmJWe2QGCgo3MDUxNzczMzMgMzg2IEPCPoSDyTOuQDXeA0NiZW5Hbml0cmF0ZR48fmJWe2QG",
+      "CgoyNDgzMDY3NjA1IDQ2MyBDw99uAkNiZW4ewn5iVntkBgoKMjcxOTgzMTM4MCA0OTcgQ8I+hIPJM65ANd4DQ2Jl",
+      "bkduaXRyYXRlHhZ/YlZ7ZAYKCjM3NTMwNzAwNTUgNTQ2IEPDyhUDQ2Jlbh5lf2JWe2QGCgozNjUzNTE2MDAwIDU4",
+      "MCBDwhOWQk40Hrd/YlZ7ZAYKCjM4MzE5NDQ2NzkgPTYxMgo=",
+    ],
+  },
+  OldFile {
+    size: 64,
+    lines: [
+      "Ci0tLS0tLS0tLS0tLS0tLS0tLS0tLS0tLS0tLS0tLS0tLS0tLS0tLS0tLS0tLS0tLS0tLS0tLS0tLS0tLS0tCg==",
+    ],
+  },
+]
+
+test "data with records opens with nothing lost, and nothing in it is broken" {
+  with_folders(stopped_with_records, killed_with_records, () => {
+    states = ["S1", "N1", "N2", "N3", "N4", "N5"].map(
+      label => Text(send("desk", "trace {label}")[1].words().list()[3])
+    )
+    expect states == ["out", "run", "started", "pending", "cleared", "lapsed"]
+    expect send("desk", "trace N1")[3..] == [
+      "1 blank B2 expires 2027-03-01T15:00:00Z",
+      "2 sample N1 expires 2027-03-01T15:00:00Z",
+      "3 duplicate N1 expires 2027-03-01T15:00:00Z",
+    ]
+  })
+}
+
+test "a sample that an earlier build put in a batch can be reported broken, and is skipped" {
+  with_folders(stopped_with_records, killed_with_records, () => {
+    expect send("desk", "broken S1") == ["OK 0"]
+    expect send("ana", "start 1 ana")[2..] == [
+      "1 blank B1 expires 2027-03-01T12:00:00Z",
+      "2 skip S1 broken 2027-03-01T10:00:00Z",
+      "3 sample S2 expires 2027-03-01T11:00:00Z",
+      "4 duplicate S2 expires 2027-03-01T11:00:00Z",
+    ]
+  })
+}
+
+test "it's too late to report a bottle that has no record" {
+  with_old_data(() => {
+    expect send("desk", "broken S1") == ["ERR too_late S1 isn't pending or out"]
   })
 }
