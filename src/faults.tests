@@ -101,14 +101,14 @@ fn labels_listed(request: Str) -> List<Text> {
 }
 
 // The labels of the bottles that are pending, on the report, or in a batch that's out. One that
-// has lapsed in a batch has to be on the report too, and is counted there.
+// is spoiled in a batch has to be on the report too, and is counted there.
 fn labels_on_hand() -> List<Text> {
   reported = labels_listed("lapsed")
   var labels = labels_listed("pending") + reported
   for heading in send("audit", "batches")[1..] {
     for line in send("audit", "show {heading.words().list()[1]}") {
       [_, "sample" | "blank" | "skip", label, state, _] = line.words().list() else continue
-      if state == "lapsed" { expect reported.has(label) } else { labels.push(label) }
+      if state is "lapsed" | "broken" { expect reported.has(label) } else { labels.push(label) }
     }
   }
 
@@ -271,5 +271,63 @@ test "whatever fails, a record never changes, and a bottle that goes leaves one"
       if replies[index].starts_with("ERR unavailable") { expect state == before }
       expect state == before or state == after
     }
+  })
+}
+
+// Starts the server with E1 and E2 in batch 1, and with E3 and B2 waiting.
+fn with_fresh_batch(scenario: fn()) { with_batch_about_to_lapse(50s, scenario) }
+
+test "a bottle that's reported while it's dispatched or started isn't both broken and run" {
+  with_fresh_batch(() => {
+    requests = ["broken E1", "start 1 ana", "broken E3", "next ecoli 3 ben"]
+    replies = simulate(only: [], () => tasks.map_index(4, i => send("desk-{i}", requests[i])))
+    is_in_time = replies[0] == ["OK 0"]
+    expect is_in_time or replies[0] == ["ERR too_late E1 isn't pending or out"]
+    expect replies[1][3].starts_with(if is_in_time { "2 skip E1 broken" } else { "2 sample E1 " })
+    expect traced_state("E1") == if is_in_time { "broken" } else { "started" }
+
+    // E3 is ben's only sample, so he either gets no batch, or can't start it.
+    expect replies[2] == ["OK 0"]
+    expect send("bench", "start 2 ben")[0]
+      .starts_with(if replies[3].is_empty() { "ERR not_open " } else { "ERR lapsed " })
+    expect traced_state("E3") == "broken"
+  })
+}
+
+test "whatever fails, a broken bottle is reported as its reply says, and is then never run" {
+  set_time_limit(120s)
+  with_fresh_batch(() => {
+    labels = ["E1", "E3"]
+    replies = simulate(except: [:clock_jump], () => {
+      tasks.map(labels, label => send_patiently(label, "broken {label}"))
+    })
+
+    if each(true, false) { power_loss() }
+    start([])
+
+    states = labels.map(label => traced_state(label))
+    for index, state in states {
+      if replies[index].starts_with("OK") { expect state == "broken" }
+      if replies[index].starts_with("ERR unavailable") { expect state != "broken" }
+    }
+
+    expect labels_on_hand() == ["B1", "B2", "E1", "E2", "E3"]
+    rack = send("bench", "start 1 ana")
+    if states[0] == "broken" { expect rack[3].starts_with("2 skip E1 broken ") }
+    expect summary(send("ben", "next ecoli 3 ben"))
+      == if states[1] == "broken" { "" } else { "2: B2 E3 E3" }
+  })
+}
+
+test "whatever fails as its batch is started or returned, a broken bottle stays on the list" {
+  set_time_limit(120s)
+  with_fresh_batch(() => {
+    expect send("desk", "broken E1") == ["OK 0"]
+    request = "{each("start", "return")} 1 ana"
+    _ = simulate(() => send_patiently("bench", request))
+    power_loss()
+    start([])
+    expect send("audit", "lapsed") == ["OK 1", "sample E1 ecoli broken 2027-03-01T09:01:00Z"]
+    expect traced_state("E1") == "broken"
   })
 }

@@ -60,13 +60,20 @@ try:
     for reader in readers:
         assert len(reader.hear()) == ON_HAND
     numbers = [take_full_rack() for _ in range(25)]
+
+    # Every sample of the largest rack breaks, but for the one that's duplicated.
+    dropped = [line[2] for line in desk.ask(f"show {numbers[1]}")[2:-2]]
+    for label in dropped:
+        assert desk.ask(f"broken {label}") == []
     started = [desk.ask(f"start {number} ana") for number in numbers[:10]]
+    assert [line[1:4] for line in started[1][2:-2]] == [["skip", n, "broken"] for n in dropped]
     server.kill()
     server.wait()
     server = start_server(megabytes=256)
     desk = Client()
     assert len(desk.ask("batches")) == len(numbers)
     assert [desk.ask(f"show {number}") for number in numbers[:10]] == started
+    assert [line[1:4] for line in desk.ask("lapsed")] == [[n, TEST, "broken"] for n in dropped]
     assert len(desk.ask(f"return {numbers.pop()} ana")) == RACK - 1
     for number in numbers:
         assert desk.ask(f"done {number} ana") == []
