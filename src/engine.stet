@@ -244,6 +244,23 @@ fn apply(edit state: Lab, command: Command) -> Answer {
     }
   }
 
+  // A broken bottle stays broken, never joins a batch or starts, and only goes when it's cleared.
+  // A log that has the old `done` has no broken bottles.
+  claim if succeeds and command is :report_broken(label, _) {
+    state.on_hand.get(label)?.bottle.is_broken == true
+  }
+
+  claim every label, before in (old state).on_hand {
+    if before.bottle.is_broken and command is not :finish_unrecorded(_, _) {
+      match state.on_hand.get(label) {
+        some(Entry { bottle, place }) => bottle.is_broken
+          and place is not :started(_)
+          and (place is not :in_batch(_) or place == before.place)
+        none => command is :clear_bottle(named, _) | :clear_unrecorded(named, _) and named == label
+      }
+    }
+  }
+
   match command {
     :receive(delivery) => {
       state.receive(delivery)
@@ -319,6 +336,30 @@ pub proof fn nothing_starts_late(state: Lab, label: Name) {
     :trace(:run(bottle, _, run)) => run.batch.started is some(at) and at < bottle.expires
     else => true
   }
+}
+
+// Nor is one shown a broken bottle as started or run.
+pub proof fn nothing_broken_starts(state: Lab, label: Name) {
+  claim if answer(state, :trace(label)) is :trace(:started(bottle, _, _) | :run(bottle, _, _)) {
+    not bottle.is_broken
+  }
+}
+
+// Whatever the clock says, a broken bottle that's on hand is on the list to collect again.
+pub proof fn a_broken_bottle_is_collected_again(state: Lab, label: Name, now: Moment) {
+  claim if state.on_hand.get(label)?.bottle is some(bottle) and bottle.is_broken {
+    answer(state, :lapsed(now)) is :lapsed(lapsed)
+      and lapsed.has(bottle)
+      and answer(state, :trace(label)) is :trace(found)
+      and found.as_of(now) == :broken(bottle)
+  }
+}
+
+// A report is accepted exactly when the bottle traces as pending or out.
+pub proof fn a_report_agrees_with_the_trace(state: Lab, label: Name, now: Moment) {
+  claim is_allowed(state, :report_broken(label, now))
+    == (answer(state, :trace(label)) is :trace(found)
+      and found.as_of(now) is :pending(_) | :out(_, _, _))
 }
 
 // Whether `list` has each wanted bottle once, and no others.
