@@ -1,5 +1,43 @@
 # Reviews
 
+## 2027-01-07, at 66ec8ce
+**One small bug found.** It gives a wrong answer, and loses no data.
+
+### The bug: a sample that started in time can be traced as `lapsed`
+**Input.** Make each sync take a second, by running the server under `strace -f -o /dev/null -e trace=fsync,fdatasync -e inject=fsync,fdatasync:delay_exit=1000000`. Receive the samples S1 (T+4s) and S2 (T+10m) and the blank B1 (T+10m), where the time in brackets is the expiry, and send `next ecoli 24 ana`. Then send each of these on a connection of its own, without waiting for a reply:
+
+| At | Request |
+|-|-|
+| T+3.4s | A delivery of any other bottle |
+| T+3.5s | `trace S1`, and `show 1` |
+| T+3.7s | `start 1 ana` |
+| T+4.1s | `lapsed` |
+
+**The right answer.** S1 traces as `out` or `started`, and its line in the batch reads `expires`. It was out until T+3.7s and started from then on, so it never lapsed. NOTES.md says that a holding time stops at the start, which is timed when the server reads the request. README.md says that a bottle which traces as `lapsed` is on the lapsed list.
+
+**What the program did.** At T+4.4s, the trace was the one line `sample S1 ecoli lapsed deadline T+4s`, and `show` had `batch 1 ecoli ana lapsed T+4s` and `2 sample S1 lapsed T+4s`. But `start` succeeded with S1 in the rack, `lapsed` gave `OK 0`, and after `done`, S1 traced as `run`. Whoever asked is told that a good sample has to be collected again.
+
+**How likely it is.** The trace, the start and the expiry have to come very close together, so it's rare unless the disk is slow. It doesn't need a slow disk, though. On an idle server, I sent `trace` and then `start` within the last millisecond. Of 154 samples that started in time, 34 traced as `lapsed`. With 10 to 200 ms to spare, none did in 60 tries, even in a busy lab of 40,000 bottles.
+
+### What else I tried
+I looked where the review below didn't, and found nothing wrong in these.
+- Two desks and six analysts through 74 stops by SIGTERM, 34 of them with system calls that stalled or failed. Every `OK` had been saved, and no `unavailable` had changed anything.
+- The kernel's time of arrival for 2,500 batches, while a sample lapsed every 70 ms and two callers kept listing 40,000 bottles. None arrived lapsed.
+- 30 stops of a lab with about 600,000 records, half of them cut short by a kill, and ten more kills or stops during a start. Six handovers by `STET_TAKE_OVER`, other signals, a port in use, and one data folder inside another.
+- A full lab worked through in 2,100 racks of 24, which took under 40 MB.
+- Times a microsecond apart, the year 0 and a leap second, through restarts. Requests sent behind a `next` that waited 75 seconds.
+- The client with a byte order mark, tabs, odd spaces, too much input, and output that can't be written. Labels that look like options work after `--`.
+
+### For the owner to decide
+I saw each of these, and the review below lists none of them. All but the last are gaps that README.md or NOTES.md names.
+1. **Correcting a holding time doesn't reach the bottles on hand.** I entered a 20-hour-old sample under `ecoli=48h`, and restarted with `ecoli=8h`. It was dispatched and recorded as started in time, with no warning. When a test is dropped, its bottles stay `pending`, though nobody can ask for them.
+2. **A sample that's lost after the start is never collected again.** `broken` is then `too_late`, and `return` is `started`. All that's left is `done`, which records it as run.
+3. **A rack that's run without `start` can be run twice.** If its blank lapses during the run, `done` and `start` are both refused, and the refusal says to return it. Its good sample then went to the next analyst. Returning the wrong one of your own batches does the same.
+4. **An analyst who disappears keeps the most urgent samples.** One took a batch and disconnected. The next analyst got a later sample, and the urgent one lapsed in the first batch.
+5. **Waiting analysts can lock the desk out.** With 128 file descriptors, the server has 48 connections. Once analysts held them, a new client's `receive` got `ERR busy`, so nothing could end their wait. A connection that was already open still worked, and so did saving. It takes far more analysts under a usual limit.
+6. **A mistyped collection time uses up the label.** A good sample that was entered with last year's date went on the lapsed list. Even once it was cleared, entering it correctly was `label_in_use`.
+7. **A server with less memory than its data says that it's listening, and answers nothing.** With 113 MB of records and `STET_MEMORY` at 112M or less, `batches` got no reply, and only the log said why. At 128M, a `trace` cut the connection. Nothing was lost.
+
 ## 2027-01-07, at ac0469a
 **No bug found.**
 
