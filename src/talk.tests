@@ -140,10 +140,11 @@ test "a batch whose blank or duplicated sample breaks has to be returned, and th
     deliver(["blank B2 ecoli 08:00"])
     label = each("B1", "E2")
     expect send("desk", "broken {label}") == ["OK 0"]
-    expect send("ana", "start 1 ana")
-      == ["ERR lapsed the blank or the duplicated sample of batch 1 is broken, so return it"]
-    expect send("ana", "done 1 ana")
-      == ["ERR not_started a bottle in batch 1 is broken, so start it or return it"]
+    for verb in ["start", "done"] {
+      expect send("ana", "{verb} 1 ana")
+        == ["ERR lapsed the blank or the duplicated sample of batch 1 is broken, so return it"]
+    }
+
     expect send("ana", "return 1 ana")[0] == "OK 3"
     expect next_batch("ana", rack: 8)
       == if label == "B1" { "2: B2 E1 E2 E2" } else { "2: B1 E1 E1" }

@@ -282,3 +282,33 @@ test "bottles break in the queue and in the rack, and are collected again" {
     return_a_broken_sample_after_its_expiry(next_second())
   })
 }
+
+test "done doesn't advise a start that would be refused" {
+  with_server(() => {
+    t = next_second()
+    receive([
+      ("sample S1", t + 10m),
+      ("sample S2", t + 20m),
+      ("blank B1", t + 3s),
+      ("blank B2", t + 1h),
+    ])
+    expect summary(ask("next ecoli 24 ana")) == "1: B1 S1 S2 S2"
+
+    wait_until(t + 4s)
+    for verb in ["done", "start"] {
+      expect ask("{verb} 1 ana")
+        == ["ERR lapsed the blank or every sample of batch 1 has lapsed, so return it"]
+    }
+
+    expect refusal("done 1 ben") == "not_yours"
+    expect ask("return 1 ana")[0] == "OK 3"
+    expect summary(ask("next ecoli 24 ana")) == "2: B2 S1 S2 S2"
+    expect ask("broken S1") == ["OK 0"]
+    expect refusal("done 2 ana") == "not_started"
+    expect ask("broken S2") == ["OK 0"]
+    for verb in ["done", "start"] {
+      expect ask("{verb} 2 ana")
+        == ["ERR lapsed the blank or the duplicated sample of batch 2 is broken, so return it"]
+    }
+  })
+}
