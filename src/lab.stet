@@ -387,6 +387,12 @@ pub fn Lab.start_batch(edit self, number: BatchNumber, analyst: Name, now: Momen
 pub fn Lab.finish_batch(edit self, number: BatchNumber, analyst: Name, now: Moment) {
   claim if fails { identical(self, old self) }
   claim succeeds == (old self).can_finish(number, analyst, now)
+
+  // These two refusals advise a start, so they're only given if one would succeed.
+  claim if fails :not_started(_) | :broken_in_batch(_) {
+    (old self).can_start(number, analyst, now)
+  }
+
   claim if succeeds {
     every label, entry in old @on_hand {
       if entry.place == :in_batch(number) or entry.place == :started(number) {

@@ -108,6 +108,10 @@ fn controls_of(rack: [Row]) -> List<Row> {
   rack.filter(row => row.kind is :blank) + samples.last_items(1)
 }
 
+fn is_too_late(rack: [Row], hour: Int) -> Bool {
+  Kind.all.any(kind => rack.all(row => row.kind != kind or row.expires <= hour))
+}
+
 fn Trial.begin(edit self, batch: Int) {
   number = BatchNumber(batch)
   now = moment(@hour)
@@ -118,7 +122,7 @@ fn Trial.begin(edit self, batch: Int) {
     expect @lab.start_batch(number, "ana", now) fails :not_open(_)
   } else if controls_of(rack).any(row => row.is_broken) {
     expect @lab.start_batch(number, "ana", now) fails :broken_control(_)
-  } else if Kind.all.any(kind => rack.all(row => row.kind != kind or row.expires <= @hour)) {
+  } else if is_too_late(rack, @hour) {
     expect @lab.start_batch(number, "ana", now) fails :too_late_to_start(_)
   } else {
     expect @lab.start_batch(number, "ana", now).started == now
@@ -133,9 +137,14 @@ fn Trial.begin(edit self, batch: Int) {
 fn Trial.finish(edit self, batch: Int) {
   number = BatchNumber(batch)
   now = moment(@hour)
-  if @rows.any(row => row.status == :out(batch) and row.is_broken) {
+  rack = @rows.filter(row => row.status == :out(batch))
+  if controls_of(rack).any(row => row.is_broken) {
+    expect @lab.finish_batch(number, "ana", now) fails :broken_control(_)
+  } else if not rack.is_empty() and is_too_late(rack, @hour) {
+    expect @lab.finish_batch(number, "ana", now) fails :too_late_to_start(_)
+  } else if rack.any(row => row.is_broken) {
     expect @lab.finish_batch(number, "ana", now) fails :broken_in_batch(_)
-  } else if @rows.any(row => row.status == :out(batch) and row.expires <= @hour) {
+  } else if rack.any(row => row.expires <= @hour) {
     expect @lab.finish_batch(number, "ana", now) fails :not_started(_)
   } else if @move_rows(:out(batch), :run(batch)) or @move_rows(:running(batch), :run(batch)) {
     @lab.finish_batch(number, "ana", now)

@@ -151,19 +151,26 @@ fn is_broken_control(line: Str) -> Bool {
   line.words().list() is [_, "blank" | "duplicate", _, "broken", _]
 }
 
+// Returns what both `start` and `done` say of an unstarted batch that has to be returned.
+fn Model.why_return(self, number: Int) -> Text? {
+  in_time = @rows_where(row => row.status == :out(number) and row.expires > @hour)
+  if @batch_lines(number).any(line => is_broken_control(line)) {
+    "ERR lapsed the blank or the duplicated sample of batch {number} is broken, so return it"
+  } else if Kind.all.any(kind => not in_time.any(row => row.kind == kind)) {
+    "ERR lapsed the blank or every sample of batch {number} has lapsed, so return it"
+  } else {
+    none
+  }
+}
+
 fn Model.begin(edit self, pick: Pick) {
   (number, text) = @pick_batch(pick, "start") else return
-  in_time = @rows_where(row => row.status == :out(number) and row.expires > @hour)
   sent = Clock.now()
   reply = request(text)
   if @started.has(number) {
     expect reply == ["ERR started batch {number} has already started"]
-  } else if @batch_lines(number).any(line => is_broken_control(line)) {
-    expect reply
-      == ["ERR lapsed the blank or the duplicated sample of batch {number} is broken, so return it"]
-  } else if Kind.all.any(kind => not in_time.any(row => row.kind == kind)) {
-    expect reply
-      == ["ERR lapsed the blank or every sample of batch {number} has lapsed, so return it"]
+  } else if @why_return(number) is some(line) {
+    expect reply == [line]
   } else {
     @record_start(number, time_given(reply[1], sent))
     expect reply == reply_of(@batch_lines(number))
@@ -188,8 +195,9 @@ fn Model.finish(edit self, pick: Pick) {
   rows = @rows_where(row => row.status == :out(number))
   if rows.any(row => @is_on_report(row)) {
     reason = if rows.any(row => row.is_broken) { "is broken" } else { "has lapsed" }
-    expect request(text)
-      == ["ERR not_started a bottle in batch {number} {reason}, so start it or return it"]
+    line = @why_return(number)
+      else "ERR not_started a bottle in batch {number} {reason}, so start it or return it"
+    expect request(text) == [line]
     return
   }
 
