@@ -1,7 +1,7 @@
 # Notes
 
 ## Open questions about the spec
-- **What if the sample that breaks in an unstarted batch is the one that's duplicated?** Skipping it would leave a duplicate of a sample that doesn't start, against rule 9, and a loaded rack's positions don't change. So here `start` is refused with `lapsed`, as it is for a broken blank, and the analyst has to return the batch and load another. To spare them that, `start` could name another sample to duplicate, but they'd have to refill that position before the run.
+None.
 
 ## Rules that must always hold
 1. Every batch that I'm sent has a field blank, and a duplicate of one of its own samples.

@@ -364,9 +364,7 @@ pub fn Lab.start_batch(edit self, number: BatchNumber, analyst: Name, now: Momen
     }
   }
 
-  loaded = @unstarted_batch_held_by(number, analyst)
-  if loaded.has_broken_control() { fail Refusal.broken_control(number) }
-  batch = loaded.started_at(now) else fail Refusal.too_late_to_start(number)
+  batch = start_or_refuse(number, @unstarted_batch_held_by(number, analyst), now)
   skipped = batch.skipped()
   held = batch.held()
   prove every bottle in skipped { is_at(@on_hand, bottle, :in_batch(number)) }
@@ -381,6 +379,11 @@ pub fn Lab.start_batch(edit self, number: BatchNumber, analyst: Name, now: Momen
   put_all(edit @on_hand, held, :started(number))
   @open_batches[number] = batch
   batch
+}
+
+fn start_or_refuse(number: BatchNumber, loaded: Batch, now: Moment) -> Batch {
+  if loaded.has_broken_control() { fail Refusal.broken_control(number) }
+  loaded.started_at(now) else fail Refusal.too_late_to_start(number)
 }
 
 // Records that a batch was run. The bottles that it holds are gone for good.
@@ -414,6 +417,7 @@ pub fn Lab.finish_batch(edit self, number: BatchNumber, analyst: Name, now: Mome
 
   loaded = @batch_held_by(number, analyst)
   batch = loaded.as_run(now) else {
+    _ = start_or_refuse(number, loaded, now)
     if loaded.has_broken() { fail Refusal.broken_in_batch(number) }
     fail Refusal.not_started(number)
   }
