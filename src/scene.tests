@@ -1,5 +1,6 @@
 // Helpers for tests that run the real main on a simulated network, disk and clock.
-import server/scenarios { write_bytes }
+import time
+import server/scenarios { close, wait, write_bytes }
 import ./main
 
 pub const settings: [Str] = [
@@ -43,4 +44,33 @@ pub fn summary(reply: [Text]) -> Text {
 
 pub fn next_batch(analyst: Str, test: Str = "ecoli", rack: Int = 3) -> Text {
   summary(send(analyst, "next {test} {rack} {analyst}"))
+}
+
+// Uses a new connection, since a restart would close an old one.
+pub fn ask(request: Str) -> List<Text> {
+  reply = send("desk", request)
+  close("desk")
+  reply
+}
+
+pub fn refusal(request: Str) -> Text {
+  [line] = ask(request) else panic("a refusal is one line")
+  expect line.starts_with("ERR ")
+  line.words().list()[1]
+}
+
+pub fn text_of(at: Moment) -> Text { "{time.Timestamp.of(at)}" }
+
+// Each bottle is written as in "sample S1", with its expiry.
+pub fn receive(bottles: [(Str, Moment)]) {
+  lines = bottles.map(((bottle, expires)) => "{bottle} ecoli {text_of(expires - 8h)}")
+  expect ask("receive {lines.size}\n{lines.join("\n")}")[0] == "OK {lines.size}"
+}
+
+pub fn wait_until(at: Moment) { wait(at - Clock.now()) }
+
+pub fn next_second() -> Moment {
+  second = Clock.now().round_up(1s)
+  wait_until(second)
+  second
 }

@@ -1,38 +1,9 @@
 // Follows bottles from their delivery to their records, with the replies that the lab asked for.
 import time
-import server/scenarios { close, kill, send_sigterm, start, wait }
-import ./scene { send, summary, with_server }
+import server/scenarios { kill, send_sigterm, start }
+import ./scene { ask, next_second, receive, refusal, summary, text_of, wait_until, with_server }
 
 with scenarios
-
-// Uses a new connection, since a restart would close an old one.
-fn ask(request: Str) -> List<Text> {
-  reply = send("desk", request)
-  close("desk")
-  reply
-}
-
-fn refusal(request: Str) -> Text {
-  [line] = ask(request) else panic("a refusal is one line")
-  expect line.starts_with("ERR ")
-  line.words().list()[1]
-}
-
-fn text_of(at: Moment) -> Text { "{time.Timestamp.of(at)}" }
-
-// Each bottle is written as in "sample S1", with its expiry.
-fn receive(bottles: [(Str, Moment)]) {
-  lines = bottles.map(((bottle, expires)) => "{bottle} ecoli {text_of(expires - 8h)}")
-  expect ask("receive {lines.size}\n{lines.join("\n")}")[0] == "OK {lines.size}"
-}
-
-fn wait_until(at: Moment) { wait(at - Clock.now()) }
-
-fn next_second() -> Moment {
-  second = Clock.now().round_up(1s)
-  wait_until(second)
-  second
-}
 
 // Returns the time that ends a line, which has to be between `sent` and now.
 fn time_given(line: Str, sent: Moment) -> Text {
