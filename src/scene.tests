@@ -1,6 +1,6 @@
 // Helpers for tests that run the real main on a simulated network, disk and clock.
 import time
-import server/scenarios { close, wait, write_bytes }
+import server/scenarios { close, start, start_command, wait, write_bytes }
 import ./main
 
 pub const settings: [Str] = [
@@ -73,4 +73,19 @@ pub fn next_second() -> Moment {
   second = Clock.now().round_up(1s)
   wait_until(second)
   second
+}
+
+// `tests` is written as in "ecoli=8h nitrate=48h".
+fn options_for(tests: Str) -> Text {
+  "--listen 127.0.0.1:8090 --data data {tests.words().map(test => "--test {test}").join(" ")}"
+}
+
+pub fn start_with(tests: Str) { start(options_for(tests).words().map(word => Text(word))) }
+
+// Returns the message of a server that has to refuse these tests before it listens.
+pub fn refused_start(tests: Str) -> Text {
+  server = start_command(options_for(tests))
+  expect server.wait_for_exit(5s) == 2
+  expect server.stdout() == ""
+  server.stderr()
 }

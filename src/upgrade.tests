@@ -1,8 +1,8 @@
 // Starts the server on folders that were written by earlier builds.
 import codec
-import server/scenarios { start, write_file }
+import server/scenarios { send_sigterm, start, write_file }
 import ./main
-import ./scene { delivery, next_batch, send, settings }
+import ./scene { delivery, next_batch, refused_start, send, settings, start_with }
 
 with scenarios
 
@@ -186,5 +186,54 @@ test "a sample that an earlier build put in a batch can be reported broken, and 
 test "it's too late to report a bottle that has no record" {
   with_old_data(() => {
     expect send("desk", "broken S1") == ["ERR too_late S1 isn't pending or out"]
+  })
+}
+
+// The last build that didn't keep a bottle's holding time was sent the sample S1 and the blank B1,
+// for ecoli. They expire 28 and 47 hours after the scene begins.
+const stopped_with_no_times: List<OldFile> = [
+  OldFile {
+    size: 64,
+    lines: [
+      "Ci0tLS0tLS0tLS0tLS0tLS0tLS0tLS0tLS0tLS0tLS0tLS0tLS0tLS0tLS0tLS0tLS0tLS0tLS0tLS0tLS0tCg==",
+    ],
+  },
+  OldFile {
+    size: 169,
+    lines: [
+      "CgoKCgoKCgoKCgoKCgoKCgoKCgoKCgoKCgoKCgoKCgoKCgoKCgoKCgoKCgoKCjIxNTc0NzY3NzQgIzIgMTY5Cgoy",
+      "MTYxNDk3Mjc2IDAgUsHn1QDBg+aFUDskVTXeauEN+cBEFABFZWNvbGlCUzEeAPQttrhoBsGD5oVQOyRVNd5q4Q35",
+      "wK5zAEVlY29saUJCMR4AICOjyGgGCgoyMTg0MjEzNDk2IDEgCg==",
+    ],
+  },
+]
+
+const killed_with_no_times: List<OldFile> = [
+  OldFile {
+    size: 69_632,
+    lines: [
+      "CjIxODQyMTM0OTYgMSAKCjQxMzgyNDI0MjYgMTUgUsHn1QAKCjI1NDY2NDg3MTQgMzYgVGJ1aWxkpdBjEfTYi8IK",
+      "CjM2MjM1MjU3NzkgMzYgQ8F1OKIFUDskVTXeauEN+cBEFABFZWNvbGlCUzEeAPQttrhoBsCucwBFZWNvbGlCQjEe",
+      "ACAjo8hoBgo=",
+    ],
+  },
+  OldFile {
+    size: 64,
+    lines: [
+      "Ci0tLS0tLS0tLS0tLS0tLS0tLS0tLS0tLS0tLS0tLS0tLS0tLS0tLS0tLS0tLS0tLS0tLS0tLS0tLS0tLS0tCg==",
+    ],
+  },
+]
+
+test "an earlier build's bottles need their test, though their holding time isn't known" {
+  with_folders(stopped_with_no_times, killed_with_no_times, () => {
+    send_sigterm()
+    expect refused_start("nitrate=48h").contains("ecoli")
+    start_with(each("ecoli=48h", "ecoli=8h"))
+    expect send("desk", "pending") == [
+      "OK 2",
+      "sample S1 ecoli expires 2027-03-02T13:00:00Z",
+      "blank B1 ecoli expires 2027-03-03T08:00:00Z",
+    ]
   })
 }
