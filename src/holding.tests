@@ -1,5 +1,5 @@
 // Restarts the server with other holding times than its bottles were received under.
-import server/scenarios { kill, send_sigterm }
+import server/scenarios { kill, move_clock, send_sigterm }
 import ./scene { ask, next_second, refused_start, start_with, summary, text_of, with_server }
 
 with scenarios
@@ -51,4 +51,132 @@ test "a bottle that's out needs its holding time, and one that has started or br
     expect ask("trace S1")[1] == "sample S1 ecoli started deadline {text_of(t + 28h)}"
     expect ask("lapsed") == ["OK 1", "sample N1 nitrate broken {text_of(t + 48h)}"]
   })
+}
+
+type Test = ecoli | nitrate
+type Hours = Int where 1 <= it <= 3
+type Age = Int where 0 <= it <= 2
+
+type Step =
+  | deliver(Test, Age)
+  | take_batch(Test)
+  | begin
+  | finish
+  | give_back
+  | drop
+  | pass_hour
+  | put_clock_back
+  | restart(ecoli: Hours, nitrate: Hours?, is_clean: Bool)
+
+type Steps = List<Step> where it.size <= 16
+
+data Row { label: Text, test: Test, collected: Moment, received_under: Hours }
+
+// `hours` has the running server's holding times, and `batch` is the last one that it sent.
+type Trial { hours: Map<Test, Hours>, rows: List<Row> = [], batch: Text = "1" }
+
+fn words_for(hours: Map<Test, Hours>) -> Text {
+  hours.map((test, count) => "{test.name}={count}h").join(" ")
+}
+
+fn Trial.states(self) -> List<Text> {
+  @rows.map(row => Text(ask("trace {row.label}")[1].words().list()[3]))
+}
+
+// The half hour keeps the seconds that requests take from deciding whether a bottle has lapsed.
+fn Trial.deliver(edit self, test: Test, age: Age) {
+  received_under = @hours.get(test) else return
+  for kind in ["sample", "blank"] {
+    row = Row {
+      label: "L{@rows.size}",
+      test,
+      collected: Clock.now() - 1h * age - 30m,
+      received_under,
+    }
+
+    expect ask("receive 1\n{kind} {row.label} {test.name} {text_of(row.collected)}")[0] == "OK 1"
+    @rows.push(row)
+  }
+}
+
+fn Trial.restart(edit self, hours: Map<Test, Hours>, is_clean: Bool) {
+  states = @states()
+  var misfits = List<Row>()
+  for at, row in @rows {
+    is_served = hours.get(row.test) is some(count) and count >= row.received_under
+    if states[at] is "pending" | "out" and not is_served { misfits.push(row) }
+  }
+
+  if is_clean { send_sigterm() } else { kill() }
+  if misfits.is_empty() {
+    @hours = hours
+  } else {
+    message = refused_start(words_for(hours))
+    expect misfits.any(row => message.contains("{row.test.name}={row.received_under}h"))
+    for row in misfits {
+      @hours[row.test] = max(row.received_under, @hours.get(row.test) else 1)
+    }
+  }
+
+  start_with(words_for(@hours))
+  expect @states() == states
+}
+
+fn Trial.run(edit self, step: Step) {
+  match step {
+    :deliver(test, age) => @deliver(test, age)
+    :take_batch(test) => if ask("next {test.name} 4 ana").get(1) is some(line) {
+      @batch = line.words().list()[1]
+    }
+    :begin => _ = ask("start {@batch} ana")
+    :finish => _ = ask("done {@batch} ana")
+    :give_back => _ = ask("return {@batch} ana")
+    :drop => _ = ask("broken L0")
+    :pass_hour => move_clock(1h)
+    :put_clock_back => move_clock(-1h)
+    :restart(ecoli, nitrate, is_clean) => {
+      var hours = Map.of_pairs([(Test.ecoli, ecoli)])
+      if nitrate is some(count) { hours[:nitrate] = count }
+      @restart(hours, is_clean)
+    }
+  }
+}
+
+fn check_that_nothing_runs_too_old(steps: [Step]) {
+  with_server(() => {
+    var trial = Trial { hours: Map.of_pairs([(Test.ecoli, 3), (Test.nitrate, 3)]) }
+    start_with(words_for(trial.hours))
+    for step in steps {
+      before = trial.states()
+      trial.run(step)
+      if step is not :take_batch(_) | :begin | :finish { continue }
+      for at, state in trial.states() {
+        if (before[at], state) is ("pending", "out") | ("out", "started" | "run") {
+          row = trial.rows[at]
+          expect trial.hours.get(row.test) is some(count)
+            and Clock.now() < row.collected + 1h * count
+        }
+      }
+    }
+  })
+}
+
+test "no bottle is dispatched or started once it's as old as the running server allows" (
+  steps: Steps,
+) {
+  set_time_limit(120s)
+  check_that_nothing_runs_too_old([Step.deliver(:ecoli, 1), Step.deliver(:nitrate, 2)] + steps)
+}
+
+// Random steps seldom bring a bottle back. This one had lapsed, so it didn't stop the server.
+test "nor is one that's back in its batch because the clock was put back" {
+  check_that_nothing_runs_too_old([
+    :deliver(:nitrate, 2),
+    :take_batch(:nitrate),
+    :pass_hour,
+    each(Step.restart(3, 1, true), Step.restart(3, none, false)),
+    :put_clock_back,
+    each(Step.begin, Step.finish, Step.give_back),
+    :take_batch(:nitrate),
+  ])
 }
