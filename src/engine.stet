@@ -5,12 +5,13 @@ import error
 import server/state_machine
 import ./batches { Batch, BatchNumber, Heading, Order }
 import ./bottles { Bottle, Name }
-import ./lab { Entry, Lab, ListSizes, Place }
+import ./intake { HoldingTimes }
+import ./lab { Entry, Lab, ListSizes, Misfit, Place }
 import ./refusal { Refusal }
 import ./traces { Trace }
 
 pub type Command =
-  | receive(List<Bottle>)
+  | receive_timed(List<Bottle>, HoldingTimes)
   | dispatch(Order, now: Moment)
   | start_batch(BatchNumber, analyst: Name, now: Moment)
   | finish_run(BatchNumber, analyst: Name, now: Moment)
@@ -18,13 +19,16 @@ pub type Command =
   | set_aside_lapsed(now: Moment)
   | report_broken(label: Name, now: Moment)
   | clear_bottle(label: Name, now: Moment)
-  // These are only in the logs of builds that kept no records.
+  // These are only in the logs of builds that kept no holding times, or no records.
+  | receive_untimed(List<Bottle>)
   | finish_unrecorded(BatchNumber, analyst: Name)
   | clear_unrecorded(label: Name, now: Moment)
 
 // An old command keeps the name that it was saved under.
 pub Command is Bytes {
-  finish_unrecorded as "finish_batch", clear_unrecorded as "clear"
+  receive_untimed as "receive"
+  finish_unrecorded as "finish_batch"
+  clear_unrecorded as "clear"
 }
 
 pub type Query =
@@ -35,6 +39,7 @@ pub type Query =
   | trace(label: Name)
   | list_sizes(now: Moment)
   | outlook(now: Moment)
+  | misfit(HoldingTimes, now: Moment)
 
 pub type Answer =
   | done
@@ -48,6 +53,7 @@ pub type Answer =
   | batches(List<Heading>)
   | list_sizes(ListSizes)
   | outlook(Outlook)
+  | misfit(Misfit?)
 
 // What the background work needs to know.
 pub data Outlook { ready_tests: Set<Name>, has_overdue: Bool }
@@ -62,6 +68,7 @@ pub fn run(folder: Path, serve: concurrent fn() fails error.Error) {
 
 pub fn execute(take command: Command) -> Answer {
   proved require command is not :dispatch(_, _) | :finish_unrecorded(_, _) | :clear_unrecorded(_, _)
+  proved require command is not :receive_untimed(_)
 
   state_machine.execute(Engine, command)
 }
@@ -76,11 +83,11 @@ pub fn dispatch(order: Order, now: Moment) -> (BatchNumber, Batch) {
 pub fn look_up(take query: Query) -> Answer { state_machine.look_up(Engine, query) }
 
 // When memory is short, only deliveries are refused, so the queue can still be worked off.
-fn may_grow(command: Command) -> Bool { command is :receive(_) }
+fn may_grow(command: Command) -> Bool { command is :receive_timed(_, _) }
 
 spec fn is_allowed(state: Lab, command: Command) -> Bool {
   match command {
-    :receive(delivery) => state.can_receive(delivery)
+    :receive_timed(delivery, _) | :receive_untimed(delivery) => state.can_receive(delivery)
     :dispatch(order, now) => state.can_form_batch(order.test, now)
     :start_batch(number, analyst, now) => state.can_start(number, analyst, now)
     :finish_run(number, analyst, now) => state.can_finish(number, analyst, now)
@@ -174,10 +181,12 @@ fn apply(edit state: Lab, command: Command) -> Answer {
 
   // The only new bottles are a delivery's, and all of those join the queue.
   claim every label, entry in state.on_hand {
-    (old state).on_hand.has(label) or (command is :receive(delivery) and delivery.has(entry.bottle))
+    (old state).on_hand.has(label)
+      or (command is :receive_timed(delivery, _) | :receive_untimed(delivery)
+        and delivery.has(entry.bottle))
   }
 
-  claim if succeeds and command is :receive(delivery) {
+  claim if succeeds and command is :receive_timed(delivery, _) | :receive_untimed(delivery) {
     result == :bottles(delivery) and every bottle in delivery {
       state.on_hand.get(bottle.label) == Entry { bottle, place: :pending }
     }
@@ -262,8 +271,12 @@ fn apply(edit state: Lab, command: Command) -> Answer {
   }
 
   match command {
-    :receive(delivery) => {
-      state.receive(delivery)
+    :receive_timed(delivery, holding_times) => {
+      state.receive(delivery, holding_times)
+      :bottles(delivery)
+    }
+    :receive_untimed(delivery) => {
+      state.receive(delivery, Map())
       :bottles(delivery)
     }
     :dispatch(order, now) => {
@@ -437,5 +450,6 @@ fn answer(state: Lab, query: Query) -> Answer {
     :list_sizes(now) => :list_sizes(state.list_sizes(now))
     :outlook(now) =>
       :outlook(Outlook { ready_tests: state.ready_tests(now), has_overdue: state.has_overdue(now) })
+    :misfit(holding_times, now) => :misfit(state.longest_misfit(holding_times, now))
   }
 }

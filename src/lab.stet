@@ -1,9 +1,10 @@
 // The lab's bottles, and the rules for moving them. Nothing here waits or reads the clock. A change
 // isn't rolled back if it fails, so each one makes all of its checks before its first edit.
-part snapshots, unrecorded
+part holding, snapshots, unrecorded
 
 import ./batches { Batch, BatchNumber, Order, Run }
 import ./bottles { Bottle, Kind, Name }
+import ./intake { HoldingTimes }
 import ./refusal { Refusal }
 
 pub const max_on_hand = 50_000
@@ -29,6 +30,9 @@ pub type Lab {
   // The labels of bottles that are gone. If a delivery were entered again, they'd be run twice.
   pub readonly retired: Map<Name, Fate> = Map(),
   pub readonly runs: Map<BatchNumber, Run> = Map(),
+  // The holding time that each bottle on hand came under, which earlier builds didn't keep. In the
+  // Bottle it would make every record larger, and a full lab might no longer fit in its memory.
+  pub readonly received_under: Map<Name, Duration> = Map(),
 }
   claim every label, entry in @on_hand { entry.bottle.label == label and not @retired.has(label) }
   claim every number, _ in @open_batches { Int(number) <= @batch_count }
@@ -105,6 +109,15 @@ pub type Lab {
     every label, entry in (old self).on_hand {
       if entry.place is :started(_) | :set_aside {
         @on_hand.get(label) == entry or @retired.has(label)
+      }
+    }
+  }
+
+  // A bottle keeps the holding time that it came under for as long as it's on hand.
+  claim every method except [restore, restore_whole] {
+    every label, _ in (old self).on_hand {
+      if @on_hand.has(label) {
+        @received_under.get(label) == (old self).received_under.get(label)
       }
     }
   }
@@ -228,12 +241,18 @@ spec fn Lab.are_labels_new(self, delivery: [Bottle]) -> Bool {
 pub fn Lab.new() -> Lab { Lab {} }
 
 // Takes in all of a delivery, or none of it.
-pub fn Lab.receive(edit self, delivery: [Bottle]) {
+pub fn Lab.receive(edit self, delivery: [Bottle], holding_times: HoldingTimes) {
   claim if fails { identical(self, old self) }
   claim succeeds == (old self).can_receive(delivery)
   claim if succeeds {
     every bottle in delivery {
       @on_hand.get(bottle.label) == Entry { bottle, place: :pending }
+    }
+  }
+
+  claim if succeeds {
+    every bottle in delivery {
+      if holding_times.get(bottle.test) is some(time) { @received_under.get(bottle.label) == time }
     }
   }
 
@@ -244,6 +263,9 @@ pub fn Lab.receive(edit self, delivery: [Bottle]) {
   if @on_hand.size + delivery.size > max_on_hand { fail Refusal.too_many_on_hand }
   if @on_hand.size + @retired.size + delivery.size > max_labels { fail Refusal.too_many_labels }
   put_all(edit @on_hand, delivery, :pending)
+  for bottle in delivery {
+    if holding_times.get(bottle.test) is some(time) { @received_under[bottle.label] = time }
+  }
 }
 
 fn Lab.check_labels_are_new(self, delivery: [Bottle]) {
@@ -432,6 +454,7 @@ pub fn Lab.finish_batch(edit self, number: BatchNumber, analyst: Name, now: Mome
   }
 
   retire_all(edit @on_hand, edit @retired, held, :run(number))
+  for bottle in held { @received_under.swap_remove(bottle.label) }
   @open_batches.swap_remove(number)
   @runs[number] = Run { batch, done: now }
 }
@@ -557,6 +580,7 @@ pub fn Lab.clear(edit self, label: Name, now: Moment) {
 
   @retired[label] = :cleared(Box.of(@bottle_to_clear(label, now)))
   @on_hand.swap_remove(label)
+  @received_under.swap_remove(label)
 }
 
 fn Lab.bottle_to_clear(self, label: Name, now: Moment) -> read Bottle {

@@ -35,6 +35,9 @@ data Row {
 
 type Trial { lab: Lab = Lab.new(), rows: List<Row> = [], batch_count: Int = 0, hour: Int = 0 }
 
+// A nitrate bottle stands for one from an earlier build, whose holding time wasn't kept.
+const holding_times: HoldingTimes = Map.of_pairs([("ecoli", 8h)])
+
 fn moment(hour: Int) -> Moment { Moment.epoch() + 1h * hour }
 
 fn Row.bottle(self) -> Bottle {
@@ -51,7 +54,7 @@ fn Row.is_lost(self, hour: Int) -> Bool { @is_broken or @expires <= hour }
 
 fn Trial.receive(edit self, kind: Kind, test: Test, left: Hours) {
   row = Row { label: "L{@rows.size.zero_pad(4)}", kind, test, expires: @hour + left }
-  @lab.receive([row.bottle()])
+  @lab.receive([row.bottle()], holding_times)
   @rows.push(row)
 }
 
@@ -195,7 +198,7 @@ fn Trial.run(edit self, step: Step) {
       @receive(:blank, test, blank_left)
     }
     :receive_again(index) => if @rows.get(index) is some(row) {
-      expect @lab.receive([row.bottle()]) fails :label_in_use(_)
+      expect @lab.receive([row.bottle()], holding_times) fails :label_in_use(_)
     }
     :dispatch(test, rack) => @dispatch(test, rack)
     :begin(batch) => @begin(batch)
@@ -249,6 +252,8 @@ fn Trial.compare(self) {
       == @labels_where(row => row.status == :run(number))
   }
 
+  expect @lab.received_under.keys().map(label => Text(label)).sorted()
+    == @labels_where(row => row.test is :ecoli and row.status is not :run(_) | :cleared)
   for row in @rows {
     expect @lab.retired.get(row.label) == match row.status {
       :run(number) => :run(BatchNumber(number))
@@ -355,5 +360,5 @@ test "a snapshot is read back, whether it's in rows or whole" {
   expect not loaded.restore_whole(saved[..saved.size - 1])
   expect not loaded.restore_whole(saved.replace("L0003", "L0005"))  // both retired and on hand
   expect loaded.restore_whole(saved)
-  expect loaded == lab
+  expect loaded == Lab { ..lab, received_under: Map() }  // That build kept no holding times.
 }

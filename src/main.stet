@@ -4,11 +4,13 @@ import error
 import net
 import system
 import tasks
+import server/config
 import server/listener
 import server/state_machine
 import ./bottles { Name }
 import ./engine { Engine }
 import ./intake { HoldingTimes }
+import ./lab { Misfit }
 import ./lobby { Lines, Lobby }
 import ./talk
 import ./upkeep
@@ -47,8 +49,8 @@ data Options {
 
 Options is cli.Cli { tests as "--test NAME=TIME" }
 
-// The exit code is 2 for a bad option, 3 if the data is in use, 4 if it's damaged, and 1 for any
-// other failure.
+// The exit code is 2 for a bad option, or one that doesn't fit the bottles on hand. It's 3 if the
+// data is in use, 4 if it's damaged, and 1 for any other failure.
 fn main() {
   system.private_file_modes()  // so that this machine's other users can't read what it saves
   options = cli.read<Options>("holding-queue")
@@ -60,6 +62,7 @@ fn main() {
 }
 
 fn serve(address: net.Address, holding_times: HoldingTimes) {
+  check_holding_times(holding_times)
   has_listened = listener.serve(
     address.host,
     address.port,
@@ -70,4 +73,18 @@ fn serve(address: net.Address, holding_times: HoldingTimes) {
     background: () => _ = tasks.all(upkeep.run, lobby.usher),
   )
   if not has_listened { fail error.other("the server couldn't listen") }
+}
+
+// There's no telling whether these options are the mistake, or those that a bottle came under.
+fn check_holding_times(holding_times: HoldingTimes) {
+  :misfit(found) =
+    engine.look_up(:misfit(holding_times, Clock.now())) else panic("that query has one answer")
+  Misfit { label, test, received_under } = found else return
+  needed = match received_under {
+    some(time) if time % 1h == 0s => "{test}={time / 1h}h or longer"
+    some(time) => "{test}={time} or longer"
+    none => "{test}"
+  }
+
+  fail config.invalid("--test", "it needs {needed} while {label} is pending or out")
 }

@@ -28,7 +28,7 @@ pub fn answered(answer: Answer, now: Moment) -> Text {
     :no_trace(label) => return refused(:unknown_label(label))
     :batches(list) =>
       list.sorted_by(heading => Int(heading.number)).map(heading => heading_line(heading, now))
-    :list_sizes(_) | :outlook(_) => panic("no request is answered with that")
+    :list_sizes(_) | :outlook(_) | :misfit(_) => panic("no request is answered with that")
   }
 
   var reply = "OK {lines.size}\n"

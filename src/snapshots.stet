@@ -13,6 +13,7 @@ pub type SavedRow =
   | pending(Bottle)
   | set_aside(Bottle)
   | batch(BatchNumber, Batch)
+  | received_under(label: Name, Duration)
 
 pub SavedRow is Bytes
 
@@ -62,6 +63,8 @@ pub Lab is state_machine.InRows {
     for _, entry in @on_hand {
       if entry.own_row() is some(row) { save(row) }
     }
+
+    for label, time in @received_under { save(:received_under(label, time)) }
   }
 
   fn restore(edit self, row: SavedRow) {
@@ -99,6 +102,7 @@ pub Lab is state_machine.InRows {
 
         @open_batches[number] = batch
       }
+      :received_under(label, time) => @received_under[label] = time
     }
   }
 

@@ -50,8 +50,9 @@ pub fn handle_connection(edit connection: listener.Connection, holding_times: Ho
 fn serve_request(edit connection: listener.Connection, holding_times: HoldingTimes) -> Text {
   // A delivery is saved as it was read, and each bottle's holding time runs from its collection.
   claim before engine.execute(command) {
-    if command is :receive(delivery) {
-      last read_arrivals returned arrivals
+    if command is :receive_timed(delivery, received_under) {
+      identical(received_under, holding_times)
+        and last read_arrivals returned arrivals
         and delivery.size == arrivals.size
         and every at, arrival in arrivals {
           holding_times.get(arrival.test) is some(holding_time)
@@ -77,7 +78,7 @@ fn serve_request(edit connection: listener.Connection, holding_times: HoldingTim
         return replies.unavailable
       }
 
-      engine.execute(:receive(delivery))
+      engine.execute(:receive_timed(delivery, holding_times))
     }
     :next(order) => {
       if not holding_times.has(order.test) { fail Refusal.unknown_test(order.test) }
