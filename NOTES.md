@@ -16,6 +16,7 @@ None.
 10. Every bottle can be traced, and a finished batch's record never changes, even through crashes and restarts. The only exception is a bottle that was finished or cleared by a build that kept no records.
 11. Once a bottle is reported broken, it's never put in a batch or recorded as started.
 12. A broken bottle stays on the list to collect again until it's cleared, even through crashes and restarts.
+13. No bottle is dispatched or started once it's as old as the holding time that the running server has for its test. The only exception is a bottle that was entered by a build that kept no holding times.
 
 ## Other rules
 - A holding time has lapsed at the very moment that it ends. It stops when the bottle's batch starts.
@@ -28,9 +29,10 @@ None.
 - The server's clock is trusted. One that's fast sets good bottles aside, and they stay so when it's put back. One that's slow dispatches and starts lapsed samples. Times are recorded as it gave them, even if that puts a `done` before its start.
 - A start or a `done` is timed when the server reads the request, however long it then takes to save.
 - A collection time that's later than the server's clock is refused. A bottle that has already lapsed is accepted, and goes straight on the lapsed list.
-- A bottle's expiry is fixed when it's received. Changing a `--test` doesn't change the bottles on hand.
+- A bottle's expiry is fixed when it's received. If several bottles keep the server from starting, its message names the one that came under the longest holding time.
+- A bottle that has lapsed doesn't keep the server from starting with a shorter time, or without its test. If the clock is then put back and such a bottle is `pending` or `out` again, `start` and `done` are `unavailable` for its batch, and `next` is for its test while it's pending. That lasts until it lapses again or is reported broken.
 - A label is never used twice, so a re-collected sample needs a new one. Labels and names are case-sensitive.
-- A bottle can't be corrected once it's entered. A mistyped one keeps its place until it's run, lapses or is reported broken, and so do those of a test that's dropped from `--test`.
+- A bottle can't be corrected once it's entered. A mistyped one keeps its place until it's run, lapses or is reported broken.
 - Anyone can report a bottle broken while it traces as `pending` or `out`. That can't be taken back, and the bottle reads `broken` from then on, whatever the clock says.
 - Bottles that expire at the same time go in the order of their labels.
 - The blank is first in the rack. The duplicate is last, and is of the sample that has the most time left.

@@ -61,9 +61,18 @@ pub data Outlook { ready_tests: Set<Name>, has_overdue: Bool }
 pub shared port Engine = state_machine.Machine<Lab, Command, Query, Answer, Refusal, Answer>
 
 // Loads the Lab from `folder`, and keeps it there for as long as `serve` runs.
-pub fn run(folder: Path, serve: concurrent fn() fails error.Error) {
+pub fn run(folder: Path, holding_times: HoldingTimes, serve: concurrent fn() fails error.Error) {
   config = state_machine.Config<Command> { may_grow: may_grow }
-  state_machine.run(Engine, folder, Lab.new, config, apply, answer, serve)
+  state_machine.run(
+    Engine,
+    folder,
+    Lab.new,
+    config,
+    apply,
+    answer,
+    serve,
+    precheck: (state, command) => refuse_misfits(state, command, holding_times),
+  )
 }
 
 pub fn execute(take command: Command) -> Answer {
@@ -84,6 +93,44 @@ pub fn look_up(take query: Query) -> Answer { state_machine.look_up(Engine, quer
 
 // When memory is short, only deliveries are refused, so the queue can still be worked off.
 fn may_grow(command: Command) -> Bool { command is :receive_timed(_, _) }
+
+// The server doesn't start with a misfit, but one that had lapsed is back if the clock is put back.
+// This isn't part of `apply`, since the log may be run again under other holding times.
+fn refuse_misfits(state: Lab, command: Command, holding_times: HoldingTimes) {
+  claim never panics
+  claim succeeds == every _, entry in state.on_hand {
+    if time_of_use(command, entry) is some(now) { state.fits(entry, holding_times, now) }
+  }
+
+  // Whatever the clock has done, a bottle that may be used is younger than this server allows.
+  claim if succeeds {
+    every label, entry in state.on_hand {
+      if time_of_use(command, entry) is some(now)
+          and entry.bottle.is_good(now)
+          and state.received_under.get(label) is some(time) {
+        collected = entry.bottle.expires.micros() - time.micros()
+        holding_times.get(entry.bottle.test) is some(allowed)
+          and now.micros() - collected < allowed.micros()
+      }
+    }
+  }
+
+  if command is not :dispatch(_, _) | :start_batch(_, _, _) | :finish_run(_, _, _) { return }
+  for label, entry in state.on_hand {
+    now = time_of_use(command, entry) else continue
+    if state.misfit(entry, holding_times, now) is not none { fail Refusal.misfit(label) }
+  }
+}
+
+// Returns when the command would dispatch or start this bottle, or none if it couldn't.
+fn time_of_use(command: Command, entry: Entry) -> Moment? {
+  match command {
+    :dispatch(order, now) if entry.place is :pending and entry.bottle.test == order.test => now
+    :start_batch(number, _, now) | :finish_run(number, _, now)
+      if entry.place == :in_batch(number) => now
+    else => none
+  }
+}
 
 spec fn is_allowed(state: Lab, command: Command) -> Bool {
   match command {
@@ -250,6 +297,17 @@ fn apply(edit state: Lab, command: Command) -> Answer {
       if lab.is_waiting(other, :blank, batch.order.test, batch.formed) {
         batch.blank.expires <= other.bottle.expires
       }
+    }
+  }
+
+  // No bottle is dispatched or started but those that `refuse_misfits` has looked at.
+  claim every label, before in (old state).on_hand {
+    is_used = state.on_hand.get(label)?.place is some(:in_batch(_) | :started(_))
+      or state.retired.get(label) is some(:run(_))
+    if is_used
+        and state.on_hand.get(label)?.place != before.place
+        and before.place is not :started(_) {
+      time_of_use(command, before) is some(now) and before.bottle.is_good(now)
     }
   }
 

@@ -26,7 +26,7 @@ pub spec fn Lab.fits(self, entry: Entry, holding_times: HoldingTimes, now: Momen
   }
 }
 
-fn Lab.misfit(self, entry: Entry, holding_times: HoldingTimes, now: Moment) -> Misfit? {
+pub fn Lab.misfit(self, entry: Entry, holding_times: HoldingTimes, now: Moment) -> Misfit? {
   claim (result is none) == @fits(entry, holding_times, now)
 
   if entry.place is :started(_) or entry.needs_recollection(now) { return none }

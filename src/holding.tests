@@ -1,6 +1,8 @@
 // Restarts the server with other holding times than its bottles were received under.
 import server/scenarios { kill, move_clock, send_sigterm }
-import ./scene { ask, next_second, refused_start, start_with, summary, text_of, with_server }
+import ./scene {
+  ask, next_second, receive, refusal, refused_start, start_with, summary, text_of, with_server,
+}
 
 with scenarios
 
@@ -50,6 +52,27 @@ test "a bottle that's out needs its holding time, and one that has started or br
     start_with("ecoli=8h")
     expect ask("trace S1")[1] == "sample S1 ecoli started deadline {text_of(t + 28h)}"
     expect ask("lapsed") == ["OK 1", "sample N1 nitrate broken {text_of(t + 48h)}"]
+  })
+}
+
+test "a misfit that's back because the clock was put back is named, and can be reported broken" {
+  with_server(() => {
+    receive([("sample S1", Clock.now() + 1h), ("blank B1", Clock.now() + 1h)])
+    expect summary(ask("next ecoli 3 ana")) == "1: B1 S1 S1"
+    move_clock(2h)
+    start_with("ecoli=4h")
+    move_clock(-2h)
+    expect refusal("start 1 ana") == "unavailable"
+    expect ask("return 1 ana")[0] == "OK 2"
+    expect ask("broken S1") == ["OK 0"]
+
+    now = text_of(Clock.now())
+    expect ask("receive 2\nsample S2 ecoli {now}\nblank B2 ecoli {now}")[0] == "OK 2"
+    expect ask("next ecoli 3 ana")
+      == ["ERR unavailable the clock was put back, and B1 doesn't fit this server's holding times"]
+
+    expect ask("broken B1") == ["OK 0"]
+    expect summary(ask("next ecoli 24 ana")) == "2: B2 S2 S2"
   })
 }
 

@@ -45,7 +45,7 @@ pub fn usher() {
   while line_started.wait() is :woke { Lobby.wake_ready() }
 }
 
-type Attempt = dispatched(reply: Text) | failed(error.Error)
+type Attempt = answered(reply: Text) | failed(error.Error)
 
 // Waits in line until a batch has been dispatched for `order`, and returns the reply that lists it.
 // Send that before waiting for anything else.
@@ -60,7 +60,7 @@ pub fn wait_for_batch(edit connection: listener.Connection, order: Order) -> Tex
   ) else return replies.unavailable  // The server is stopping.
 
   match take attempt {
-    :dispatched(reply) => reply
+    :answered(reply) => reply
     :failed(failure) => fail failure
   }
 }
@@ -69,12 +69,13 @@ pub fn wait_for_batch(edit connection: listener.Connection, order: Order) -> Tex
 fn try_dispatch(order: Order) -> Attempt? {
   reply = dispatch_fresh(order) catch e {
     return match e {
+      Refusal(refusal) if refusal is :misfit(_) => :answered(replies.refused(refusal))
       Refusal(_) => none
       error.Error(failure) => :failed(failure)
     }
   }
 
-  :dispatched(reply)
+  :answered(reply)
 }
 
 // Saving a batch takes time, in which one of its bottles may lapse. Such a batch is recalled before

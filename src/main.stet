@@ -57,7 +57,7 @@ fn main() {
   holding_times: HoldingTimes =
     Map.of(options.tests, ((name, holding_time)) => (name, holding_time))
   with Engine = state_machine.new(), Lobby = Lines.new() {
-    engine.run(options.data.path(), () => serve(options.listen, holding_times))
+    engine.run(options.data.path(), holding_times, () => serve(options.listen, holding_times))
   }
 }
 

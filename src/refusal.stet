@@ -9,6 +9,7 @@ pub type Refusal =
   | too_many_on_hand
   | too_many_labels
   | nothing_to_dispatch
+  | misfit(label: Name)
   | not_open(BatchNumber)
   | not_yours(BatchNumber)
   | already_started(BatchNumber)
