@@ -1,5 +1,6 @@
 // Races requests against a start and an expiry, while each sync of the disk takes a second.
 import tasks
+import time
 import server/scenarios { set_disk_fault, write_bytes }
 import ./scene { ask, next_second, receive, summary, text_of, wait_until, with_server }
 
@@ -55,4 +56,102 @@ test "a sample that starts while a reply waits for the disk isn't called lapsed"
       expect heard[3].lines == ["OK 1", "batch 1 ecoli ana lapsed {text_of(t + 4s)}"]
     }
   })
+}
+
+type Sample = Int where 1 <= it <= 4
+type Number = Int where 1 <= it <= 2
+type Tenths = Int where 0 <= it <= 12
+
+type Request =
+  | deliver
+  | next
+  | start(Number)
+  | done(Number)
+  | give_back
+  | drop(Sample)
+  | trace(Sample)
+  | show(Number)
+  | batches
+  | pending
+  | lapsed
+
+// Each is sent that many tenths of a second after T+3.3s.
+type Requests = List<(Request, Tenths)> where it.size <= 6
+
+fn Request.line(self, t: Moment) -> Text {
+  match self {
+    :deliver => arrival("sample S4", t + 4.15s)
+    :next => "next ecoli 24 ana"
+    :start(number) => "start {number} ana"
+    :done(number) => "done {number} ana"
+    :give_back => "return 1 ana"
+    :drop(sample) => "broken S{sample}"
+    :trace(sample) => "trace S{sample}"
+    :show(number) => "show {number}"
+    :batches => "batches"
+    :pending => "pending"
+    :lapsed => "lapsed"
+  }
+}
+
+fn moment(word: Str) -> Moment { time.parse(word) else panic("{word} should be a time") }
+
+// Returns when the bottle started, if it did.
+fn start_of(label: Str) -> Moment? {
+  [_, _, _, _, "started", at, ..] =
+    (try ask("trace {label}").get(2)).words().list() else return none
+  moment(at)
+}
+
+fn check_line(line: Str, heard_at: Moment) {
+  match line.words().list() {
+    ["batch", number, _, _, "lapsed", expires] => {
+      started = ask("trace B{number}").get(2)?.starts_with("batch {number} ") == true
+      if started and start_of("B{number}") is some(at) { expect at >= moment(expires) }
+    }
+    ["sample", label, "ecoli", state, .., expires] | [_, _, label, state, expires] => {
+      if state == "lapsed" { expect start_of(label) is none }
+      if state is "expires" | "pending" | "out" and moment(expires) <= heard_at - 10ms {
+        expect start_of(label) is not none
+      }
+    }
+    else => {}
+  }
+}
+
+// S1 and S2 are out in batch 1 and S3 is waiting, and they all expire soon after T+4s.
+fn check_replies(requests: [(Request, Tenths)]) {
+  with_server(() => {
+    t = next_second()
+    receive([("sample S1", t + 4.05s), ("sample S2", t + 4.25s), ("blank B1", t + 10m)])
+    expect summary(ask("next ecoli 24 ana")) == "1: B1 S1 S2 S2"
+    receive([("sample S3", t + 4.35s), ("blank B2", t + 20m)])
+
+    write = (t + 3.2s, arrival("sample S9", t + 1h))
+    heard = race(
+      [write]
+        + requests.map(((request, tenths)) => { (t + 3.3s + 100ms * tenths, request.line(t)) })
+    )
+    for reply in heard {
+      for line in reply.lines { check_line(line, reply.at) }
+    }
+  })
+}
+
+test "a reply calls a bottle lapsed exactly if it has lapsed unstarted" (requests: Requests) {
+  set_time_limit(120s)
+  check_replies(requests + [(each(Request.start(1), Request.done(1)), 4)])
+}
+
+// Random requests seldom start a batch before its analyst has been sent it.
+test "that holds for a bottle that's dispatched and started while its reply waits" {
+  check_replies([
+    (
+      each(Request.deliver, Request.give_back, Request.pending, Request.trace(3), Request.batches),
+      0,
+    ),
+    (each(Request.give_back, Request.show(1)), 1),
+    (:next, 2),
+    (each(Request.start(2), Request.done(2), Request.lapsed), each(4, 8)),
+  ])
 }
