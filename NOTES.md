@@ -17,6 +17,7 @@ None.
 11. Once a bottle is reported broken, it's never put in a batch or recorded as started.
 12. A broken bottle stays on the list to collect again until it's cleared, even through crashes and restarts.
 13. No bottle is dispatched or started once it's as old as the holding time that the running server has for its test. The only exception is a bottle that was entered by a build that kept no holding times.
+14. Unless the clock is put back, no reply calls a bottle lapsed that's recorded as started, then or later.
 
 ## Other rules
 - A holding time has lapsed at the very moment that it ends. It stops when the bottle's batch starts.

@@ -6,7 +6,7 @@ import server/state_machine
 import ./batches { Batch, BatchNumber, Heading, Order }
 import ./bottles { Bottle, Name }
 import ./intake { HoldingTimes }
-import ./lab { Entry, Lab, ListSizes, Misfit, Place }
+import ./lab { Entry, Lab, ListSizes, Misfit, Place, Subject }
 import ./refusal { Refusal }
 import ./traces { Trace }
 
@@ -40,6 +40,7 @@ pub type Query =
   | list_sizes(now: Moment)
   | outlook(now: Moment)
   | misfit(HoldingTimes, now: Moment)
+  | moved_on(List<Subject>, waits_for_disk: Bool)
 
 pub type Answer =
   | done
@@ -54,6 +55,7 @@ pub type Answer =
   | list_sizes(ListSizes)
   | outlook(Outlook)
   | misfit(Misfit?)
+  | moved_on(List<Subject>)
 
 // What the background work needs to know.
 pub data Outlook { ready_tests: Set<Name>, has_overdue: Bool }
@@ -72,8 +74,16 @@ pub fn run(folder: Path, holding_times: HoldingTimes, serve: concurrent fn() fai
     answer,
     serve,
     precheck: (state, command) => refuse_misfits(state, command, holding_times),
+    keys: state_machine.Keys<Query, Answer> { changed_by: no_keys, read_by: key_read_by },
   )
 }
+
+// A query that reads a key only waits for the commands that change it, and no command changes one.
+fn key_read_by(query: Query) -> Text? {
+  if query is :moved_on(_, false) { "unsaved" } else { none }
+}
+
+fn no_keys(_answer: Answer) -> List<Text> { [] }
 
 pub fn execute(take command: Command) -> Answer {
   proved require command is not :dispatch(_, _) | :finish_unrecorded(_, _) | :clear_unrecorded(_, _)
@@ -509,5 +519,6 @@ fn answer(state: Lab, query: Query) -> Answer {
     :outlook(now) =>
       :outlook(Outlook { ready_tests: state.ready_tests(now), has_overdue: state.has_overdue(now) })
     :misfit(holding_times, now) => :misfit(state.longest_misfit(holding_times, now))
+    :moved_on(subjects, _) => :moved_on(subjects.filter(subject => state.has_moved_on(subject)))
   }
 }

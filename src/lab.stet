@@ -23,6 +23,9 @@ pub type Fate = run(BatchNumber) | cleared(Box<Bottle>) | unrecorded
 // there are in all.
 pub data ListSizes { pending: Int, lapsed: Int, batches: Int, on_hand: Int }
 
+// What a reply can call lapsed.
+pub type Subject = bottle(label: Name) | batch(BatchNumber)
+
 pub type Lab {
   pub readonly on_hand: Map<Name, Entry> = Map(),
   pub readonly open_batches: Map<BatchNumber, Batch> = Map(),
@@ -652,6 +655,15 @@ pub fn Lab.list_sizes(self, now: Moment) -> ListSizes {
     lapsed: @on_hand.count((_, entry) => entry.needs_recollection(now)),
     batches: @open_batches.size,
     on_hand: @on_hand.size,
+  }
+}
+
+// Whether a bottle has started, or a batch that was unstarted has been started or closed.
+pub fn Lab.has_moved_on(self, subject: Subject) -> Bool {
+  match subject {
+    :bottle(label) =>
+      @on_hand.get(label)?.place is some(:started(_)) or @retired.get(label) is some(:run(_))
+    :batch(number) => not (@open_batches.get(number) is some(batch) and batch.started is none)
   }
 }
 

@@ -58,6 +58,19 @@ test "a sample that starts while a reply waits for the disk isn't called lapsed"
   })
 }
 
+test "a stream of expiries and deliveries doesn't put a reply off" {
+  with_server(() => {
+    t = next_second()
+    labels = List.filled_by(60, n => "sample S{n}")
+    receive(List.filled_by(60, n => (labels[n][..], t + 3s + 100ms * n)))
+    writes = List.filled_by(12, n => (t + 3s + 500ms * n, arrival("blank B{n}", t + 1h)))
+    heard = race([(t + 3.1s, Text("pending"))] + writes)
+
+    // They go on until T+9s.
+    expect heard[0].lines[1].contains(" lapsed ") and heard[0].at < t + 8s
+  })
+}
+
 type Sample = Int where 1 <= it <= 4
 type Number = Int where 1 <= it <= 2
 type Tenths = Int where 0 <= it <= 12

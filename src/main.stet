@@ -11,13 +11,18 @@ import ./bottles { Name }
 import ./engine { Engine }
 import ./intake { HoldingTimes }
 import ./lab { Misfit }
+import ./lapses
 import ./lobby { Lines, Lobby }
+import ./replies
 import ./talk
 import ./upkeep
 
 // Only `dispatch_fresh` forms a batch, so each one gets its last look at the clock.
 claim never uses engine.dispatch except [lobby.dispatch_fresh]
 claim never uses Engine except [engine.run, engine.execute, engine.dispatch, engine.look_up]
+
+// Every other answer is checked for starts that came while it waited for the disk.
+claim never uses replies.answered except [lapses.reply, lobby.dispatch_fresh]
 
 // Whether a bottle has lapsed is judged by the clock's latest reading.
 claim before engine.execute(command) inside talk.serve_request, upkeep.catch_up {
@@ -30,8 +35,8 @@ claim before engine.execute(command) inside talk.serve_request, upkeep.catch_up 
   }
 }
 
-claim before engine.look_up(query) inside talk.serve_request, upkeep.catch_up {
-  if query is :pending(now) | :lapsed(now) | :list_sizes(now) | :outlook(now) {
+claim before engine.look_up(query) inside talk.serve_request, upkeep.catch_up, check_holding_times {
+  if query is :pending(now) | :lapsed(now) | :list_sizes(now) | :outlook(now) | :misfit(_, now) {
     last Clock.now returned now
   }
 }

@@ -2,7 +2,7 @@
 import error
 import time
 import ./batches { Batch, BatchNumber, Heading, Position }
-import ./bottles { Bottle }
+import ./bottles { Bottle, Name }
 import ./engine { Answer }
 import ./refusal { Refusal }
 import ./traces { Trace }
@@ -16,10 +16,13 @@ pub fn bad_arrival(number: Int) -> Text {
   "ERR bad_request bottle {number} should be: sample|blank LABEL TEST COLLECTED\n"
 }
 
-pub fn answered(answer: Answer, now: Moment) -> Text {
+// `started` has any bottles of a list that have started since it was made, and so no longer lapse.
+pub fn answered(answer: Answer, now: Moment, started: Set<Name> = Set()) -> Text {
   lines = match answer {
     :done => List<Text>()
-    :bottles(list) => bottles.by_expiry(list).map(bottle => bottle_line(bottle, now))
+    :bottles(list) => bottles.by_expiry(list).map(bottle => {
+      bottle_line(bottle, if started.has(bottle.label) { bottle.expires - 1us } else { now })
+    })
     // Each is shown as of its expiry, so that it reads as lapsed even if the clock was put back.
     :lapsed(list) => bottles.by_expiry(list).map(bottle => bottle_line(bottle, bottle.expires))
     :batch(number, batch) | :started(number, batch) => batch_lines(number, batch, now)
@@ -28,7 +31,8 @@ pub fn answered(answer: Answer, now: Moment) -> Text {
     :no_trace(label) => return refused(:unknown_label(label))
     :batches(list) =>
       list.sorted_by(heading => Int(heading.number)).map(heading => heading_line(heading, now))
-    :list_sizes(_) | :outlook(_) | :misfit(_) => panic("no request is answered with that")
+    :list_sizes(_) | :outlook(_) | :misfit(_) | :moved_on(_) =>
+      panic("no request is answered with that")
   }
 
   var reply = "OK {lines.size}\n"

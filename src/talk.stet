@@ -7,6 +7,7 @@ import ./bottles { Bottle }
 import ./engine
 import ./intake { Arrival, HoldingTimes }
 import ./lab { ListSizes }
+import ./lapses
 import ./lobby
 import ./refusal { Refusal }
 import ./replies
@@ -68,6 +69,7 @@ fn serve_request(edit connection: listener.Connection, holding_times: HoldingTim
 
   line = connection.read_line(max_line_size)
   request = requests.parse(line) else fail BadInput { reply: replies.bad_request }
+  asked = Clock.now()
   answer = match request {
     :receive(size) => {
       arrivals = read_arrivals(edit connection, size)
@@ -105,7 +107,10 @@ fn serve_request(edit connection: listener.Connection, holding_times: HoldingTim
     :trace(label) => engine.look_up(:trace(label))
   }
 
-  replies.answered(answer, Clock.now())
+  lapses.reply(answer, asked) catch error.Error(failure) {
+    is_saved = request is :receive(_) | :return_batch(_, _)
+    fail if is_saved { failure.as_partly_done() } else { failure }
+  }
 }
 
 // Working off the queue takes memory, so a delivery mustn't use what the bottles on hand will need.

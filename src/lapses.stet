@@ -1,0 +1,53 @@
+// Decides what a reply calls lapsed. An answer has to wait for the disk, and a bottle that expires
+// meanwhile may have started just in time.
+import ./bottles { Name }
+import ./engine { Answer }
+import ./lab { Subject }
+import ./replies
+
+// Returns the reply for an answer that the Lab gave at `asked` or later. A start is queued as soon
+// as it's timed, so the Lab answers each query knowing of every start that was timed before it.
+pub fn reply(take answer: Answer, asked: Moment) -> Text {
+  var latest = answer, settled = asked, started = Set<Name>()
+  loop {
+    now = Clock.now()
+    doubts = expiring(latest, expires => settled < expires <= now)
+    if doubts.is_empty() { return replies.answered(latest, now, started) }
+    settled = now
+
+    // If this look waited for the disk too, a stream of expiries could put the reply off for good.
+    if moved_on(doubts, waits_for_disk: false).is_empty() { continue }
+    match latest {
+      :batch(number, _) => latest = engine.look_up(:show(number))
+      :batches(_) => latest = engine.look_up(:open_batches)
+      :trace(:pending(bottle) | :out(bottle, _, _)) => latest = engine.look_up(:trace(bottle.label))
+      // A delivery or a return can't be asked again, so a list keeps its bottles.
+      else => for subject in moved_on(doubts, waits_for_disk: true) {
+        if subject is :bottle(label) { started.add(label) }
+      }
+    }
+  }
+}
+
+// Returns what the answer has as unstarted, with an expiry for which `is_wanted` is true.
+fn expiring(answer: Answer, is_wanted: fn(Moment) -> Bool) -> List<Subject> {
+  match answer {
+    :bottles(list) =>
+      list.filter(bottle => is_wanted(bottle.expires)).map(bottle => :bottle(bottle.label))
+    :trace(:pending(bottle)) if is_wanted(bottle.expires) => [:bottle(bottle.label)]
+    :batch(number, batch) | :trace(:out(_, number, batch))
+      if batch.started is none
+        and (is_wanted(batch.blank.expires)
+          or batch.samples.any(sample => is_wanted(sample.expires))) => [:batch(number)]
+    :batches(list) => list
+      .filter(heading => heading.started is none and is_wanted(heading.expires))
+      .map(heading => :batch(heading.number))
+    else => []
+  }
+}
+
+fn moved_on(subjects: [Subject], waits_for_disk: Bool) -> List<Subject> {
+  :moved_on(found) =
+    engine.look_up(:moved_on(subjects, waits_for_disk)) else panic("that query has one answer")
+  found
+}
