@@ -28,11 +28,15 @@ class Client:
         return self.hear()
 
 
-def start_server(data="data", megabytes=1_024, log=None):
+def launch(data="data", megabytes=1_024, log=None):
     """README.md says that 1 GB is enough. STET_MEMORY stands in for a machine of that size."""
     options = ["--listen", f"127.0.0.1:{PORT}", "--data", data, "--test", f"{TEST}=48h"]
     command = [os.environ["PROGRAM"], *options]
     environment = {**os.environ, "STET_MEMORY": f"{megabytes}M"}
-    process = subprocess.Popen(command, env=environment, stdout=subprocess.PIPE, stderr=log)
+    return subprocess.Popen(command, env=environment, stdout=subprocess.PIPE, stderr=log)
+
+
+def start_server(data="data", megabytes=1_024, log=None):
+    process = launch(data, megabytes, log)
     assert process.stdout.readline().startswith(b"listening")
     return process
