@@ -1,6 +1,7 @@
 #!/usr/bin/env python3
 # Starts the built server with less memory than its data takes.
 import contextlib
+import itertools
 import time
 
 from harness import TEST, Client, launch
@@ -55,4 +56,22 @@ def a_large_lab_is_refused():
     nothing_is_lost("large", 300_000)
 
 
+def a_server_that_listens_answers(count, stop):
+    """Tries each limit from the least that can be set, until ten have been enough."""
+    data = f"{count}-{stop}"
+    make_records(data, count, stop)
+    enough = 0
+    for megabytes in itertools.count(16):
+        with attempt(data, megabytes) as server:
+            if server:
+                assert Client().ask("batches") == [], f"with {megabytes} MB"
+                enough += 1
+        if enough == 10:
+            break
+    nothing_is_lost(data, count)
+
+
 a_large_lab_is_refused()
+for count in [36_000, 40_000, 100_000]:
+    for stop in ["terminate", "kill"]:
+        a_server_that_listens_answers(count, stop)
