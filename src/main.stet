@@ -2,6 +2,7 @@
 import cli
 import error
 import net
+import serving
 import system
 import tasks
 import server/config
@@ -67,6 +68,7 @@ fn main() {
 }
 
 fn serve(address: net.Address, holding_times: HoldingTimes) {
+  check_memory()
   check_holding_times(holding_times)
   has_listened = listener.serve(
     address.host,
@@ -78,6 +80,14 @@ fn serve(address: net.Address, holding_times: HoldingTimes) {
     background: () => _ = tasks.all(upkeep.run, lobby.usher),
   )
   if not has_listened { fail error.other("the server couldn't listen") }
+}
+
+// Deliveries stop at 70% of the memory, and the engine undoes a command that takes it past 80%. So
+// a Lab that has filled its memory passes this. Not far above that, every request would be stopped.
+fn check_memory() {
+  if serving.lasts_past(80, 0) {
+    fail error.other("the server needs more memory for this data than it has (see STET_MEMORY)")
+  }
 }
 
 // There's no telling whether these options are the mistake, or those that a bottle came under.

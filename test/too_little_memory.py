@@ -28,14 +28,14 @@ def attempt(data, megabytes):
         server.wait()
 
 
-def make_records(data, count, stop):
+def make_records(data, count, stop, size=DELIVERY):
     with attempt(data, 1_024) as server:
         desk = Client()
-        for first in range(0, count, DELIVERY):
-            kinds = ["blank"] + ["sample"] * (DELIVERY - 1)
+        for first in range(0, count, size):
+            kinds = ["blank"] + ["sample"] * (size - 1)
             lines = [f"{kind} {first + at:064} {TEST} {COLLECTED}" for at, kind in enumerate(kinds)]
-            assert len(desk.ask("\n".join([f"receive {DELIVERY}", *lines]))) == DELIVERY
-            number = desk.ask(f"next {TEST} {DELIVERY + 1} ana")[0][1]
+            assert len(desk.ask("\n".join([f"receive {size}", *lines]))) == size
+            number = desk.ask(f"next {TEST} {size + 1} ana")[0][1]
             assert desk.ask(f"done {number} ana") == []
         getattr(server, stop)()
         server.wait(30)
@@ -56,12 +56,12 @@ def a_large_lab_is_refused():
     nothing_is_lost("large", 300_000)
 
 
-def a_server_that_listens_answers(count, stop):
-    """Tries each limit from the least that can be set, until ten have been enough."""
-    data = f"{count}-{stop}"
-    make_records(data, count, stop)
+def a_server_that_listens_answers(count, stop, size, least=16):
+    """Tries each limit from `least` up, until ten have been enough."""
+    data = f"{count}-{stop}-{size}"
+    make_records(data, count, stop, size)
     enough = 0
-    for megabytes in itertools.count(16):
+    for megabytes in itertools.count(least):
         with attempt(data, megabytes) as server:
             if server:
                 assert Client().ask("batches") == [], f"with {megabytes} MB"
@@ -73,5 +73,7 @@ def a_server_that_listens_answers(count, stop):
 
 a_large_lab_is_refused()
 for count in [36_000, 40_000, 100_000]:
-    for stop in ["terminate", "kill"]:
-        a_server_that_listens_answers(count, stop)
+    a_server_that_listens_answers(count, "terminate", DELIVERY)
+    # A snapshot follows a kill at once, and README.md asks for 64 MB to save large racks.
+    a_server_that_listens_answers(count, "kill", 50)
+a_server_that_listens_answers(200_000, "kill", DELIVERY, least=70)
