@@ -59,21 +59,28 @@ Options is cli.Cli { tests as "--test NAME=TIME" }
 // data is in use, 4 if it's damaged, and 1 for any other failure.
 fn main() {
   system.private_file_modes()  // so that this machine's other users can't read what it saves
-  options = cli.read<Options>("holding-queue")
+  run(cli.read<Options>("holding-queue"), talk.options)
+}
+
+fn run(options: Options, limits: listener.Options) {
   holding_times: HoldingTimes =
     Map.of(options.tests, ((name, holding_time)) => (name, holding_time))
   with Engine = state_machine.new(), Lobby = Lines.new() {
-    engine.run(options.data.path(), holding_times, () => serve(options.listen, holding_times))
+    engine.run(
+      options.data.path(),
+      holding_times,
+      () => serve(options.listen, limits, holding_times),
+    )
   }
 }
 
-fn serve(address: net.Address, holding_times: HoldingTimes) {
+fn serve(address: net.Address, limits: listener.Options, holding_times: HoldingTimes) {
   check_memory()
   check_holding_times(holding_times)
   has_listened = listener.serve(
     address.host,
     address.port,
-    talk.options,
+    limits,
     port => Console.line("listening on {address.line_with_port(port)}"),
     connection => talk.handle_connection(edit connection, holding_times),
     talk.send_goodbye,

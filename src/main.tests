@@ -1,9 +1,10 @@
 // Receiving deliveries, and the server's start and stop.
 import tasks
 import server/scenarios {
-  checkpoint, close, power_loss, run_command, send_sigterm, start, wait, write_bytes,
+  checkpoint, close, power_loss, run_command, send_sigterm, set_disk_fault, start, wait,
+  write_bytes,
 }
-import ./scene { deliver, delivery, next_batch, send, with_server }
+import ./scene { ask, deliver, delivery, hear, next_batch, send, settings, summary, with_server }
 
 with scenarios
 
@@ -161,5 +162,77 @@ test "the server doesn't start without one sound holding time for each test" {
   scenarios.run(main, autostart: false, () => {
     tests = each("", "--test ecoli", "--test ecoli=0s", "--test ecoli=8h --test ecoli=9h")
     expect run_command("--listen 127.0.0.1:8090 --data data {tests}").exit_code == 2
+  })
+}
+
+// A scene has no shortage of file descriptors, so this server is given eight connections.
+fn with_few_connections(scenario: fn()) {
+  limits = listener.Options { ..talk.options, max_connections: 8 }
+  scenarios.run(() => {
+    run(cli.read<Options>("holding-queue"), limits) catch _ { return 1 }
+    0
+  }, settings: settings, scenario)
+}
+
+const unavailable = "ERR unavailable nothing was changed, so try again later"
+
+type Test = ecoli | nitrate
+type Count = Int where 1 <= it <= 4
+type Visit = ask(Test, Count) | deliver(Test) | leave
+type Visits = List<Visit> where it.size <= 12
+
+// `line` has the analysts who wait, in order, and `stock` has a test for each batch that's on hand.
+type Room { line: List<(Text, Test)> = [], stock: List<Test> = [], count: Int = 0 }
+
+fn Room.ask(edit self, test: Test) {
+  @count += 1
+  name = "analyst-{@count}"
+  reply = next_batch(name, test.name)
+  if @stock.find(test) is some(at) {
+    expect reply.contains(": B")
+    @stock.remove(at)
+  } else if @line.size < 6 {
+    expect reply == ""
+    @line.push((name, test))
+    return
+  } else {
+    expect reply == unavailable
+  }
+
+  close(name)
+}
+
+fn Room.deliver(edit self, test: Test) {
+  @count += 1
+  bottles = ["sample S", "blank B"].map(kind => "{kind}{@count} {test.name} 2027-03-01T08:00:00Z")
+  expect ask("receive 2\n{bottles.join("\n")}").first() == "OK 2"
+  at = @line.find_where(((_, wanted)) => wanted == test) else return @stock.push(test)
+  (name, _) = @line.remove(at)
+  expect summary(hear(name)).ends_with(": B{@count} S{@count} S{@count}")
+  close(name)
+}
+
+test "however analysts come and go, a delivery gets in, and nobody loses their place" (
+  visits: Visits,
+) {
+  set_time_limit(120s)
+  with_few_connections(() => {
+    var room = Room {}
+    for visit in [Visit.ask(:ecoli, 4)] + visits + [Visit.deliver(:ecoli)] {
+      match visit {
+        :ask(test, count) => for _ in 0..count { room.ask(test) }
+        :deliver(test) => room.deliver(test)
+        :leave => if not room.line.is_empty() { close(room.line.remove(0).0) }
+      }
+
+      wait(100ms)
+    }
+  })
+}
+
+test "of the analysts who ask at once, only as many wait as there's room for" {
+  with_few_connections(() => {
+    replies = simulate(only: [], () => tasks.map_index(8, i => next_batch("analyst-{i}")))
+    expect replies.sorted() == List.filled(6, Text("")) + List.filled(2, Text(unavailable))
   })
 }
