@@ -18,6 +18,7 @@ None.
 12. A broken bottle stays on the list to collect again until it's cleared, even through crashes and restarts.
 13. No bottle is dispatched or started once it's as old as the holding time that the running server has for its test. The only exception is a bottle that was entered by a build that kept no holding times.
 14. Unless the clock is put back, no reply calls a bottle lapsed that's recorded as started, then or later.
+15. Waiting analysts never keep a delivery out.
 
 ## Other rules
 - A holding time has lapsed at the very moment that it ends. It stops when the bottle's batch starts.
@@ -43,6 +44,7 @@ None.
 - A sample that was skipped at the start traces as `lapsed`, `broken` or `cleared`, without the batch. It stays on the lapsed list when that batch is done.
 - `run` says that a test began in time, and not that it went well. A run that fails after its start is closed with `done`, and so is a batch that was started by mistake. Nobody is asked to collect their samples again.
 - A batch that's replaced before it's sent doesn't count as dispatched. Its number is skipped, and its analyst stays first in line. If its recall can't be saved, the analyst gets `unconfirmed`, and it stays out under their name, unsent, until they close it.
+- When no more analysts may wait, a `next` is only served if a batch can be formed and nobody else is waiting for that test, or being served for it. A refused analyst's connection stays open, like any other.
 - An analyst loses their place in line if they close either side of the connection, the server restarts, or their batch can't be saved.
 - A delivery is refused as `unavailable` if the memory that's left is needed for the records of the bottles on hand.
 - The server won't start if its data takes over 80% of its memory.

@@ -12,21 +12,58 @@ import ./replies
 
 const line_started = tasks.Notify.new()
 
-pub shared port Lobby = Lines { answer, set_ready, wake_ready }
+pub shared port Lobby = Lines { admit, leave, answer, set_ready, wake_ready }
 
 // `ready` has the tests for which a batch could be formed when the Lab was last asked. It only says
 // when to try. The Lab decides whether there's a batch.
-pub type Lines { waiting: waiters.Waiters, ready: Set<Name> }
+//
+// An analyst needs a seat to wait. With none free, a *walk-in* may still try once for a test that
+// has no line. Each is known by the task that serves their connection.
+pub type Lines {
+  seat_count: Size,
+  seated: Map<tasks.UnitId, Name> = Map(),
+  walk_ins: Map<Name, tasks.UnitId> = Map(),
+  waiting: waiters.Waiters = waiters.Waiters.new(),
+  ready: Set<Name> = Set(),
+}
+  claim @seated.size <= @seat_count
 
-pub fn Lines.new() -> Lines { Lines { waiting: waiters.Waiters.new(), ready: Set() } }
+// A quarter of the connections is kept for everyone else, since it takes a delivery to end a wait.
+pub fn Lines.new(connection_count: Size) -> Lines {
+  claim result.seat_count * 4 <= connection_count * 3
+
+  Lines { seat_count: connection_count * 3 / 4 }
+}
+
+type Admission = seated | walk_in | refused
+
+fn Lines.admit(edit self, analyst: tasks.UnitId, test: Name) -> Admission {
+  if @seated.size < @seat_count {
+    @seated[analyst] = test
+    return :seated
+  }
+
+  if @walk_ins.has(test) or @seated.any((_, wanted) => wanted == test) { return :refused }
+  @walk_ins[test] = analyst
+  :walk_in
+}
+
+fn Lines.leave(edit self, analyst: tasks.UnitId) {
+  if @seated.swap_remove(analyst) is not none { return }
+  @walk_ins.retain((_, walk_in) => walk_in != analyst)
+  @wake_ready()
+}
+
+unique type Visit { analyst: tasks.UnitId } cleanup Lobby.leave(analyst)
 
 // Only the first in line may try, even if there's enough for several batches. Otherwise a later
 // analyst could get the more urgent samples. An empty line offers nothing, so that a newcomer joins
-// it, and holds that place while the batch is being saved.
+// it, and holds that place while the batch is being saved. A walk-in is ahead of the whole line.
 fn Lines.answer(edit self, test: Name, query: waiters.Query) -> waiters.Reply {
   is_empty = @waiting.first(test) is none
   if is_empty { line_started.wake_all() }
-  available: Size = if @ready.has(test) and not is_empty { 1 } else { 0 }
+  is_open = @ready.has(test) and not is_empty and not @walk_ins.has(test)
+  available: Size = if is_open { 1 } else { 0 }
   @waiting.answer(query, _ => available)
 }
 
@@ -50,19 +87,31 @@ type Attempt = answered(reply: Text) | failed(error.Error)
 // Waits in line until a batch has been dispatched for `order`, and returns the reply that lists it.
 // Send that before waiting for anything else.
 pub fn wait_for_batch(edit connection: listener.Connection, order: Order) -> Text {
-  attempt = waiters.wait_in_queue(
-    edit connection,
-    [order.test],
-    forever,
-    waiters.WaitOptions {},
-    query => Lobby.answer(order.test, query),
-    _ => try_dispatch(order),
-  ) else return replies.unavailable  // The server is stopping.
+  visit = Visit { analyst: tasks.current_unit() }
+  attempt = match Lobby.admit(visit.analyst, order.test) {
+    :seated => waiters.wait_in_queue(
+      edit connection,
+      [order.test],
+      forever,
+      waiters.WaitOptions {},
+      query => Lobby.answer(order.test, query),
+      _ => try_dispatch(order),
+    )
+    :walk_in if is_ready(order.test) => try_dispatch(order)
+    :walk_in | :refused => none
+  }
 
   match take attempt {
-    :answered(reply) => reply
-    :failed(failure) => fail failure
+    some(:answered(reply)) => reply
+    some(:failed(failure)) => fail failure
+    none => replies.unavailable  // There's no room to wait, or the server is stopping.
   }
+}
+
+// This asks the Lab, since `ready` may be behind, and a dispatch that's refused is still saved.
+fn is_ready(test: Name) -> Bool {
+  :outlook(outlook) = engine.look_up(:outlook(Clock.now())) else panic("that query has one answer")
+  outlook.ready_tests.has(test)
 }
 
 // Returns none if the analyst should go on waiting.

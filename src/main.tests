@@ -236,3 +236,29 @@ test "of the analysts who ask at once, only as many wait as there's room for" {
     expect replies.sorted() == List.filled(6, Text("")) + List.filled(2, Text(unavailable))
   })
 }
+
+test "an analyst who needn't wait is served with no seat, and stays ahead if a batch is replaced" {
+  with_few_connections(() => {
+    for i in 0..6 { expect next_batch("analyst-{i}", "nitrate") == "" }
+    expect ask(delivery([
+      "sample E1 ecoli 01:01",
+      "sample E2 ecoli 07:00",
+      "sample E3 ecoli 08:00",
+    ]))[0] == "OK 3"
+    expect ask(delivery(["blank B1 ecoli 07:00", "blank B2 ecoli 08:00"]))[0] == "OK 2"
+    wait(Clock.now().round_up(1m) - 1s - Clock.now())
+    set_disk_fault(:slow(2s))
+    replies = tasks.map(["ana", "ben"], name => {
+      if name == "ben" {
+        wait(300ms)
+        close("analyst-0")  // That frees a seat.
+        wait(3s)
+      }
+
+      reply = write_bytes(name, "next ecoli 3 {name}\n", 20s).bytes().utf8_lossy()
+      summary(reply.lines().map(line => Text(line)))
+    })
+
+    expect replies == ["2: B1 E2 E2", "3: B2 E3 E3"]
+  })
+}

@@ -22,6 +22,9 @@ const memory_per_record = 350
 pub const options: listener.Options = listener.Options {
   request_read_timeout: 30s,
   shutdown_timeout: 4s,
+  // This lifts the limit on one Internet address, which would shut out a desk that shares its
+  // address with the waiting analysts.
+  behind_proxy: true,
 }
 
 // The client may be speaking another protocol, so its later lines mustn't run as requests.

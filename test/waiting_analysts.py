@@ -72,4 +72,20 @@ def sixty_analysts_ask_for_48_connections():
         assert line[0].hear()[0][:4] == ["batch", "2", "ecoli", "a1"]
 
 
+def a_crowd_asks_for_448_connections():
+    with running(1_024):
+        crowd = [Client() for _ in range(448)]
+        for analyst in crowd:
+            analyst.send("next ecoli 24 ana")
+        for _ in range(112):
+            refused = select.select([analyst.socket for analyst in crowd], [], [], 10)[0][0]
+            analyst = next(analyst for analyst in crowd if analyst.socket is refused)
+            assert analyst.hear() == UNAVAILABLE
+            crowd.remove(analyst)
+            leave(analyst)
+        assert not select.select([analyst.socket for analyst in crowd], [], [], 0.5)[0]
+        deliver("nitrate", 1)
+
+
 sixty_analysts_ask_for_48_connections()
+a_crowd_asks_for_448_connections()
