@@ -1,5 +1,6 @@
 # What the scripts share: starting the built server, and talking to it.
 import os
+import select
 import socket
 import subprocess
 
@@ -22,6 +23,11 @@ class Client:
         if not status.startswith("OK "):
             return status
         return [self.stream.readline().split() for _ in range(int(status[3:]))]
+
+    def has_reply(self, seconds):
+        poll = select.poll()
+        poll.register(self.socket, select.POLLIN)
+        return bool(poll.poll(seconds * 1_000))
 
     def ask(self, request):
         self.send(request)

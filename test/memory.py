@@ -103,6 +103,19 @@ def a_full_lab_is_saved_and_worked_off(megabytes, fates):
         work_off(desk, out, waiting)
 
 
+def waiting_analysts_leave_memory_for_a_delivery():
+    with running("crowded", 48) as desk:
+        for _ in range(80):
+            run_a_delivery(desk)
+        crowd = []
+        while not crowd or not crowd[-1].has_reply(0.005):
+            crowd.append(Client())
+            crowd[-1].send(f"next {TEST} 3 ana")
+        assert crowd[-1].hear() == UNAVAILABLE
+        lines = [f"sample {next(labels)} {TEST} {at}" for at in TIMES]
+        assert len(Client().ask("\n".join([f"receive {DELIVERY}", *lines]))) == DELIVERY
+
+
 def check_short_lists(desk, out):
     batches = desk.ask("batches")
     assert [line[:2] for line in batches] == [["batch", number] for number in out], batches
@@ -127,3 +140,4 @@ an_old_lab_lists_its_one_batch()
 a_full_lab_is_saved_and_worked_off(48, ["run"] * 20)
 a_full_lab_is_saved_and_worked_off(48, ["run"] * 9 + ["waiting", "out"])
 a_full_lab_is_saved_and_worked_off(64, ["run"] * 18 + ["waiting", "out"])
+waiting_analysts_leave_memory_for_a_delivery()

@@ -48,17 +48,13 @@ def deliver(test, name):
     assert isinstance(reply, list), reply
 
 
-def has_reply(client, seconds):
-    return bool(select.select([client.socket], [], [], seconds)[0])
-
-
 def join_line(test, name, is_refused=False):
     analyst = Client()
     analyst.send(f"next {test} 24 {name}")
     if not is_refused:
-        assert not has_reply(analyst, 0.05), (name, analyst.hear())
+        assert not analyst.has_reply(0.05), (name, analyst.hear())
         return analyst
-    assert has_reply(analyst, 10), f"{name} is waiting"
+    assert analyst.has_reply(10), f"{name} is waiting"
     assert analyst.hear() == UNAVAILABLE
     leave(analyst)
 
