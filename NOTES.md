@@ -46,7 +46,7 @@ None.
 - A batch that's replaced before it's sent doesn't count as dispatched. Its number is skipped, and its analyst stays first in line. If its recall can't be saved, the analyst gets `unconfirmed`, and it stays out under their name, unsent, until they close it.
 - When no more analysts may wait, a `next` is only served if a batch can be formed and nobody else is waiting for that test, or being served for it. A refused analyst's connection stays open, like any other.
 - An analyst loses their place in line if they close either side of the connection, the server restarts, or their batch can't be saved.
-- A delivery is refused as `unavailable` if the memory that's left is needed for the records of the bottles on hand.
+- A delivery is refused as `unavailable` if the memory that's left is needed for the records of the bottles on hand. Open connections count too, and a full line of analysts takes about 3% of the memory.
 - The server won't start if its data takes over 80% of its memory.
 - A connection that isn't waiting for a batch is closed after a minute of silence.
 - A request, including all of a delivery's lines, has to arrive within 30 seconds of its first byte. Otherwise the connection is closed with no reply, and nothing is entered.

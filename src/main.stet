@@ -65,7 +65,7 @@ fn main() {
 fn run(options: Options, limits: listener.Options) {
   holding_times: HoldingTimes =
     Map.of(options.tests, ((name, holding_time)) => (name, holding_time))
-  with Engine = state_machine.new(), Lobby = Lines.new(limits.effective_max_connections()) {
+  with Engine = state_machine.new(), Lobby = Lines.new(limits) {
     engine.run(
       options.data.path(),
       holding_times,

@@ -107,11 +107,11 @@ def waiting_analysts_leave_memory_for_a_delivery():
     with running("crowded", 48) as desk:
         for _ in range(80):
             run_a_delivery(desk)
-        crowd = []
-        while not crowd or not crowd[-1].has_reply(0.005):
-            crowd.append(Client())
-            crowd[-1].send(f"next {TEST} 3 ana")
-        assert crowd[-1].hear() == UNAVAILABLE
+        crowd = [Client() for _ in range(3 * 48)]
+        for analyst in crowd:
+            analyst.send(f"next {TEST} 3 ana")
+        assert not any(analyst.has_reply(0.01) for analyst in crowd)
+        assert Client().ask(f"next {TEST} 3 ana") == UNAVAILABLE
         lines = [f"sample {next(labels)} {TEST} {at}" for at in TIMES]
         assert len(Client().ask("\n".join([f"receive {DELIVERY}", *lines]))) == DELIVERY
 
