@@ -249,6 +249,21 @@ fn apply(edit state: Lab, command: Command) -> Answer {
     }
   }
 
+  // A bottle has the holding time that it came under for as long as it's on hand.
+  claim if succeeds and command is :receive_timed(delivery, holding_times) {
+    every bottle in delivery {
+      if holding_times.get(bottle.test) is some(time) {
+        state.received_under.get(bottle.label) == time
+      }
+    }
+  }
+
+  claim every label, _ in (old state).on_hand {
+    if state.on_hand.has(label) {
+      state.received_under.get(label) == (old state).received_under.get(label)
+    }
+  }
+
   // Only a dispatch is answered with a batch. That's the batch on record, for that order and time.
   claim if succeeds { (result is :batch(_, _)) == (command is :dispatch(_, _)) }
   claim if succeeds and command is :dispatch(order, now) and result is :batch(number, batch) {

@@ -55,6 +55,20 @@ test "a bottle that's out needs its holding time, and one that has started or br
   })
 }
 
+test "the message names the longest holding time, as an option that then works" {
+  with_server(() => {
+    for index, time in ["1h", "90m", "100m"] {
+      start_with("ecoli={time}")
+      expect ask("receive 1\nsample S{index} ecoli {text_of(Clock.now())}")[0] == "OK 1"
+    }
+
+    send_sigterm()
+    expect refused_start("ecoli=30m").contains("it needs ecoli=6000s or longer while S2 is")
+    start_with("ecoli=6000s")
+    expect ask("pending")[0] == "OK 3"
+  })
+}
+
 test "a misfit that's back because the clock was put back is named, and can be reported broken" {
   with_server(() => {
     receive([("sample S1", Clock.now() + 1h), ("blank B1", Clock.now() + 1h)])

@@ -102,11 +102,11 @@ fn check_holding_times(holding_times: HoldingTimes) {
   :misfit(found) =
     engine.look_up(:misfit(holding_times, Clock.now())) else panic("that query has one answer")
   Misfit { label, test, received_under } = found else return
-  needed = match received_under {
-    some(time) if time % 1h == 0s => "{test}={time / 1h}h or longer"
-    some(time) => "{test}={time} or longer"
-    none => "{test}"
-  }
-
-  fail config.invalid("--test", "it needs {needed} while {label} is pending or out")
+  time = received_under
+    else fail config.invalid("--test", "it needs {test} while {label} is pending or out")
+  written = if time % 1h == 0s { "{time / 1h}h" } else { "{time}" }
+  fail config.invalid(
+    "--test",
+    "it needs {test}={written} or longer while {label} is pending or out",
+  )
 }
