@@ -516,6 +516,12 @@ fn answer(state: Lab, query: Query) -> Answer {
     }
   }
 
+  claim if query is :misfit(holding_times, now) {
+    result is :misfit(found)
+      and (found is none)
+        == every _, entry in state.on_hand { state.fits(entry, holding_times, now) }
+  }
+
   claim if query is :outlook(now) {
     result is :outlook(outlook)
       and (every test: Name {
