@@ -232,6 +232,7 @@ test "however analysts come and go, a delivery gets in, and nobody loses their p
 
 test "of the analysts who ask at once, only as many wait as there's room for" {
   with_few_connections(() => {
+    wait(1s)  // The connection by which the scene saw that the server listens has to end first.
     replies = simulate(only: [], () => tasks.map_index(8, i => next_batch("analyst-{i}")))
     expect replies.sorted() == List.filled(6, Text("")) + List.filled(2, Text(unavailable))
   })
