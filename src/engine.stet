@@ -40,7 +40,7 @@ pub type Query =
   | list_sizes(now: Moment)
   | outlook(now: Moment)
   | misfit(HoldingTimes, now: Moment)
-  | moved_on(List<Subject>, waits_for_disk: Bool)
+  | moved_on(List<Subject>, starting: List<BatchNumber>, waits_for_disk: Bool)
 
 pub type Answer =
   | done
@@ -80,7 +80,7 @@ pub fn run(folder: Path, holding_times: HoldingTimes, serve: concurrent fn() fai
 
 // A query that reads a key only waits for the commands that change it, and no command changes one.
 fn key_read_by(query: Query) -> Text? {
-  if query is :moved_on(_, false) { "unsaved" } else { none }
+  if query is :moved_on(_, _, false) { "unsaved" } else { none }
 }
 
 fn no_keys(_answer: Answer) -> List<Text> { [] }
@@ -540,6 +540,7 @@ fn answer(state: Lab, query: Query) -> Answer {
     :outlook(now) =>
       :outlook(Outlook { ready_tests: state.ready_tests(now), has_overdue: state.has_overdue(now) })
     :misfit(holding_times, now) => :misfit(state.longest_misfit(holding_times, now))
-    :moved_on(subjects, _) => :moved_on(subjects.filter(subject => state.has_moved_on(subject)))
+    :moved_on(subjects, starting, _) =>
+      :moved_on(subjects.filter(subject => state.may_have_moved_on(subject, starting)))
   }
 }

@@ -249,17 +249,23 @@ test "whatever fails, a start is kept whole or not at all, and is never late" {
   })
 }
 
-test "whatever fails, a sample that's traced as lapsed is never recorded as started" {
+test "whatever fails, a sample that's called lapsed is never recorded as started" {
   set_time_limit(120s)
   with_batch_about_to_lapse(each(1ms, 200ms), () => {
-    requests = [delivery(["sample E4 ecoli 01:01"]), "trace E1", "start 1 ana"]
+    requests = [
+      delivery(["sample E4 ecoli 01:01"]),
+      each("trace E1", "lapsed", "done 1 ana"),
+      "start 1 ana",
+    ]
     replies = simulate(except: [:clock_jump], () => {
       tasks.map_index(3, i => send_patiently("desk-{i}", requests[i]))
     })
 
     if each(true, false) { power_loss() }
     start([])
-    if replies[1].contains("lapsed") { expect traced_state("E1") == "lapsed" }
+    is_called_lapsed =
+      replies[1].lines().any(line => line.contains("lapsed") and not line.contains("E4"))
+    if is_called_lapsed { expect traced_state("E1") == "lapsed" }
 
     // The delivery's bottle expires too, so its reply may need the Lab again after it's saved.
     if replies[0].starts_with("ERR unavailable") {

@@ -658,12 +658,20 @@ pub fn Lab.list_sizes(self, now: Moment) -> ListSizes {
   }
 }
 
-// Whether a bottle has started, or a batch that was unstarted has been started or closed.
-pub fn Lab.has_moved_on(self, subject: Subject) -> Bool {
+// Whether a bottle has started, or a batch that was unstarted has been started or closed. It's also
+// true if that could come of starting the batches in `starting`, of which one may not be formed
+// yet.
+pub fn Lab.may_have_moved_on(self, subject: Subject, starting: [BatchNumber]) -> Bool {
+  if starting.any(number => Int(number) > @batch_count) { return true }
   match subject {
-    :bottle(label) =>
-      @on_hand.get(label)?.place is some(:started(_)) or @retired.get(label) is some(:run(_))
-    :batch(number) => not (@open_batches.get(number) is some(batch) and batch.started is none)
+    :bottle(label) => match @on_hand.get(label)?.place {
+      some(:started(_)) => true
+      some(:in_batch(number)) => starting.has(number)
+      some(:pending | :set_aside) => false
+      none => @retired.get(label) is some(:run(_))
+    }
+    :batch(number) => starting.has(number)
+      or not (@open_batches.get(number) is some(batch) and batch.started is none)
   }
 }
 

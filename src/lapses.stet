@@ -4,11 +4,11 @@ import ./bottles { Name }
 import ./engine { Answer }
 import ./lab { Subject }
 import ./replies
+import ./starts { Start, Starts }
 
-// Returns the reply for an answer that the Lab gave at `asked` or later. A start is queued as soon
-// as it's timed, so the Lab answers each query knowing of every start that was timed before it.
-pub fn reply(take answer: Answer, asked: Moment) -> Text {
-  var latest = answer, settled = asked, started = Set<Name>()
+// Returns the reply for an answer that knows of every start that was timed before `known_until`.
+pub fn reply(take answer: Answer, known_until: Moment) -> Text {
+  var latest = answer, settled = known_until, started = Set<Name>()
   loop {
     now = Clock.now()
     doubts = expiring(latest, expires => settled < expires <= now)
@@ -16,13 +16,16 @@ pub fn reply(take answer: Answer, asked: Moment) -> Text {
     settled = now
 
     // If this look waited for the disk too, a stream of expiries could put the reply off for good.
-    if moved_on(doubts, waits_for_disk: false).is_empty() { continue }
+    open = Starts.open()
+    if moved_on(doubts, open, waits_for_disk: false).is_empty() { continue }
+
+    starts.wait_for(open)
     match latest {
       :batch(number, _) => latest = engine.look_up(:show(number))
       :batches(_) => latest = engine.look_up(:open_batches)
       :trace(:pending(bottle) | :out(bottle, _, _)) => latest = engine.look_up(:trace(bottle.label))
       // A delivery or a return can't be asked again, so a list keeps its bottles.
-      else => for subject in moved_on(doubts, waits_for_disk: true) {
+      else => for subject in moved_on(doubts, [], waits_for_disk: true) {
         if subject is :bottle(label) { started.add(label) }
       }
     }
@@ -32,7 +35,7 @@ pub fn reply(take answer: Answer, asked: Moment) -> Text {
 // Returns what the answer has as unstarted, with an expiry for which `is_wanted` is true.
 fn expiring(answer: Answer, is_wanted: fn(Moment) -> Bool) -> List<Subject> {
   match answer {
-    :bottles(list) =>
+    :bottles(list) | :lapsed(list) =>
       list.filter(bottle => is_wanted(bottle.expires)).map(bottle => :bottle(bottle.label))
     :trace(:pending(bottle)) if is_wanted(bottle.expires) => [:bottle(bottle.label)]
     :batch(number, batch) | :trace(:out(_, number, batch))
@@ -46,8 +49,9 @@ fn expiring(answer: Answer, is_wanted: fn(Moment) -> Bool) -> List<Subject> {
   }
 }
 
-fn moved_on(subjects: [Subject], waits_for_disk: Bool) -> List<Subject> {
-  :moved_on(found) =
-    engine.look_up(:moved_on(subjects, waits_for_disk)) else panic("that query has one answer")
+fn moved_on(subjects: [Subject], open: [Start], waits_for_disk: Bool) -> List<Subject> {
+  :moved_on(found) = engine.look_up(
+    :moved_on(subjects, open.map(start => start.number), waits_for_disk)
+  ) else panic("that query has one answer")
   found
 }

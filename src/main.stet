@@ -15,6 +15,7 @@ import ./lab { Misfit }
 import ./lapses
 import ./lobby { Lines, Lobby }
 import ./replies
+import ./starts { OpenStarts, Starts }
 import ./talk
 import ./upkeep
 
@@ -65,7 +66,7 @@ fn main() {
 fn run(options: Options, limits: listener.Options) {
   holding_times: HoldingTimes =
     Map.of(options.tests, ((name, holding_time)) => (name, holding_time))
-  with Engine = state_machine.new(), Lobby = Lines.new(limits) {
+  with Engine = state_machine.new(), Lobby = Lines.new(limits), Starts = OpenStarts.new() {
     engine.run(
       options.data.path(),
       holding_times,

@@ -24,7 +24,9 @@ pub fn answered(answer: Answer, now: Moment, started: Set<Name> = Set()) -> Text
       bottle_line(bottle, if started.has(bottle.label) { bottle.expires - 1us } else { now })
     })
     // Each is shown as of its expiry, so that it reads as lapsed even if the clock was put back.
-    :lapsed(list) => bottles.by_expiry(list).map(bottle => bottle_line(bottle, bottle.expires))
+    :lapsed(list) => bottles.by_expiry(list)
+      .filter(bottle => not started.has(bottle.label))
+      .map(bottle => bottle_line(bottle, bottle.expires))
     :batch(number, batch) | :started(number, batch) => batch_lines(number, batch, now)
     :no_batch(number) => return refused(:not_open(number))
     :trace(found) => trace_lines(found.as_of(now), now)

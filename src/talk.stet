@@ -12,6 +12,7 @@ import ./lobby
 import ./refusal { Refusal }
 import ./replies
 import ./requests { DeliverySize, max_line_size }
+import ./starts
 
 // Roughly the bytes that it takes to make one line of a list, with the longest names.
 const memory_per_line = 900
@@ -72,7 +73,7 @@ fn serve_request(edit connection: listener.Connection, holding_times: HoldingTim
 
   line = connection.read_line(max_line_size)
   request = requests.parse(line) else fail BadInput { reply: replies.bad_request }
-  asked = Clock.now()
+  settled = starts.settled_until()
   answer = match request {
     :receive(size) => {
       arrivals = read_arrivals(edit connection, size)
@@ -89,8 +90,14 @@ fn serve_request(edit connection: listener.Connection, holding_times: HoldingTim
       if not holding_times.has(order.test) { fail Refusal.unknown_test(order.test) }
       return lobby.wait_for_batch(edit connection, order)
     }
-    :start_batch(number, analyst) => engine.execute(:start_batch(number, analyst, Clock.now()))
-    :finish_batch(number, analyst) => engine.execute(:finish_run(number, analyst, Clock.now()))
+    :start_batch(number, analyst) => {
+      timing = starts.begin(number)
+      engine.execute(:start_batch(number, analyst, timing.start.at))
+    }
+    :finish_batch(number, analyst) => {
+      timing = starts.begin(number)
+      engine.execute(:finish_run(number, analyst, timing.start.at))
+    }
     :return_batch(number, analyst) => engine.execute(:return_batch(number, analyst))
     :show(number) => engine.look_up(:show(number))
     :open_batches => {
@@ -110,7 +117,7 @@ fn serve_request(edit connection: listener.Connection, holding_times: HoldingTim
     :trace(label) => engine.look_up(:trace(label))
   }
 
-  lapses.reply(answer, asked) catch error.Error(failure) {
+  lapses.reply(answer, settled) catch error.Error(failure) {
     is_saved = request is :receive(_) | :return_batch(_, _)
     fail if is_saved { failure.as_partly_done() } else { failure }
   }
