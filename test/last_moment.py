@@ -1,6 +1,6 @@
 #!/usr/bin/env python3
 # Asks about a sample and starts it, all within its last millisecond. Work takes no time in a scene,
-# so only the built server shows whether it takes those requests in the order that it timed them.
+# so this runs the race on the built server too.
 import datetime
 import time
 
