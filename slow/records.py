@@ -1,31 +1,19 @@
 #!/usr/bin/env python3
 # Uses every label that a lab can have, in the two ways whose records take the most memory, and with
 # no more memory than README.md asks for.
-import datetime
 import pathlib
 import sys
 import tempfile
 import time
 
 sys.path.append(str(pathlib.Path(__file__).parent.parent / "test"))
-from harness import TEST, Client, start_server
-
-DELIVERY, RACK, ON_HAND, LABELS = 1_000, 2_000, 50_000, 1_000_000
-ANALYST = "a" * 64
+from harness import ANALYST, LABELS, ON_HAND, RACK, TEST
+from harness import Client, bottle, collected_to_expire, label, one_batch, running
 
 
-def label(n):
-    return f"{n:064}"
-
-
-def deliver(desk, first, kinds, seconds_left=3_600):
-    collected = datetime.datetime.fromtimestamp(time.time() + seconds_left, datetime.timezone.utc)
-    collected = (collected - datetime.timedelta(hours=48)).isoformat()
-    lines = [f"{kind} {label(first + at)} {TEST} {collected}" for at, kind in enumerate(kinds)]
-    for at in range(0, len(lines), DELIVERY):
-        part = lines[at : at + DELIVERY]
-        reply = desk.ask("\n".join([f"receive {len(part)}", *part]))
-        assert isinstance(reply, list), (first, reply)
+def bottles(first, kinds, seconds_left=3_600):
+    collected = collected_to_expire(time.time() + seconds_left)
+    return [bottle(kind, label(n), collected) for n, kind in enumerate(kinds, first)]
 
 
 def ask_at_once(clients, requests):
@@ -39,7 +27,7 @@ def run_smallest_racks(clients, end):
     """Each batch's own details are shared by just two bottles."""
     count = len(clients)
     for first in range(0, end, 2 * count):
-        deliver(clients[0], first, ["blank", "sample"] * count)
+        clients[0].deliver(bottles(first, ["blank", "sample"] * count))
         batches = ask_at_once(clients, [f"next {TEST} 3 {ANALYST}"] * count)
         requests = [f"done {batch[0][1]} {ANALYST}" for batch in batches]
         assert ask_at_once(clients, requests) == [[]] * count
@@ -52,8 +40,8 @@ def skip_nearly_everything(clients, end):
     while used + size <= end:
         out = []
         for first in range(used, min(used + 10 * size, end - size + 1), size):
-            deliver(desk, first, ["blank", "sample"])
-            deliver(desk, first + 2, ["sample"] * (size - 2), seconds_left=2)
+            desk.deliver(bottles(first, ["blank", "sample"]))
+            desk.deliver(bottles(first + 2, ["sample"] * (size - 2), seconds_left=2))
             out.append(desk.ask(f"next {TEST} {RACK} {ANALYST}")[0][1])
             used += size
 
@@ -68,33 +56,34 @@ def skip_nearly_everything(clients, end):
     return used
 
 
+def check_that_nothing_is_lost(desk, traces):
+    assert {request: desk.ask(request) for request in traces} == traces
+    assert len(desk.ask("pending")) == ON_HAND
+
+
 def fill_a_lab(make_records):
     with tempfile.TemporaryDirectory() as data:
-        server = start_server(data)
-        try:
+        with running(data) as server:
             clients = [Client() for _ in range(50)]
             used = make_records(clients, LABELS - ON_HAND)
             desk = Client()
-            deliver(desk, used, ["blank"] + ["sample"] * (ON_HAND - 1))
-            samples = [f"trace {label(n)}" for n in range(0, used, 9_973)]
-            traces = [desk.ask(request) for request in samples]
-            assert all(lines[0][3] in ("run", "cleared") for lines in traces)
+            desk.deliver(bottles(used, one_batch(ON_HAND)))
+            requests = [f"trace {label(n)}" for n in range(0, used, 9_973)]
+            traces = {request: desk.ask(request) for request in requests}
+            assert all(lines[0][3] in ("run", "cleared") for lines in traces.values())
+            server.kill()
 
-            for stop in ["kill", "terminate"]:
-                getattr(server, stop)()
-                assert server.wait(30) == (0 if stop == "terminate" else -9)
-                server = start_server(data)
-                desk = Client()
-                assert [desk.ask(request) for request in samples] == traces
-                assert len(desk.ask("pending")) == ON_HAND
+        with running(data) as server:
+            check_that_nothing_is_lost(Client(), traces)
+            server.stop()
 
-            number = desk.ask(f"next {TEST} {RACK} {ANALYST}")[0][1]
+        with running(data):
+            desk = Client()
+            check_that_nothing_is_lost(desk, traces)
+            number = desk.take_batch(RACK, ANALYST)
             assert len(desk.ask(f"start {number} {ANALYST}")) == 1 + RACK
             assert desk.ask(f"done {number} {ANALYST}") == []
             assert len(desk.ask(f"trace {label(used)}")) == 2 + RACK
-        finally:
-            server.kill()
-            server.wait()
 
 
 fill_a_lab(run_smallest_racks)

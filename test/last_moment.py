@@ -1,26 +1,17 @@
 #!/usr/bin/env python3
 # Asks about a sample and starts it, all within its last millisecond. Work takes no time in a scene,
 # so this runs the race on the built server too.
-import datetime
 import time
 
-from harness import TEST, Client, start_server
+from harness import TEST, Client, bottle, collected_to_expire, running
 
-
-def collected(expires):
-    at = datetime.datetime.fromtimestamp(expires - 48 * 3_600, datetime.timezone.utc)
-    return at.isoformat()
-
-
-server = start_server()
-try:
+with running():
     desk, bench, *askers = [Client() for _ in range(5)]
     for n in range(200):
         expires = time.time() + 0.03
-        bottles = [(f"sample S{n}", expires), (f"sample L{n}", expires + 600)]
-        bottles.append((f"blank B{n}", expires + 600))
-        lines = [f"{bottle} {TEST} {collected(at)}" for bottle, at in bottles]
-        desk.ask("\n".join(["receive 3", *lines]))
+        soon, later = collected_to_expire(expires), collected_to_expire(expires + 600)
+        samples = [bottle("sample", f"S{n}", soon), bottle("sample", f"L{n}", later)]
+        desk.deliver([*samples, bottle("blank", f"B{n}", later)])
         number = desk.ask(f"next {TEST} 4 ana")[0][1]
 
         while time.time() < expires - n * 0.000_005:
@@ -32,6 +23,3 @@ try:
         if rack[2][1:3] == ["sample", f"S{n}"]:
             assert "lapsed" not in str(replies), (rack, replies)
         assert desk.ask(f"done {number} ana") == []
-finally:
-    server.kill()
-    server.wait()

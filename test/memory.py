@@ -1,90 +1,67 @@
 #!/usr/bin/env python3
 # Runs the built server under small limits on its memory, which a scene doesn't have.
-import contextlib
 import itertools
 import tempfile
 import time
 
-from harness import TEST, Client, start_server
+from harness import DELIVERY, TEST, UNAVAILABLE
+from harness import Client, bottle, label, one_batch, running, timestamp
 
-DELIVERY = 1_000
-UNAVAILABLE = "ERR unavailable nothing was changed, so try again later"
+LARGE_RACK = DELIVERY + 1
 # Bottles that were all collected at once take less memory to save, so these times differ.
-TIMES = [time.strftime("%Y-%m-%dT%H:%M:%SZ", time.gmtime(time.time() - s)) for s in range(DELIVERY)]
-labels = (f"{n:064}" for n in itertools.count())
+TIMES = [timestamp(int(time.time()) - seconds) for seconds in range(DELIVERY)]
+labels = map(label, itertools.count())
 
 
-@contextlib.contextmanager
-def running(data, megabytes):
-    """Yields a client of a server that has to keep running, and then to save and stop."""
-    with open("log", "w") as log:
-        server = start_server(data, megabytes, log)
-    try:
-        yield Client()
-        server.terminate()
-        code = server.wait(30)
-        assert code == 0, f"with {megabytes} MB, the server exited with {code}"
-        assert "couldn't save" not in open("log").read(), f"with {megabytes} MB, it wasn't saved"
-    except BaseException:
-        print(open("log").read())
-        raise
-    finally:
-        server.kill()
-        server.wait()
+def new_bottles(kinds=one_batch(DELIVERY)):
+    return [bottle(kind, next(labels), collected) for kind, collected in zip(kinds, TIMES)]
 
 
-def deliver(desk):
-    """Enters enough for one large batch."""
-    kinds = ["blank"] + ["sample"] * (DELIVERY - 1)
-    lines = [f"{kind} {next(labels)} {TEST} {at}" for kind, at in zip(kinds, TIMES)]
-    return desk.ask("\n".join([f"receive {DELIVERY}", *lines]))
-
-
-def take_batch(desk):
-    batch = desk.ask(f"next {TEST} {DELIVERY + 1} ana")
-    assert len(batch) == DELIVERY + 2, batch
-    return batch[0][1]
-
-
-def run_a_delivery(desk):
-    assert len(deliver(desk)) == DELIVERY
-    assert desk.ask(f"done {take_batch(desk)} ana") == []
+def run_deliveries(desk, count):
+    for _ in range(count):
+        desk.deliver(new_bottles())
+        desk.run_batch(LARGE_RACK)
 
 
 def an_old_lab_is_saved():
-    with running("old", 128) as desk:
-        for _ in range(237):
-            run_a_delivery(desk)
+    with running("old", 128) as server:
+        desk = Client()
+        run_deliveries(desk, 237)
         for _ in range(8):
-            assert len(deliver(desk)) == DELIVERY
+            desk.deliver(new_bottles())
+        server.stop()
 
 
 def an_old_lab_lists_its_one_batch():
-    with running("listed", 64) as desk:
-        for _ in range(120):
-            run_a_delivery(desk)
-        deliver(desk)
-        number = take_batch(desk)
+    with running("listed", 64) as server:
+        desk = Client()
+        run_deliveries(desk, 120)
+        desk.deliver(new_bottles())
+        number = desk.take_batch(LARGE_RACK)
         reply = desk.ask("batches")
         assert [line[:2] for line in reply] == [["batch", number]], reply
+        server.stop()
 
 
 def a_full_lab_is_saved_and_worked_off(megabytes, fates):
     """Grows a lab until a delivery is refused, and restarts it all along the way. Each delivery
     meets the next of `fates`."""
     data = tempfile.mkdtemp(dir=".")
-    with running(data, megabytes) as desk:
-        assert len(desk.ask(f"receive 1\nsample late {TEST} 2020-01-01T00:00:00Z")) == 1
-        deliver(desk)
-        out = [take_batch(desk)]
+    with running(data, megabytes) as server:
+        desk = Client()
+        desk.deliver([bottle("sample", "late", "2020-01-01T00:00:00Z")])
+        desk.deliver(new_bottles())
+        out = [desk.take_batch(LARGE_RACK)]
         batch = desk.ask(f"show {out[0]}")
+        server.stop()
 
     waiting = 0
     is_full = False
     while not is_full:
-        with running(data, megabytes) as desk:
+        with running(data, megabytes) as server:
+            desk = Client()
             for fate in fates:
-                reply = deliver(desk)
+                reply = desk.offer(new_bottles())
                 is_full = reply == UNAVAILABLE
                 if is_full:
                     check_short_lists(desk, out)
@@ -93,27 +70,30 @@ def a_full_lab_is_saved_and_worked_off(megabytes, fates):
                 if fate == "waiting":
                     waiting += 1
                 elif fate == "out":
-                    out.append(take_batch(desk))
+                    out.append(desk.take_batch(LARGE_RACK))
                 else:
-                    assert desk.ask(f"done {take_batch(desk)} ana") == []
+                    desk.run_batch(LARGE_RACK)
+            server.stop()
 
-    with running(data, megabytes) as desk:
+    with running(data, megabytes) as server:
+        desk = Client()
         check_short_lists(desk, out)
         assert desk.ask(f"show {out[0]}") == batch
         work_off(desk, out, waiting)
+        server.stop()
 
 
 def waiting_analysts_leave_memory_for_a_delivery():
-    with running("crowded", 48) as desk:
-        for _ in range(80):
-            run_a_delivery(desk)
+    with running("crowded", 48) as server:
+        desk = Client()
+        run_deliveries(desk, 80)
         crowd = [Client() for _ in range(3 * 48)]
         for analyst in crowd:
             analyst.send(f"next {TEST} 3 ana")
         assert not any(analyst.has_reply(0.01) for analyst in crowd)
         assert Client().ask(f"next {TEST} 3 ana") == UNAVAILABLE
-        lines = [f"sample {next(labels)} {TEST} {at}" for at in TIMES]
-        assert len(Client().ask("\n".join([f"receive {DELIVERY}", *lines]))) == DELIVERY
+        Client().deliver(new_bottles(["sample"] * DELIVERY))
+        server.stop()
 
 
 def check_short_lists(desk, out):
@@ -129,7 +109,7 @@ def work_off(desk, out, waiting):
     for number in out[1:]:
         assert desk.ask(f"done {number} ana") == []
     for _ in range(waiting + 1):
-        assert desk.ask(f"done {take_batch(desk)} ana") == []
+        desk.run_batch(LARGE_RACK)
     assert desk.ask("clear late") == []
     for request in ["pending", "lapsed", "batches"]:
         assert desk.ask(request) == [], request

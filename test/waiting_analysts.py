@@ -1,51 +1,21 @@
 #!/usr/bin/env python3
 # Fills the lines of a built server that has few file descriptors, which a scene doesn't limit.
 import contextlib
-import os
-import resource
 import select
-import subprocess
-import tempfile
-import time
 
-from harness import PORT, Client
+from harness import UNAVAILABLE, Client, bottle, running
 
-UNAVAILABLE = "ERR unavailable nothing was changed, so try again later"
-COLLECTED = time.strftime("%Y-%m-%dT%H:%M:%SZ", time.gmtime(time.time() - 60))
+TESTS = ["ecoli=8h", "nitrate=48h"]
 
 
-@contextlib.contextmanager
-def running(descriptors):
-    options = ["--listen", f"127.0.0.1:{PORT}", "--data", tempfile.mkdtemp(dir=".")]
-    server = subprocess.Popen(
-        [os.environ["PROGRAM"], *options, "--test", "ecoli=8h", "--test", "nitrate=48h"],
-        stdout=subprocess.PIPE,
-        preexec_fn=lambda: resource.setrlimit(resource.RLIMIT_NOFILE, (descriptors, descriptors)),
-    )
-    try:
-        assert server.stdout.readline().startswith(b"listening")
-        yield
-    finally:
-        server.kill()
-        server.wait()
+def visit():
+    """Opens a connection for one request, as the client does."""
+    return contextlib.closing(Client())
 
 
-def leave(client):
-    client.stream.close()
-    client.socket.close()
-
-
-def ask(request):
-    """Uses a new connection, as the client does."""
-    client = Client()
-    reply = client.ask(request)
-    leave(client)
-    return reply
-
-
-def deliver(test, name):
-    reply = ask(f"receive 2\nsample S{name} {test} {COLLECTED}\nblank B{name} {test} {COLLECTED}")
-    assert isinstance(reply, list), reply
+def stock_one_batch(test, number):
+    with visit() as desk:
+        desk.deliver([bottle(kind, f"{kind}{number}", test=test) for kind in ["sample", "blank"]])
 
 
 def join_line(test, name, is_refused=False):
@@ -56,20 +26,21 @@ def join_line(test, name, is_refused=False):
         return analyst
     assert analyst.has_reply(10), f"{name} is waiting"
     assert analyst.hear() == UNAVAILABLE
-    leave(analyst)
+    analyst.close()
 
 
 def sixty_analysts_ask_for_48_connections():
-    with running(128):
+    with running("sixty", descriptors=128, tests=TESTS):
         line = [join_line("ecoli", f"a{n}", is_refused=n > 36) for n in range(1, 61)]
-        deliver("nitrate", 1)
-        assert ask("next nitrate 24 ben")[0][:4] == ["batch", "1", "nitrate", "ben"]
-        deliver("ecoli", 2)
+        stock_one_batch("nitrate", 1)
+        with visit() as ben:
+            assert ben.ask("next nitrate 24 ben")[0][:4] == ["batch", "1", "nitrate", "ben"]
+        stock_one_batch("ecoli", 2)
         assert line[0].hear()[0][:4] == ["batch", "2", "ecoli", "a1"]
 
 
 def a_crowd_asks_for_448_connections():
-    with running(1_024):
+    with running("crowd", descriptors=1_024, tests=TESTS):
         crowd = [Client() for _ in range(448)]
         for analyst in crowd:
             analyst.send("next ecoli 24 ana")
@@ -78,9 +49,9 @@ def a_crowd_asks_for_448_connections():
             analyst = next(analyst for analyst in crowd if analyst.socket is refused)
             assert analyst.hear() == UNAVAILABLE
             crowd.remove(analyst)
-            leave(analyst)
+            analyst.close()
         assert not select.select([analyst.socket for analyst in crowd], [], [], 0.5)[0]
-        deliver("nitrate", 1)
+        stock_one_batch("nitrate", 1)
 
 
 sixty_analysts_ask_for_48_connections()
