@@ -54,8 +54,11 @@ def a_server_that_listens_answers(count, end, size, least=16):
 
 
 a_large_lab_is_refused()
-for count in [36_000, 40_000, 100_000]:
+
+# Scripts get a development build, whose code takes 3 MB. Under 20 MB, that's nearly all that's left
+# by a lab which only just fits, so none of these only just fits there. README.md asks for 64 MB.
+for count in [30_000, 51_000, 56_000, 100_000]:
     a_server_that_listens_answers(count, Server.stop, DELIVERY)
-    # A snapshot follows a kill at once, and README.md asks for 64 MB to save large racks.
+    # A snapshot follows a kill at once, and it takes 64 MB to save large racks.
     a_server_that_listens_answers(count, Server.kill, 50)
 a_server_that_listens_answers(200_000, Server.kill, DELIVERY, least=70)
