@@ -36,6 +36,7 @@ def collected_to_expire(expires):
 
 
 A_MINUTE_AGO = timestamp(int(time.time()) - 60)
+LONG_AGO = "2020-01-01T00:00:00Z"
 
 
 def bottle(kind, label, collected=A_MINUTE_AGO, test=TEST):
@@ -92,6 +93,12 @@ class Client:
 
     def run_batch(self, rack, analyst="ana"):
         assert self.ask(f"done {self.take_batch(rack, analyst)} {analyst}") == []
+
+    def leave(self):
+        """Closes the connection, and returns once the server has closed its side too."""
+        self.socket.shutdown(socket.SHUT_WR)
+        assert self.stream.read() == ""
+        self.close()
 
     def close(self):
         self.stream.close()

@@ -1,8 +1,6 @@
 #!/usr/bin/env python3
 # Takes the built server to its limits: the longest names, the largest deliveries and racks, a full
 # lab, many analysts at once, and every label that it can remember.
-import socket
-
 from harness import DELIVERY, LABELS, ON_HAND, RACK, TEST, Client, bottle, label, running
 
 
@@ -14,8 +12,7 @@ def a_half_closed_analyst_is_out_of_the_line():
     """A scene can't half close."""
     leaver = Client()
     leaver.send(f"next {TEST} 3 ben")
-    leaver.socket.shutdown(socket.SHUT_WR)
-    assert leaver.stream.read() == ""
+    leaver.leave()
 
 
 def many_analysts_share_no_bottle(desk):

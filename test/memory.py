@@ -4,7 +4,7 @@ import itertools
 import tempfile
 import time
 
-from harness import DELIVERY, TEST, UNAVAILABLE
+from harness import DELIVERY, LONG_AGO, TEST, UNAVAILABLE
 from harness import Client, bottle, label, one_batch, running, timestamp
 
 LARGE_RACK = DELIVERY + 1
@@ -49,7 +49,7 @@ def a_full_lab_is_saved_and_worked_off(megabytes, fates):
     data = tempfile.mkdtemp(dir=".")
     with running(data, megabytes) as server:
         desk = Client()
-        desk.deliver([bottle("sample", "late", "2020-01-01T00:00:00Z")])
+        desk.deliver([bottle("sample", "late", LONG_AGO)])
         desk.deliver(new_bottles())
         out = [desk.take_batch(LARGE_RACK)]
         batch = desk.ask(f"show {out[0]}")

@@ -1,9 +1,10 @@
 #!/usr/bin/env python3
-# Fills the lines of a built server that has few file descriptors, which a scene doesn't limit.
+# Fills the lines and the connections of a built server that has few file descriptors, which a scene
+# doesn't limit.
 import contextlib
 import select
 
-from harness import UNAVAILABLE, Client, bottle, running
+from harness import LONG_AGO, UNAVAILABLE, Client, bottle, running
 
 TESTS = ["ecoli=8h", "nitrate=48h"]
 
@@ -18,9 +19,9 @@ def stock_one_batch(test, number):
         desk.deliver([bottle(kind, f"{kind}{number}", test=test) for kind in ["sample", "blank"]])
 
 
-def join_line(test, name, is_refused=False):
+def join_line(test, name, rack=24, is_refused=False):
     analyst = Client()
-    analyst.send(f"next {test} 24 {name}")
+    analyst.send(f"next {test} {rack} {name}")
     if not is_refused:
         assert not analyst.has_reply(0.05), (name, analyst.hear())
         return analyst
@@ -54,5 +55,33 @@ def a_crowd_asks_for_448_connections():
         stock_one_batch("nitrate", 1)
 
 
+def a_refused_analyst_keeps_the_connection_and_can_wait_later():
+    with running("refused", descriptors=128, tests=TESTS):
+        line = [join_line("ecoli", f"a{n}", rack=3) for n in range(1, 37)]
+        ben = Client()
+        assert ben.ask("next ecoli 3 ben") == UNAVAILABLE
+        assert ben.ask("batches") == []
+
+        line[0].leave()
+        ben.send("next ecoli 3 ben")
+        assert not ben.has_reply(0.5), ben.hear()
+
+
+def a_49th_connection_is_told_that_there_is_no_room():
+    with running("busy", descriptors=128, tests=TESTS):
+        clients = [Client() for _ in range(48)]
+        for client in clients:
+            assert client.ask("pending") == []
+        with visit() as desk:
+            reply = desk.offer([bottle("sample", "S1", LONG_AGO, "ecoli")])
+            assert reply == "ERR busy the server has no room for this connection", reply
+            assert desk.stream.read() == ""
+
+        clients[0].leave()
+        assert Client().ask("trace S1") == "ERR unknown_label the lab never received S1"
+
+
 sixty_analysts_ask_for_48_connections()
 a_crowd_asks_for_448_connections()
+a_refused_analyst_keeps_the_connection_and_can_wait_later()
+a_49th_connection_is_told_that_there_is_no_room()
