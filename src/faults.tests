@@ -1,8 +1,10 @@
 // Checks the rules from the analysts' side, while the disk, the process and the clock misbehave.
 import tasks
 import time
-import server/scenarios { close, power_loss, set_disk_fault, start, wait, write_bytes }
-import ./scene { deliver, delivery, send, summary, with_server }
+import server/scenarios { close, power_loss, set_disk_fault, start, wait }
+import ./scene {
+  deliver, delivery, send, send_patiently, state_in, summary, time_heard, with_server,
+}
 
 // A position in a batch that reached an analyst.
 data Handover { label: Text, expires: Moment, at: Moment }
@@ -36,14 +38,14 @@ fn nothing_lapsed_was_dispatched() -> Bool {
   Bench.all().all(handover => handover.at < handover.expires)
 }
 
-fn send_patiently(connection: Str, request: Str) -> Text {
-  write_bytes(connection, "{request}\n", 20s).bytes().utf8_lossy()
-}
+fn is_ok(reply: [Text]) -> Bool { reply.first()?.starts_with("OK") == true }
+
+fn is_unavailable(reply: [Text]) -> Bool { reply.first()?.starts_with("ERR unavailable") == true }
 
 // Asks for a batch, and records each bottle with the time at which it arrived.
 fn take_batch(analyst: Str) -> Text {
-  lines = send_patiently(analyst, "next ecoli 3 {analyst}").lines().map(line => Text(line))
-  arrived = Clock.now() - 100ms  // A scene hands over a reply that long after it arrives.
+  lines = send_patiently(analyst, "next ecoli 3 {analyst}")
+  arrived = time_heard()
   for line in lines {
     [_, "sample" | "blank", label, ..] = line.words().list() else continue
     Bench.record(Handover { label, expires: expiry_of(label), at: arrived })
@@ -147,9 +149,9 @@ test "whatever fails, a delivery is kept whole or not at all, as its reply says"
     request = delivery(["sample E2 ecoli 07:00", "blank B1 ecoli 07:00"])
     reply = simulate(() => send_patiently("desk", request))
     labels = labels_on_hand()
-    if reply.starts_with("OK") {
+    if is_ok(reply) {
       expect labels == ["B1", "E2"]
-    } else if reply.starts_with("ERR unavailable") {
+    } else if is_unavailable(reply) {
       expect labels == []
     } else {
       expect labels == [] or labels == ["B1", "E2"]
@@ -164,7 +166,7 @@ test "whatever fails, a returned batch is either still out or wholly back" {
     expect take_batch("ana") == "1: B1 E2 E2"
     reply = simulate(() => send_patiently("ana", "return 1 ana"))
     expect labels_on_hand() == ["B1", "E2"]
-    if reply.starts_with("OK") { expect send("audit", "batches") == ["OK 0"] }
+    if is_ok(reply) { expect send("audit", "batches") == ["OK 0"] }
   })
 }
 
@@ -179,9 +181,9 @@ test "whatever fails, a batch that was run never goes back in the queue" {
 
     expect send("audit", "pending") == ["OK 0"]
     labels = labels_on_hand()
-    if reply.starts_with("OK") {
+    if is_ok(reply) {
       expect labels == []
-    } else if reply.starts_with("ERR unavailable") {
+    } else if is_unavailable(reply) {
       expect labels == ["B1", "E2"]
     } else {
       expect labels == [] or labels == ["B1", "E2"]
@@ -205,7 +207,7 @@ fn with_batch_about_to_lapse(margin: Duration, scenario: fn()) {
 // Returns the bottle's state, having checked that it isn't recorded as started late.
 fn traced_state(label: Str) -> Text {
   reply = send("audit", "trace {label}")
-  state = reply[1].words().list()[3]
+  state = state_in(reply[1])
   if state is "started" | "run" {
     expect time.parse(reply[2].words().list()[5]) is some(started) and started < expiry_of(label)
   }
@@ -218,7 +220,7 @@ test "a sample that lapses while its start is being saved was started in time" {
     set_disk_fault(:slow(2s))
     reply = send_patiently("bench", "start 1 ana")
     expect Clock.now() > expiry_of("E1")
-    expect reply.contains("\n2 sample E1 expires 2027-03-01T09:01:00Z\n")
+    expect reply[3] == "2 sample E1 expires 2027-03-01T09:01:00Z"
 
     set_disk_fault(:ok)
     expect traced_state("E1") == "started"
@@ -236,8 +238,8 @@ test "whatever fails, a start is kept whole or not at all, and is never late" {
 
     shown = send("audit", "show 1")
     is_started = shown[1].contains(" started ")
-    if reply.starts_with("OK") { expect reply == "{shown.join("\n")}\n" and is_started }
-    if reply.starts_with("ERR unavailable") { expect not is_started }
+    if is_ok(reply) { expect reply == shown and is_started }
+    if is_unavailable(reply) { expect not is_started }
 
     for label in ["B1", "E2"] {
       expect traced_state(label) == if is_started { "started" } else { "out" }
@@ -263,12 +265,11 @@ test "whatever fails, a sample that's called lapsed is never recorded as started
 
     if each(true, false) { power_loss() }
     start([])
-    is_called_lapsed =
-      replies[1].lines().any(line => line.contains("lapsed") and not line.contains("E4"))
+    is_called_lapsed = replies[1].any(line => line.contains("lapsed") and not line.contains("E4"))
     if is_called_lapsed { expect traced_state("E1") == "lapsed" }
 
     // The delivery's bottle expires too, so its reply may need the Lab again after it's saved.
-    if replies[0].starts_with("ERR unavailable") {
+    if is_unavailable(replies[0]) {
       expect send("audit", "trace E4") == ["ERR unknown_label the lab never received E4"]
     }
   })
@@ -292,8 +293,8 @@ test "whatever fails, a record never changes, and a bottle that goes leaves one"
     outcomes: [(Str, Str, Str)] = [("E3", "out", "run"), ("E1", "lapsed", "cleared")]
     for index, (label, before, after) in outcomes {
       state = traced_state(label)
-      if replies[index].starts_with("OK") { expect state == after }
-      if replies[index].starts_with("ERR unavailable") { expect state == before }
+      if is_ok(replies[index]) { expect state == after }
+      if is_unavailable(replies[index]) { expect state == before }
       expect state == before or state == after
     }
   })
@@ -332,8 +333,8 @@ test "whatever fails, a broken bottle is reported as its reply says, and is then
 
     states = labels.map(label => traced_state(label))
     for index, state in states {
-      if replies[index].starts_with("OK") { expect state == "broken" }
-      if replies[index].starts_with("ERR unavailable") { expect state != "broken" }
+      if is_ok(replies[index]) { expect state == "broken" }
+      if is_unavailable(replies[index]) { expect state != "broken" }
     }
 
     expect labels_on_hand() == ["B1", "B2", "E1", "E2", "E3"]

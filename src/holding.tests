@@ -1,7 +1,8 @@
 // Restarts the server with other holding times than its bottles were received under.
 import server/scenarios { kill, move_clock, send_sigterm }
 import ./scene {
-  ask, next_second, receive, refusal, refused_start, start_with, summary, text_of, with_server,
+  ask, deliver, next_second, receive, refusal, refused_start, start_with, state_of, summary,
+  text_of, with_server,
 }
 
 with scenarios
@@ -116,9 +117,7 @@ fn words_for(hours: Map<Test, Hours>) -> Text {
   hours.map((test, count) => "{test.name}={count}h").join(" ")
 }
 
-fn Trial.states(self) -> List<Text> {
-  @rows.map(row => Text(ask("trace {row.label}")[1].words().list()[3]))
-}
+fn Trial.states(self) -> List<Text> { @rows.map(row => state_of(row.label)) }
 
 // The half hour keeps the seconds that requests take from deciding whether a bottle has lapsed.
 fn Trial.deliver(edit self, test: Test, age: Age) {

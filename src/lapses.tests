@@ -1,8 +1,11 @@
 // Races requests against a start and an expiry, while each sync of the disk takes a second.
 import tasks
 import time
-import server/scenarios { set_disk_fault, write_bytes }
-import ./scene { ask, next_second, receive, summary, text_of, wait_until, with_server }
+import server/scenarios { set_disk_fault }
+import ./scene {
+  ask, next_second, receive, send_patiently, state_in, summary, text_of, time_heard, wait_until,
+  with_server,
+}
 
 with scenarios
 
@@ -14,10 +17,8 @@ fn race(requests: [(Moment, Text)]) -> List<Heard> {
   heard = tasks.map_index(requests.size, index => {
     (at, request) = requests[index]
     wait_until(at)
-    reply = write_bytes("racer-{index}", "{request}\n", 10s).bytes().utf8_lossy()
-
-    // A scene hands over a reply 100 ms after it arrives.
-    Heard { lines: reply.lines().map(line => Text(line)), at: Clock.now() - 100ms }
+    lines = send_patiently("racer-{index}", request)
+    Heard { lines, at: time_heard() }
   })
 
   set_disk_fault(:ok)
@@ -46,7 +47,7 @@ test "a sample that starts while a reply waits for the disk isn't called lapsed"
     expect heard[1].at >= t + 4s
     if is_started {
       expect heard[4].lines[3] == "2 sample S1 expires {text_of(t + 4s)}"
-      expect heard[1].lines[1].words().list()[3] is "out" | "started"
+      expect state_in(heard[1].lines[1]) is "out" | "started"
       for reply in heard {
         expect reply.lines[0].starts_with("OK ") and not reply.lines.join("\n").contains("lapsed")
       }

@@ -101,9 +101,8 @@ test "a batch isn't held back while a later request is being saved" {
   with_server(() => {
     deliver(["sample E1 ecoli 08:00", "blank B1 ecoli 08:00"])
     set_disk_fault(:slow(2s))
-    requests = "next ecoli 3 ana\n{delivery(["sample E2 ecoli 08:00"])}\n"
-    reply = write_bytes("ana", requests, 3s).bytes().utf8_lossy()
-    expect summary(reply.lines().map(line => Text(line))) == "1: B1 E1 E1"
+    requests = "next ecoli 3 ana\n{delivery(["sample E2 ecoli 08:00"])}"
+    expect summary(send("ana", requests, timeout: 3s)) == "1: B1 E1 E1"
   })
 }
 

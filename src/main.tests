@@ -4,7 +4,9 @@ import server/scenarios {
   checkpoint, close, power_loss, run_command, send_sigterm, set_disk_fault, start, wait,
   write_bytes,
 }
-import ./scene { ask, deliver, delivery, hear, next_batch, send, settings, summary, with_server }
+import ./scene {
+  ask, deliver, delivery, hear, next_batch, send, send_patiently, settings, summary, with_server,
+}
 
 with scenarios
 
@@ -256,8 +258,7 @@ test "an analyst who needn't wait is served with no seat, and stays ahead if a b
         wait(3s)
       }
 
-      reply = write_bytes(name, "next ecoli 3 {name}\n", 20s).bytes().utf8_lossy()
-      summary(reply.lines().map(line => Text(line)))
+      summary(send_patiently(name, "next ecoli 3 {name}"))
     })
 
     expect replies == ["2: B1 E2 E2", "3: B2 E3 E3"]

@@ -2,7 +2,7 @@
 // proofs leave out: the requests, the replies, the lines of analysts, and restarts.
 import time
 import server/scenarios { close, move_clock, power_loss, send_sigterm, start }
-import ./scene { hear, send, with_server }
+import ./scene { ask, deliver, hear, send, state_in, text_of, time_given, with_server }
 
 with scenarios
 
@@ -57,21 +57,7 @@ type Model {
 // requests take never decide whether a bottle has lapsed.
 fn timestamp(hour: Int) -> Text {
   start = time.parse("2027-03-01T08:30:00Z") else panic("that's a valid time")
-  "{time.Timestamp.of(start + 1h * hour)}"
-}
-
-// Uses a new connection, since a restart or a minute of silence would close an old one.
-fn request(text: Str) -> List<Text> {
-  reply = send("desk", text)
-  close("desk")
-  reply
-}
-
-// Returns the time that ends a line, which has to be when a request was made.
-fn time_given(line: Str, sent: Moment) -> Text {
-  word = line.cut_last(' ').1 else panic("a line has several words")
-  expect time.parse(word) is some(at) and sent <= at <= Clock.now()
-  word
+  text_of(start + 1h * hour)
 }
 
 fn reply_of(lines: [Text]) -> List<Text> { [Text("OK {lines.size}")] + lines }
@@ -132,8 +118,7 @@ fn Model.deliver(edit self, test: Test, bottles: [(Kind, Hours)]) {
     @rows.push(row)
   }
 
-  expect request("receive {lines.size}\n{lines.join("\n")}")
-    == @listing(row => labels.has(row.label))
+  expect ask("receive {lines.size}\n{lines.join("\n")}") == @listing(row => labels.has(row.label))
 }
 
 // Picks one of the batches that are out, and has a stranger try `verb` on it. Returns its number,
@@ -142,7 +127,7 @@ fn Model.pick_batch(self, pick: Pick, verb: Str) -> (Int, Text)? {
   open = @open_batches()
   if open.is_empty() { return none }
   number = open[pick % open.size]
-  expect request("{verb} {number} stranger")
+  expect ask("{verb} {number} stranger")
     == ["ERR not_yours batch {number} is out with another analyst"]
   (number, "{verb} {number} {@served[number - 1].name}")
 }
@@ -166,7 +151,7 @@ fn Model.why_return(self, number: Int) -> Text? {
 fn Model.begin(edit self, pick: Pick) {
   (number, text) = @pick_batch(pick, "start") else return
   sent = Clock.now()
-  reply = request(text)
+  reply = ask(text)
   if @started.has(number) {
     expect reply == ["ERR started batch {number} has already started"]
   } else if @why_return(number) is some(line) {
@@ -197,13 +182,13 @@ fn Model.finish(edit self, pick: Pick) {
     reason = if rows.any(row => row.is_broken) { "is broken" } else { "has lapsed" }
     line = @why_return(number)
       else "ERR not_started a bottle in batch {number} {reason}, so start it or return it"
-    expect request(text) == [line]
+    expect ask(text) == [line]
     return
   }
 
   sent = Clock.now()
-  expect request(text) == ["OK 0"]
-  done = time_given(request("trace {rows[0].label}")[2], sent)
+  expect ask(text) == ["OK 0"]
+  done = time_given(ask("trace {rows[0].label}")[2], sent)
   if not @started.has(number) { @record_start(number, done) }
   @started[number][0].add(" done {done}")
   @close_batch(number, text, :run(number))
@@ -212,17 +197,17 @@ fn Model.finish(edit self, pick: Pick) {
 fn Model.give_back(edit self, pick: Pick) {
   (number, text) = @pick_batch(pick, "return") else return
   if @started.has(number) {
-    expect request(text) == ["ERR started batch {number} has already started"]
+    expect ask(text) == ["ERR started batch {number} has already started"]
     return
   }
 
-  expect request(text) == @listing(row => row.status == :out(number))
+  expect ask(text) == @listing(row => row.status == :out(number))
   @close_batch(number, text, :waiting)
 }
 
 // `text` is the request that has just closed the batch, which mustn't work twice.
 fn Model.close_batch(edit self, number: Int, text: Str, status: Status) {
-  expect request(text) == ["ERR not_open batch {number} isn't out with an analyst"]
+  expect ask(text) == ["ERR not_open batch {number} isn't out with an analyst"]
   for edit row in @rows {
     if row.status == :out(number) { row.status = status }
   }
@@ -230,8 +215,8 @@ fn Model.close_batch(edit self, number: Int, text: Str, status: Status) {
 
 fn Model.drop(edit self, pick: Pick) {
   row = @rows.get(pick) else return
-  reply = request("broken {row.label}")
-  if @trace_lines(row)[0].words().list()[3] is "pending" | "out" {
+  reply = ask("broken {row.label}")
+  if state_in(@trace_lines(row)[0]) is "pending" | "out" {
     expect reply == ["OK 0"]
     @rows[pick].is_broken = true
   } else {
@@ -241,7 +226,7 @@ fn Model.drop(edit self, pick: Pick) {
 
 fn Model.clear(edit self, pick: Pick) {
   edit row = @rows.get(pick) else return
-  reply = request("clear {row.label}")
+  reply = ask("clear {row.label}")
   if row.status is :waiting and row.is_lost(@hour) {
     expect reply == ["OK 0"]
     row.status = :cleared
@@ -324,11 +309,11 @@ fn Model.is_on_report(self, row: Row) -> Bool {
 }
 
 fn Model.compare_lists(self) {
-  expect request("pending") == @listing(row => row.status is :waiting and not row.is_lost(@hour))
-  expect request("lapsed") == @listing(row => @is_on_report(row))
-  expect request("batches") == reply_of(@open_batches().map(number => @batch_lines(number)[0]))
+  expect ask("pending") == @listing(row => row.status is :waiting and not row.is_lost(@hour))
+  expect ask("lapsed") == @listing(row => @is_on_report(row))
+  expect ask("batches") == reply_of(@open_batches().map(number => @batch_lines(number)[0]))
   for number in @open_batches() {
-    expect request("show {number}") == reply_of(@batch_lines(number))
+    expect ask("show {number}") == reply_of(@batch_lines(number))
   }
 }
 
@@ -348,7 +333,7 @@ fn Model.trace_lines(self, row: Row) -> List<Text> {
 // These go in one write, since there are many.
 fn Model.compare_traces(self) {
   requests = @rows.map(row => "trace {row.label}\n").join("")
-  expect request("{requests}trace L0")
+  expect ask("{requests}trace L0")
     == @rows.flat_map(row => reply_of(@trace_lines(row)))
       + ["ERR unknown_label the lab never received L0"]
 }

@@ -11,15 +11,25 @@ pub const settings: [Str] = [
 pub fn with_server(scenario: fn()) { scenarios.run(main.main, settings: settings, scenario) }
 
 // Sends a request on the named connection, which stays open. Returns the reply's lines, which are
-// empty if none came within a second.
-pub fn send(connection: Str, request: Str) -> List<Text> { exchange(connection, "{request}\n") }
+// empty if none came in time.
+pub fn send(connection: Str, request: Str, timeout: Duration = 1s) -> List<Text> {
+  exchange(connection, "{request}\n", timeout)
+}
+
+// This waits long enough for a slow disk.
+pub fn send_patiently(connection: Str, request: Str) -> List<Text> {
+  send(connection, request, 20s)
+}
 
 // Returns what has arrived for a request that was sent earlier.
-pub fn hear(connection: Str) -> List<Text> { exchange(connection, "") }
+pub fn hear(connection: Str) -> List<Text> { exchange(connection, "", 1s) }
 
-fn exchange(connection: Str, text: Str) -> List<Text> {
-  write_bytes(connection, text, 1s).bytes().utf8_lossy().lines().map(line => Text(line))
+fn exchange(connection: Str, text: Str, timeout: Duration) -> List<Text> {
+  write_bytes(connection, text, timeout).bytes().utf8_lossy().lines().map(line => Text(line))
 }
+
+// Returns when the reply that was just returned arrived. A scene hands one over 100 ms late.
+pub fn time_heard() -> Moment { Clock.now() - 100ms }
 
 // Each bottle is written as in "sample S1 ecoli 08:00", with its time of collection that day.
 pub fn delivery(bottles: [Str]) -> Text {
@@ -46,7 +56,7 @@ pub fn next_batch(analyst: Str, test: Str = "ecoli", rack: Int = 3) -> Text {
   summary(send(analyst, "next {test} {rack} {analyst}"))
 }
 
-// Uses a new connection, since a restart would close an old one.
+// Uses a new connection, since a restart or a minute of silence would close an old one.
 pub fn ask(request: Str) -> List<Text> {
   reply = send("desk", request)
   close("desk")
@@ -57,6 +67,18 @@ pub fn refusal(request: Str) -> Text {
   [line] = ask(request) else panic("a refusal is one line")
   expect line.starts_with("ERR ")
   line.words().list()[1]
+}
+
+// Returns the state in the first line of a trace, such as "pending".
+pub fn state_in(line: Str) -> Text { line.words().list()[3] }
+
+pub fn state_of(label: Str) -> Text { state_in(ask("trace {label}")[1]) }
+
+// Returns the time that ends a line, which has to be between `sent` and now.
+pub fn time_given(line: Str, sent: Moment) -> Text {
+  word = line.cut_last(' ').1 else panic("a line has several words")
+  expect time.parse(word) is some(at) and sent <= at <= Clock.now()
+  word
 }
 
 pub fn text_of(at: Moment) -> Text { "{time.Timestamp.of(at)}" }

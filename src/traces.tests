@@ -1,16 +1,10 @@
 // Follows bottles from their delivery to their records, with the replies that the lab asked for.
-import time
 import server/scenarios { kill, send_sigterm, start }
-import ./scene { ask, next_second, receive, refusal, summary, text_of, wait_until, with_server }
+import ./scene {
+  ask, next_second, receive, refusal, summary, text_of, time_given, wait_until, with_server,
+}
 
 with scenarios
-
-// Returns the time that ends a line, which has to be between `sent` and now.
-fn time_given(line: Str, sent: Moment) -> Text {
-  word = line.cut_last(' ').1 else panic("a line has several words")
-  expect time.parse(word) is some(at) and sent <= at <= Clock.now()
-  word
-}
 
 // Returns the reply to `start`.
 fn start_with_a_lapsed_sample(t: Moment) -> List<Text> {

@@ -2,7 +2,7 @@
 import codec
 import server/scenarios { send_sigterm, start, write_file }
 import ./main
-import ./scene { delivery, next_batch, refused_start, send, settings, start_with }
+import ./scene { delivery, next_batch, refused_start, send, settings, start_with, state_of }
 
 with scenarios
 
@@ -159,9 +159,7 @@ const killed_with_records: List<OldFile> = [
 
 test "data with records opens with nothing lost, and nothing in it is broken" {
   with_folders(stopped_with_records, killed_with_records, () => {
-    states = ["S1", "N1", "N2", "N3", "N4", "N5"].map(
-      label => Text(send("desk", "trace {label}")[1].words().list()[3])
-    )
+    states = ["S1", "N1", "N2", "N3", "N4", "N5"].map(label => state_of(label))
     expect states == ["out", "run", "started", "pending", "cleared", "lapsed"]
     expect send("desk", "trace N1")[3..] == [
       "1 blank B2 expires 2027-03-01T15:00:00Z",
