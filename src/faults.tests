@@ -28,6 +28,8 @@ const stock: [(Str, Str)] = [
   ("blank B2 ecoli 08:00", "16:00"),
 ]
 
+fn deliver_stock() { deliver(stock.map(((bottle, _)) => Text(bottle))) }
+
 fn expiry_of(label: Str) -> Moment {
   (_, hour) = stock.first_where(((bottle, _)) => bottle.words().has(label))
     else panic("{label} was never delivered")
@@ -58,7 +60,7 @@ fn wait_until_before_first_lapse(margin: Duration) { wait(expiry_of("E1") - marg
 
 test "a sample that lapses while its batch is being saved isn't dispatched" {
   with_server(() => {
-    deliver(stock.map(((bottle, _)) => bottle))
+    deliver_stock()
     wait_until_before_first_lapse(1s)
     set_disk_fault(:slow(2s))
     replies = always(nothing_lapsed_was_dispatched, () => {
@@ -77,7 +79,7 @@ test "a sample that lapses while its batch is being saved isn't dispatched" {
 
 test "a lapsed batch isn't sent even if it can't be recalled" {
   with_server(() => {
-    deliver(stock.map(((bottle, _)) => bottle))
+    deliver_stock()
     wait_until_before_first_lapse(1s)
     set_disk_fault(:slow(2s))
     (reply, _) = tasks.all(
@@ -122,7 +124,7 @@ fn labels_on_hand() -> List<Text> {
 test "whatever fails, no bottle is dispatched late, dispatched twice or lost" {
   set_time_limit(120s)
   with_server(() => {
-    deliver(stock.map(((bottle, _)) => bottle))
+    deliver_stock()
     wait_until_before_first_lapse(each(200ms, 5s))
     batches = always(nothing_lapsed_was_dispatched, () => {
       simulate(except: [:clock_jump], () => tasks.map(["ana", "ben"], name => take_batch(name)))
@@ -197,7 +199,7 @@ test "whatever fails, a batch that was run never goes back in the queue" {
 // Starts the server with E1 and E2 in batch 1, shortly before E1 lapses.
 fn with_batch_about_to_lapse(margin: Duration, scenario: fn()) {
   with_server(() => {
-    deliver(stock.map(((bottle, _)) => bottle))
+    deliver_stock()
     expect summary(send("ana", "next ecoli 4 ana")) == "1: B1 E1 E2 E2"
     wait_until_before_first_lapse(margin)
     scenario()

@@ -1,7 +1,7 @@
 // Restarts the server with other holding times than its bottles were received under.
 import server/scenarios { kill, move_clock, send_sigterm }
 import ./scene {
-  ask, deliver, next_second, receive, refusal, refused_start, start_with, state_of, summary,
+  ask, deliver, expiring_at, next_second, refusal, refused_start, start_with, state_of, summary,
   text_of, with_server,
 }
 
@@ -11,12 +11,11 @@ with scenarios
 fn receive_three_bottles() -> Moment {
   start_with("ecoli=48h nitrate=48h")
   t = next_second()
-  lines = [
+  deliver([
     "sample S1 ecoli {text_of(t - 20h)}",
     "blank B1 ecoli {text_of(t - 1h)}",
     "sample N1 nitrate {text_of(t)}",
-  ]
-  expect ask("receive 3\n{lines.join("\n")}")[0] == "OK 3"
+  ])
   t
 }
 
@@ -60,7 +59,7 @@ test "the message names the longest holding time, as an option that then works" 
   with_server(() => {
     for index, time in ["1h", "90m", "100m"] {
       start_with("ecoli={time}")
-      expect ask("receive 1\nsample S{index} ecoli {text_of(Clock.now())}")[0] == "OK 1"
+      deliver(["sample S{index} ecoli {text_of(Clock.now())}"])
     }
 
     send_sigterm()
@@ -72,7 +71,7 @@ test "the message names the longest holding time, as an option that then works" 
 
 test "a misfit that's back because the clock was put back is named, and can be reported broken" {
   with_server(() => {
-    receive([("sample S1", Clock.now() + 1h), ("blank B1", Clock.now() + 1h)])
+    deliver([expiring_at("sample S1", Clock.now() + 1h), expiring_at("blank B1", Clock.now() + 1h)])
     expect summary(ask("next ecoli 3 ana")) == "1: B1 S1 S1"
     move_clock(2h)
     start_with("ecoli=4h")
@@ -82,7 +81,7 @@ test "a misfit that's back because the clock was put back is named, and can be r
     expect ask("broken S1") == ["OK 0"]
 
     now = text_of(Clock.now())
-    expect ask("receive 2\nsample S2 ecoli {now}\nblank B2 ecoli {now}")[0] == "OK 2"
+    deliver(["sample S2 ecoli {now}", "blank B2 ecoli {now}"])
     expect ask("next ecoli 3 ana")
       == ["ERR unavailable the clock was put back, and B1 doesn't fit this server's holding times"]
 
@@ -130,7 +129,7 @@ fn Trial.deliver(edit self, test: Test, age: Age) {
       received_under,
     }
 
-    expect ask("receive 1\n{kind} {row.label} {test.name} {text_of(row.collected)}")[0] == "OK 1"
+    deliver(["{kind} {row.label} {test.name} {text_of(row.collected)}"])
     @rows.push(row)
   }
 }

@@ -3,8 +3,8 @@ import tasks
 import time
 import server/scenarios { set_disk_fault }
 import ./scene {
-  ask, next_second, receive, send_patiently, state_in, summary, text_of, time_heard, wait_until,
-  with_server,
+  ask, deliver, delivery, expiring_at, next_second, send_patiently, state_in, summary, text_of,
+  time_heard, wait_until, with_server,
 }
 
 with scenarios
@@ -25,17 +25,17 @@ fn race(requests: [(Moment, Text)]) -> List<Heard> {
   heard
 }
 
-fn arrival(bottle: Str, expires: Moment) -> Text {
-  "receive 1\n{bottle} ecoli {text_of(expires - 8h)}"
-}
-
 test "a sample that starts while a reply waits for the disk isn't called lapsed" {
   with_server(() => {
     t = next_second()
-    receive([("sample S1", t + 4s), ("sample S2", t + 10m), ("blank B1", t + 10m)])
+    deliver([
+      expiring_at("sample S1", t + 4s),
+      expiring_at("sample S2", t + 10m),
+      expiring_at("blank B1", t + 10m),
+    ])
     expect summary(ask("next ecoli 24 ana")) == "1: B1 S1 S2 S2"
     var requests: List<(Moment, Text)> = [
-      (t + 3.4s, arrival("sample S3", t + 1h)),
+      (t + 3.4s, delivery([expiring_at("sample S3", t + 1h)])),
       (t + 3.5s, "trace S1"),
       (t + 3.5s, "show 1"),
       (t + 3.5s, "batches"),
@@ -62,9 +62,9 @@ test "a sample that starts while a reply waits for the disk isn't called lapsed"
 test "a stream of expiries and deliveries doesn't put a reply off" {
   with_server(() => {
     t = next_second()
-    labels = List.filled_by(60, n => "sample S{n}")
-    receive(List.filled_by(60, n => (labels[n][..], t + 3s + 100ms * n)))
-    writes = List.filled_by(12, n => (t + 3s + 500ms * n, arrival("blank B{n}", t + 1h)))
+    deliver(List.filled_by(60, n => expiring_at("sample S{n}", t + 3s + 100ms * n)))
+    writes =
+      List.filled_by(12, n => (t + 3s + 500ms * n, delivery([expiring_at("blank B{n}", t + 1h)])))
     heard = race([(t + 3.1s, Text("pending"))] + writes)
 
     // They go on until T+9s.
@@ -94,7 +94,7 @@ type Requests = List<(Request, Tenths)> where it.size <= 6
 
 fn Request.line(self, t: Moment) -> Text {
   match self {
-    :deliver => arrival("sample S4", t + 4.15s)
+    :deliver => delivery([expiring_at("sample S4", t + 4.15s)])
     :next => "next ecoli 24 ana"
     :start(number) => "start {number} ana"
     :done(number) => "done {number} ana"
@@ -137,11 +137,15 @@ fn check_line(line: Str, heard_at: Moment) {
 fn check_replies(requests: [(Request, Tenths)]) {
   with_server(() => {
     t = next_second()
-    receive([("sample S1", t + 4.05s), ("sample S2", t + 4.25s), ("blank B1", t + 10m)])
+    deliver([
+      expiring_at("sample S1", t + 4.05s),
+      expiring_at("sample S2", t + 4.25s),
+      expiring_at("blank B1", t + 10m),
+    ])
     expect summary(ask("next ecoli 24 ana")) == "1: B1 S1 S2 S2"
-    receive([("sample S3", t + 4.35s), ("blank B2", t + 20m)])
+    deliver([expiring_at("sample S3", t + 4.35s), expiring_at("blank B2", t + 20m)])
 
-    write = (t + 3.2s, arrival("sample S9", t + 1h))
+    write = (t + 3.2s, delivery([expiring_at("sample S9", t + 1h)]))
     heard = race(
       [write]
         + requests.map(((request, tenths)) => { (t + 3.3s + 100ms * tenths, request.line(t)) })

@@ -41,7 +41,6 @@ test "an analyst waits, however long it takes, until there's a sample and a blan
     wait(1h, jumps: 10)
     expect hear("ana") == []
 
-    close("desk")
     deliver(["blank B2 ecoli 08:00"])
     expect summary(hear("ana")) == "1: B2 E1 E1"
   })
@@ -139,7 +138,7 @@ test "a batch that can't be saved isn't sent" {
 
 test "a shutdown tells a waiting analyst, and doesn't wait for a batch" {
   with_server(() => {
-    deliver(["sample E1 ecoli 08:00"])
+    expect send("desk", delivery(["sample E1 ecoli 08:00"]))[0] == "OK 1"  // This stays open.
     expect next_batch("ana") == ""
     since = checkpoint()
     send_sigterm()

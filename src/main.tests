@@ -5,14 +5,15 @@ import server/scenarios {
   write_bytes,
 }
 import ./scene {
-  ask, deliver, delivery, hear, next_batch, send, send_patiently, settings, summary, with_server,
+  ask, deliver, delivery, hear, next_batch, send, send_patiently, settings, start_with, summary,
+  with_server,
 }
 
 with scenarios
 
 test "a holding time is counted from collection, and the soonest to expire is listed first" {
   with_server(() => {
-    expect send("desk", "receive 1\nsample N1 nitrate 2027-02-28T23:30:00-08:00")
+    expect send("desk", delivery(["sample N1 nitrate 2027-02-28T23:30:00-08:00"]))
       == ["OK 1", "sample N1 nitrate expires 2027-03-03T07:30:00Z"]
     deliver(["blank B1 ecoli 08:00", "sample E1 ecoli 06:15"])
     expect send("other", "pending") == [
@@ -34,9 +35,9 @@ test "a sample that arrives too late is marked as lapsed, and isn't pending" {
 
 test "a collection time at either end of the calendar is handled" {
   with_server(() => {
-    expect send("desk", "receive 1\nsample E1 ecoli 0000-01-01T00:00:00Z")
+    expect send("desk", delivery(["sample E1 ecoli 0000-01-01T00:00:00Z"]))
       == ["OK 1", "sample E1 ecoli lapsed 0000-01-01T08:00:00Z"]
-    expect send("desk", "receive 1\nsample E2 ecoli 9999-12-31T23:59:59Z")
+    expect send("desk", delivery(["sample E2 ecoli 9999-12-31T23:59:59Z"]))
       == ["ERR future E2 has a collection time in the future"]
   })
 }
@@ -124,9 +125,8 @@ test "labels and names are case-sensitive" {
 test "a new holding time doesn't change the bottles on hand" {
   with_server(() => {
     deliver(["sample E1 ecoli 08:00"])
-    close("desk")
     power_loss()  // The delivery is then run again from the log.
-    start(["--listen", "127.0.0.1:8090", "--data", "data", "--test", "ecoli=30h"])
+    start_with("ecoli=30h")
     deliver(["sample E2 ecoli 08:00"])
     expect send("desk", "pending") == [
       "OK 2",
@@ -206,8 +206,7 @@ fn Room.ask(edit self, test: Test) {
 
 fn Room.deliver(edit self, test: Test) {
   @count += 1
-  bottles = ["sample S", "blank B"].map(kind => "{kind}{@count} {test.name} 2027-03-01T08:00:00Z")
-  expect ask("receive 2\n{bottles.join("\n")}").first() == "OK 2"
+  deliver(["sample S{@count} {test.name} 08:00", "blank B{@count} {test.name} 08:00"])
   at = @line.find_where(((_, wanted)) => wanted == test) else return @stock.push(test)
   (name, _) = @line.remove(at)
   expect summary(hear(name)).ends_with(": B{@count} S{@count} S{@count}")
@@ -243,12 +242,8 @@ test "of the analysts who ask at once, only as many wait as there's room for" {
 test "an analyst who needn't wait is served with no seat, and stays ahead if a batch is replaced" {
   with_few_connections(() => {
     for i in 0..6 { expect next_batch("analyst-{i}", "nitrate") == "" }
-    expect ask(delivery([
-      "sample E1 ecoli 01:01",
-      "sample E2 ecoli 07:00",
-      "sample E3 ecoli 08:00",
-    ]))[0] == "OK 3"
-    expect ask(delivery(["blank B1 ecoli 07:00", "blank B2 ecoli 08:00"]))[0] == "OK 2"
+    deliver(["sample E1 ecoli 01:01", "sample E2 ecoli 07:00", "sample E3 ecoli 08:00"])
+    deliver(["blank B1 ecoli 07:00", "blank B2 ecoli 08:00"])
     wait(Clock.now().round_up(1m) - 1s - Clock.now())
     set_disk_fault(:slow(2s))
     replies = tasks.map(["ana", "ben"], name => {

@@ -2,7 +2,7 @@
 // proofs leave out: the requests, the replies, the lines of analysts, and restarts.
 import time
 import server/scenarios { close, move_clock, power_loss, send_sigterm, start }
-import ./scene { ask, deliver, hear, send, state_in, text_of, time_given, with_server }
+import ./scene { ask, deliver, delivery, hear, send, state_in, text_of, time_given, with_server }
 
 with scenarios
 
@@ -118,7 +118,7 @@ fn Model.deliver(edit self, test: Test, bottles: [(Kind, Hours)]) {
     @rows.push(row)
   }
 
-  expect ask("receive {lines.size}\n{lines.join("\n")}") == @listing(row => labels.has(row.label))
+  expect ask(delivery(lines)) == @listing(row => labels.has(row.label))
 }
 
 // Picks one of the batches that are out, and has a stranger try `verb` on it. Returns its number,

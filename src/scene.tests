@@ -31,19 +31,26 @@ fn exchange(connection: Str, text: Str, timeout: Duration) -> List<Text> {
 // Returns when the reply that was just returned arrived. A scene hands one over 100 ms late.
 pub fn time_heard() -> Moment { Clock.now() - 100ms }
 
-// Each bottle is written as in "sample S1 ecoli 08:00", with its time of collection that day.
-pub fn delivery(bottles: [Str]) -> Text {
+// Returns the request that enters these bottles. Each is a delivery's line, but a collection time
+// on the scene's first day can be written short, as in "sample S1 ecoli 08:00".
+pub fn delivery(bottles: [Text]) -> Text {
   lines = bottles.map(bottle => {
-    (details, time) = bottle.cut_last(' ')
-    "{details} 2027-03-01T{time else panic("a bottle needs a time")}:00Z"
+    if bottle.cut_last(' ') is (details, some(time)) and time.size == "08:00".size {
+      "{details} 2027-03-01T{time}:00Z"
+    } else {
+      bottle
+    }
   })
 
   "receive {bottles.size}\n{lines.join("\n")}"
 }
 
-pub fn deliver(bottles: [Str]) {
-  expect send("desk", delivery(bottles)).first() == "OK {bottles.size}"
+// Returns the line for an ecoli bottle that expires then. `bottle` is written as in "sample S1".
+pub fn expiring_at(bottle: Str, expires: Moment) -> Text {
+  "{bottle} ecoli {text_of(expires - 8h)}"
 }
+
+pub fn deliver(bottles: [Text]) { expect ask(delivery(bottles)).first() == "OK {bottles.size}" }
 
 // Shortens a batch to its number and labels, as in "1: B1 S1 S1". Any other reply is left whole.
 pub fn summary(reply: [Text]) -> Text {
@@ -82,12 +89,6 @@ pub fn time_given(line: Str, sent: Moment) -> Text {
 }
 
 pub fn text_of(at: Moment) -> Text { "{time.Timestamp.of(at)}" }
-
-// Each bottle is written as in "sample S1", with its expiry.
-pub fn receive(bottles: [(Str, Moment)]) {
-  lines = bottles.map(((bottle, expires)) => "{bottle} ecoli {text_of(expires - 8h)}")
-  expect ask("receive {lines.size}\n{lines.join("\n")}")[0] == "OK {lines.size}"
-}
 
 pub fn wait_until(at: Moment) { wait(at - Clock.now()) }
 

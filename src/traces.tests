@@ -1,18 +1,19 @@
 // Follows bottles from their delivery to their records, with the replies that the lab asked for.
 import server/scenarios { kill, send_sigterm, start }
 import ./scene {
-  ask, next_second, receive, refusal, summary, text_of, time_given, wait_until, with_server,
+  ask, deliver, delivery, expiring_at, next_second, refusal, summary, text_of, time_given,
+  wait_until, with_server,
 }
 
 with scenarios
 
 // Returns the reply to `start`.
 fn start_with_a_lapsed_sample(t: Moment) -> List<Text> {
-  receive([
-    ("blank B1", t + 1h),
-    ("sample S1", t + 3s),
-    ("sample S2", t + 8s),
-    ("sample S3", t + 2h),
+  deliver([
+    expiring_at("blank B1", t + 1h),
+    expiring_at("sample S1", t + 3s),
+    expiring_at("sample S2", t + 8s),
+    expiring_at("sample S3", t + 2h),
   ])
   expect summary(ask("next ecoli 24 ana")) == "1: B1 S1 S2 S3 S3"
   expect ask("trace S2")
@@ -76,7 +77,7 @@ fn finish_through_restarts(t: Moment, started: [Text]) {
 }
 
 fn return_for_a_lapsed_blank(u: Moment) {
-  receive([("blank B2", u + 2s), ("sample S4", u + 1h)])
+  deliver([expiring_at("blank B2", u + 2s), expiring_at("sample S4", u + 1h)])
   expect summary(ask("next ecoli 3 ben")) == "2: B2 S4 S4"
 
   wait_until(u + 3s)
@@ -89,7 +90,7 @@ fn return_for_a_lapsed_blank(u: Moment) {
 }
 
 fn finish_with_no_start(u: Moment) {
-  receive([("blank B3", u + 2h)])
+  deliver([expiring_at("blank B3", u + 2h)])
   expect summary(ask("next ecoli 3 ben")) == "3: B3 S4 S4"
   sent = Clock.now()
   expect ask("done 3 ben") == ["OK 0"]
@@ -107,7 +108,7 @@ fn finish_with_no_start(u: Moment) {
 }
 
 fn return_for_a_lapsed_only_sample(v: Moment) {
-  receive([("blank B4", v + 1h), ("sample S5", v + 2s)])
+  deliver([expiring_at("blank B4", v + 1h), expiring_at("sample S5", v + 2s)])
   expect summary(ask("next ecoli 24 ana")) == "4: B4 S5 S5"
 
   wait_until(v + 3s)
@@ -141,12 +142,12 @@ test "four batches are started, finished or returned, and their bottles are trac
 }
 
 fn break_waiting_bottles(v: Moment, w: Moment) {
-  receive([
-    ("blank B5", w + 2h),
-    ("sample S6", w + 10m),
-    ("sample S7", w + 20m),
-    ("sample S8", w + 30m),
-    ("sample S9", w + 40m),
+  deliver([
+    expiring_at("blank B5", w + 2h),
+    expiring_at("sample S6", w + 10m),
+    expiring_at("sample S7", w + 20m),
+    expiring_at("sample S8", w + 30m),
+    expiring_at("sample S9", w + 40m),
   ])
   for label in ["S6", "B4"] { expect ask("broken {label}") == ["OK 0"] }
   expect ask("pending") == [
@@ -170,7 +171,7 @@ fn clear_broken_bottles(w: Moment) {
   expect refusal("broken Z1") == "unknown_label"
   for label in ["S5", "S6", "B4"] { expect ask("clear {label}") == ["OK 0"] }
   expect ask("trace S6") == ["OK 1", "sample S6 ecoli cleared deadline {text_of(w + 10m)}"]
-  expect refusal("receive 1\nsample S6 ecoli {text_of(w)}") == "label_in_use"
+  expect refusal(delivery(["sample S6 ecoli {text_of(w)}"])) == "label_in_use"
 }
 
 // Batch 5's positions, where `role` is what the broken sample's is called.
@@ -219,7 +220,11 @@ fn skip_the_broken_sample(w: Moment) {
 }
 
 fn return_a_broken_sample_after_its_expiry(x: Moment) {
-  receive([("blank B6", x + 2h), ("sample S10", x + 3s), ("sample S11", x + 1h)])
+  deliver([
+    expiring_at("blank B6", x + 2h),
+    expiring_at("sample S10", x + 3s),
+    expiring_at("sample S11", x + 1h),
+  ])
   expect summary(ask("next ecoli 24 ben")) == "6: B6 S10 S11 S11"
   expect ask("broken S10") == ["OK 0"]
 
@@ -251,11 +256,11 @@ test "bottles break in the queue and in the rack, and are collected again" {
 test "done doesn't advise a start that would be refused" {
   with_server(() => {
     t = next_second()
-    receive([
-      ("sample S1", t + 10m),
-      ("sample S2", t + 20m),
-      ("blank B1", t + 3s),
-      ("blank B2", t + 1h),
+    deliver([
+      expiring_at("sample S1", t + 10m),
+      expiring_at("sample S2", t + 20m),
+      expiring_at("blank B1", t + 3s),
+      expiring_at("blank B2", t + 1h),
     ])
     expect summary(ask("next ecoli 24 ana")) == "1: B1 S1 S2 S2"
 

@@ -2,7 +2,9 @@
 import codec
 import server/scenarios { send_sigterm, start, write_file }
 import ./main
-import ./scene { delivery, next_batch, refused_start, send, settings, start_with, state_of }
+import ./scene {
+  deliver, delivery, next_batch, refused_start, send, settings, start_with, state_of,
+}
 
 with scenarios
 
@@ -87,7 +89,7 @@ test "old data opens with nothing lost, and its batch that's out is unstarted" {
 
     expect send("desk", "trace S2")[1] == "sample S2 ecoli out deadline 2027-03-01T15:00:00Z"
     expect send("ana", "start 2 ana")[1].starts_with("batch 2 ecoli ana started ")
-    expect send("desk", delivery(["blank B3 ecoli 08:00"]))[0] == "OK 1"
+    deliver(["blank B3 ecoli 08:00"])
     expect next_batch("ben") == "3: B3 S5 S5"
   })
 }

@@ -1,6 +1,6 @@
 // What happens to bottles that lapse.
 import server/scenarios { checkpoint, move_clock, power_loss, set_disk_fault, start, wait }
-import ./scene { deliver, delivery, hear, next_batch, send, summary, with_server }
+import ./scene { ask, deliver, delivery, hear, next_batch, send, summary, with_server }
 
 with scenarios
 
@@ -10,13 +10,13 @@ test "a sample that lapses while an analyst waits is reported, and isn't dispatc
   with_server(() => {
     deliver(["sample E1 ecoli 01:01", "sample E2 ecoli 08:00"])
     expect next_batch("ana", rack: 8) == ""
-    expect send("desk", "lapsed") == ["OK 0"]
+    expect ask("lapsed") == ["OK 0"]
 
     since = checkpoint()
     wait(1m)
     expect since.was_logged("set aside")
     expect send("field", "lapsed") == e1_reported
-    expect send("field", delivery(["blank B1 ecoli 08:00"]))[0] == "OK 1"
+    deliver(["blank B1 ecoli 08:00"])
     expect summary(hear("ana")) == "1: B1 E2 E2"
   })
 }
