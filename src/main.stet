@@ -60,10 +60,12 @@ Options is cli.Cli { tests as "--test NAME=TIME" }
 // data is in use, 4 if it's damaged, and 1 for any other failure.
 fn main() {
   system.private_file_modes()  // so that this machine's other users can't read what it saves
-  run(cli.read<Options>("holding-queue"), talk.options)
+  run(talk.options)
 }
 
-fn run(options: Options, limits: listener.Options) {
+// This is apart from `main` so that a test can give the server fewer connections.
+pub fn run(limits: listener.Options) {
+  options = cli.read<Options>("holding-queue")
   holding_times: HoldingTimes =
     Map.of(options.tests, ((name, holding_time)) => (name, holding_time))
   with Engine = state_machine.new(), Lobby = Lines.new(limits), Starts = OpenStarts.new() {
