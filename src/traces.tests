@@ -76,180 +76,182 @@ fn finish_through_restarts(t: Moment, started: [Text]) {
   expect ask("trace S2") == record
 }
 
-fn return_for_a_lapsed_blank(u: Moment) {
-  deliver([expiring_at("blank B2", u + 2s), expiring_at("sample S4", u + 1h)])
-  expect summary(ask("next ecoli 3 ben")) == "2: B2 S4 S4"
-
-  wait_until(u + 3s)
-  blank = "blank B2 ecoli lapsed {text_of(u + 2s)}"
-  expect refusal("start 2 ben") == "lapsed"
-  expect ask("lapsed") == ["OK 1", blank]
-  expect ask("return 2 ben") == ["OK 2", blank, "sample S4 ecoli expires {text_of(u + 1h)}"]
-  expect ask("trace S4") == ["OK 1", "sample S4 ecoli pending deadline {text_of(u + 1h)}"]
-  expect ask("clear B2") == ["OK 0"]
-}
-
-fn finish_with_no_start(u: Moment) {
-  deliver([expiring_at("blank B3", u + 2h)])
-  expect summary(ask("next ecoli 3 ben")) == "3: B3 S4 S4"
-  sent = Clock.now()
-  expect ask("done 3 ben") == ["OK 0"]
-
-  record = ask("trace B3")
-  done = time_given(record[2], sent)
-  expect record == [
-    "OK 5",
-    "blank B3 ecoli run deadline {text_of(u + 2h)}",
-    "batch 3 ecoli ben started {done} done {done}",
-    "1 blank B3 expires {text_of(u + 2h)}",
-    "2 sample S4 expires {text_of(u + 1h)}",
-    "3 duplicate S4 expires {text_of(u + 1h)}",
-  ]
-}
-
-fn return_for_a_lapsed_only_sample(v: Moment) {
-  deliver([expiring_at("blank B4", v + 1h), expiring_at("sample S5", v + 2s)])
-  expect summary(ask("next ecoli 24 ana")) == "4: B4 S5 S5"
-
-  wait_until(v + 3s)
-  sample = "sample S5 ecoli lapsed {text_of(v + 2s)}"
-  blank = "blank B4 ecoli expires {text_of(v + 1h)}"
-  expect refusal("start 4 ana") == "lapsed"
-  expect ask("batches") == ["OK 1", "batch 4 ecoli ana lapsed {text_of(v + 2s)}"]
-  expect ask("lapsed") == ["OK 1", sample]
-  expect ask("return 4 ana") == ["OK 2", sample, blank]
-  expect ask("pending") == ["OK 1", blank]
-}
-
-// Returns the second at which the last of them began.
-fn close_four_batches() -> Moment {
-  t = next_second()
-  started = start_with_a_lapsed_sample(t)
-  run_past_an_expiry(t, started)
-  finish_through_restarts(t, started)
-
-  u = next_second()
-  return_for_a_lapsed_blank(u)
-  finish_with_no_start(u)
-
-  v = next_second()
-  return_for_a_lapsed_only_sample(v)
-  v
-}
-
-test "four batches are started, finished or returned, and their bottles are traced" {
-  with_server(() => _ = close_four_batches())
-}
-
-fn break_waiting_bottles(v: Moment, w: Moment) {
-  deliver([
-    expiring_at("blank B5", w + 2h),
-    expiring_at("sample S6", w + 10m),
-    expiring_at("sample S7", w + 20m),
-    expiring_at("sample S8", w + 30m),
-    expiring_at("sample S9", w + 40m),
-  ])
-  for label in ["S6", "B4"] { expect ask("broken {label}") == ["OK 0"] }
-  expect ask("pending") == [
-    "OK 4",
-    "sample S7 ecoli expires {text_of(w + 20m)}",
-    "sample S8 ecoli expires {text_of(w + 30m)}",
-    "sample S9 ecoli expires {text_of(w + 40m)}",
-    "blank B5 ecoli expires {text_of(w + 2h)}",
-  ]
-  expect ask("trace S6") == ["OK 1", "sample S6 ecoli broken deadline {text_of(w + 10m)}"]
-  expect ask("lapsed") == [
-    "OK 3",
-    "sample S5 ecoli lapsed {text_of(v + 2s)}",
-    "sample S6 ecoli broken {text_of(w + 10m)}",
-    "blank B4 ecoli broken {text_of(v + 1h)}",
-  ]
-}
-
-fn clear_broken_bottles(w: Moment) {
-  for label in ["S6", "S5", "S1", "S2"] { expect refusal("broken {label}") == "too_late" }
-  expect refusal("broken Z1") == "unknown_label"
-  for label in ["S5", "S6", "B4"] { expect ask("clear {label}") == ["OK 0"] }
-  expect ask("trace S6") == ["OK 1", "sample S6 ecoli cleared deadline {text_of(w + 10m)}"]
-  expect refusal(delivery(["sample S6 ecoli {text_of(w)}"])) == "label_in_use"
-}
-
-// Batch 5's positions, where `role` is what the broken sample's is called.
-fn rack_with_a_broken_sample(w: Moment, role: Str) -> List<Text> {
-  [
-    "1 blank B5 expires {text_of(w + 2h)}",
-    "2 sample S7 expires {text_of(w + 20m)}",
-    "3 {role} S8 broken {text_of(w + 30m)}",
-    "4 sample S9 expires {text_of(w + 40m)}",
-    "5 duplicate S9 expires {text_of(w + 40m)}",
-  ]
-}
-
-fn break_a_sample_in_the_rack(w: Moment) {
-  expect summary(ask("next ecoli 24 ana")) == "5: B5 S7 S8 S9 S9"
-  expect ask("broken S8") == ["OK 0"]
-  expect ask("lapsed") == ["OK 1", "sample S8 ecoli broken {text_of(w + 30m)}"]
-  expect refusal("clear S8") == "in_batch"
-  expect refusal("done 5 ana") == "not_started"
-  expect ask("show 5")
-    == [Text("OK 6"), "batch 5 ecoli ana expires {text_of(w + 20m)}"]
-      + rack_with_a_broken_sample(w, "sample")
-}
-
-fn skip_the_broken_sample(w: Moment) {
-  kill()
-  start([])
-  start_sent = Clock.now()
-  started = time_given(ask("start 5 ana")[1], start_sent)
-  expect refusal("broken S7") == "too_late"
-  expect ask("clear S8") == ["OK 0"]
-  done_sent = Clock.now()
-  expect ask("done 5 ana") == ["OK 0"]
-
-  record = ask("trace S7")
-  expect record[..3] == [
-    "OK 7",
-    "sample S7 ecoli run deadline {text_of(w + 20m)}",
-    "batch 5 ecoli ana started {started} done {time_given(record[2], done_sent)}",
-  ]
-  expect record[3..] == rack_with_a_broken_sample(w, "skip")
-
-  send_sigterm()
-  start([])
-  expect ask("trace S7") == record
-}
-
-fn return_a_broken_sample_after_its_expiry(x: Moment) {
-  deliver([
-    expiring_at("blank B6", x + 2h),
-    expiring_at("sample S10", x + 3s),
-    expiring_at("sample S11", x + 1h),
-  ])
-  expect summary(ask("next ecoli 24 ben")) == "6: B6 S10 S11 S11"
-  expect ask("broken S10") == ["OK 0"]
-
-  wait_until(x + 4s)
-  sample = "sample S10 ecoli broken {text_of(x + 3s)}"
-  expect ask("lapsed") == ["OK 1", sample]
-  expect ask("batches") == ["OK 1", "batch 6 ecoli ben lapsed {text_of(x + 3s)}"]
-  expect ask("return 6 ben") == [
-    "OK 3",
-    sample,
-    "sample S11 ecoli expires {text_of(x + 1h)}",
-    "blank B6 ecoli expires {text_of(x + 2h)}",
-  ]
-  expect summary(ask("next ecoli 24 ben")) == "7: B6 S11 S11"
-}
-
-test "bottles break in the queue and in the rack, and are collected again" {
+test "a batch skips a lapsed sample, runs past another's expiry, and leaves a lasting record" {
   with_server(() => {
-    v = close_four_batches()
-    w = next_second()
-    break_waiting_bottles(v, w)
-    clear_broken_bottles(w)
-    break_a_sample_in_the_rack(w)
-    skip_the_broken_sample(w)
-    return_a_broken_sample_after_its_expiry(next_second())
+    t = next_second()
+    started = start_with_a_lapsed_sample(t)
+    run_past_an_expiry(t, started)
+    finish_through_restarts(t, started)
+
+    // The restarts have forgotten no label, and no batch's number.
+    for label in ["S1", "S2"] { expect refusal("broken {label}") == "too_late" }
+    deliver([expiring_at("blank B2", t + 1h), expiring_at("sample S4", t + 1h)])
+    expect summary(ask("next ecoli 3 ben")) == "2: B2 S4 S4"
+  })
+}
+
+test "a batch whose blank lapses is returned, and its sample is then run with no start" {
+  with_server(() => {
+    t = next_second()
+    deliver([expiring_at("blank B1", t + 2s), expiring_at("sample S1", t + 1h)])
+    expect summary(ask("next ecoli 3 ben")) == "1: B1 S1 S1"
+
+    wait_until(t + 3s)
+    blank = "blank B1 ecoli lapsed {text_of(t + 2s)}"
+    expect refusal("start 1 ben") == "lapsed"
+    expect ask("lapsed") == ["OK 1", blank]
+    expect ask("return 1 ben") == ["OK 2", blank, "sample S1 ecoli expires {text_of(t + 1h)}"]
+    expect ask("trace S1") == ["OK 1", "sample S1 ecoli pending deadline {text_of(t + 1h)}"]
+    expect ask("clear B1") == ["OK 0"]
+
+    deliver([expiring_at("blank B2", t + 2h)])
+    expect summary(ask("next ecoli 3 ben")) == "2: B2 S1 S1"
+    sent = Clock.now()
+    expect ask("done 2 ben") == ["OK 0"]
+
+    record = ask("trace B2")
+    done = time_given(record[2], sent)
+    expect record == [
+      "OK 5",
+      "blank B2 ecoli run deadline {text_of(t + 2h)}",
+      "batch 2 ecoli ben started {done} done {done}",
+      "1 blank B2 expires {text_of(t + 2h)}",
+      "2 sample S1 expires {text_of(t + 1h)}",
+      "3 duplicate S1 expires {text_of(t + 1h)}",
+    ]
+  })
+}
+
+test "a batch whose only sample lapses is returned, and its blank is like any other again" {
+  with_server(() => {
+    t = next_second()
+    deliver([expiring_at("blank B1", t + 1h), expiring_at("sample S1", t + 2s)])
+    expect summary(ask("next ecoli 24 ana")) == "1: B1 S1 S1"
+
+    wait_until(t + 3s)
+    sample = "sample S1 ecoli lapsed {text_of(t + 2s)}"
+    blank = "blank B1 ecoli expires {text_of(t + 1h)}"
+    expect refusal("start 1 ana") == "lapsed"
+    expect ask("batches") == ["OK 1", "batch 1 ecoli ana lapsed {text_of(t + 2s)}"]
+    expect ask("lapsed") == ["OK 1", sample]
+    expect ask("return 1 ana") == ["OK 2", sample, blank]
+    expect ask("pending") == ["OK 1", blank]
+    expect refusal("broken S1") == "too_late"
+    expect ask("broken B1") == ["OK 0"]
+  })
+}
+
+test "bottles that break in the queue join the lapsed list, and are cleared from it" {
+  with_server(() => {
+    t = next_second()
+    deliver([
+      expiring_at("blank B1", t + 1h),
+      expiring_at("blank B2", t + 2h),
+      expiring_at("sample S1", t - 1m),
+      expiring_at("sample S2", t + 10m),
+      expiring_at("sample S3", t + 20m),
+    ])
+    for label in ["S2", "B1"] { expect ask("broken {label}") == ["OK 0"] }
+    expect ask("pending") == [
+      "OK 2",
+      "sample S3 ecoli expires {text_of(t + 20m)}",
+      "blank B2 ecoli expires {text_of(t + 2h)}",
+    ]
+    expect ask("trace S2") == ["OK 1", "sample S2 ecoli broken deadline {text_of(t + 10m)}"]
+    expect ask("lapsed") == [
+      "OK 3",
+      "sample S1 ecoli lapsed {text_of(t - 1m)}",
+      "sample S2 ecoli broken {text_of(t + 10m)}",
+      "blank B1 ecoli broken {text_of(t + 1h)}",
+    ]
+
+    for label in ["S1", "S2"] { expect refusal("broken {label}") == "too_late" }
+    expect refusal("broken Z1") == "unknown_label"
+    for label in ["S1", "S2", "B1"] { expect ask("clear {label}") == ["OK 0"] }
+    expect ask("trace S2") == ["OK 1", "sample S2 ecoli cleared deadline {text_of(t + 10m)}"]
+    expect refusal(delivery([expiring_at("sample S2", t + 8h)])) == "label_in_use"
+    expect summary(ask("next ecoli 24 ana")) == "1: B2 S3 S3"
+  })
+}
+
+// `role` is what the broken sample's position is called.
+fn rack_with_a_broken_sample(t: Moment, role: Str) -> List<Text> {
+  [
+    "1 blank B1 expires {text_of(t + 2h)}",
+    "2 sample S1 expires {text_of(t + 20m)}",
+    "3 {role} S2 broken {text_of(t + 30m)}",
+    "4 sample S3 expires {text_of(t + 40m)}",
+    "5 duplicate S3 expires {text_of(t + 40m)}",
+  ]
+}
+
+fn break_a_sample_in_the_rack(t: Moment) {
+  deliver([
+    expiring_at("blank B1", t + 2h),
+    expiring_at("sample S1", t + 20m),
+    expiring_at("sample S2", t + 30m),
+    expiring_at("sample S3", t + 40m),
+  ])
+  expect summary(ask("next ecoli 24 ana")) == "1: B1 S1 S2 S3 S3"
+  expect ask("broken S2") == ["OK 0"]
+  expect ask("lapsed") == ["OK 1", "sample S2 ecoli broken {text_of(t + 30m)}"]
+  expect refusal("clear S2") == "in_batch"
+  expect refusal("done 1 ana") == "not_started"
+  expect ask("show 1")
+    == [Text("OK 6"), "batch 1 ecoli ana expires {text_of(t + 20m)}"]
+      + rack_with_a_broken_sample(t, "sample")
+}
+
+test "a sample that breaks in the rack is skipped, and its batch's record says so" {
+  with_server(() => {
+    t = next_second()
+    break_a_sample_in_the_rack(t)
+    kill()
+    start([])
+
+    start_sent = Clock.now()
+    started = time_given(ask("start 1 ana")[1], start_sent)
+    expect refusal("broken S1") == "too_late"
+    expect ask("clear S2") == ["OK 0"]
+    done_sent = Clock.now()
+    expect ask("done 1 ana") == ["OK 0"]
+
+    record = ask("trace S1")
+    expect record[..3] == [
+      "OK 7",
+      "sample S1 ecoli run deadline {text_of(t + 20m)}",
+      "batch 1 ecoli ana started {started} done {time_given(record[2], done_sent)}",
+    ]
+    expect record[3..] == rack_with_a_broken_sample(t, "skip")
+
+    send_sigterm()
+    start([])
+    expect ask("trace S1") == record
+  })
+}
+
+test "a broken sample still reads broken when it's returned after its expiry" {
+  with_server(() => {
+    t = next_second()
+    deliver([
+      expiring_at("blank B1", t + 2h),
+      expiring_at("sample S1", t + 3s),
+      expiring_at("sample S2", t + 1h),
+    ])
+    expect summary(ask("next ecoli 24 ben")) == "1: B1 S1 S2 S2"
+    expect ask("broken S1") == ["OK 0"]
+
+    wait_until(t + 4s)
+    sample = "sample S1 ecoli broken {text_of(t + 3s)}"
+    expect ask("lapsed") == ["OK 1", sample]
+    expect ask("batches") == ["OK 1", "batch 1 ecoli ben lapsed {text_of(t + 3s)}"]
+    expect ask("return 1 ben") == [
+      "OK 3",
+      sample,
+      "sample S2 ecoli expires {text_of(t + 1h)}",
+      "blank B1 ecoli expires {text_of(t + 2h)}",
+    ]
+    expect summary(ask("next ecoli 24 ben")) == "2: B1 S2 S2"
   })
 }
 
