@@ -8,23 +8,43 @@ import ./scene {
 
 with scenarios
 
+// A file is in base64, without the zeros that pad it to its size.
+data OldFile { size: Size, lines: List<Text> }
+
+// What a build left after the same requests: a snapshot if it was stopped by SIGTERM, and a log of
+// its commands if it was killed.
+data OldBuild { snapshot: OldFile, log: OldFile }
+
+// A folder has two files, and this is the one that isn't in use.
+const spare = OldFile {
+  size: 64,
+  lines: [
+    "Ci0tLS0tLS0tLS0tLS0tLS0tLS0tLS0tLS0tLS0tLS0tLS0tLS0tLS0tLS0tLS0tLS0tLS0tLS0tLS0tLS0tCg==",
+  ],
+}
+
+// Starts the server on each of the build's two folders.
+fn with_data_from(build: OldBuild, scenario: fn()) {
+  scenarios.run(main.main, autostart: false, settings: settings, () => {
+    was_killed = each(false, true)
+    for index, file in (if was_killed { [build.log, spare] } else { [spare, build.snapshot] }) {
+      var contents = codec.from_base64(file.lines.join("")) else panic("that's valid base64")
+      contents.grow_to(file.size, 0)
+      write_file("data/state_machine.{index}", contents)
+    }
+
+    start(if was_killed { ["DATA_NEW_RULES=1"] } else { [] })
+    scenario()
+  })
+}
+
 // The last build that kept no records was sent these, with every bottle for ecoli:
 // - the blanks B1 and B2 and the samples S1 and S2, which expire at 15:00
 // - `next ecoli 3 ana`, `done 1 ana` and `next ecoli 3 ana`
 // - the samples S3 and S4, which had lapsed, and S5, which expires at 15:00
 // - `clear S3`, and then `clear S2` and `done 2 ben`, which it refused
-// A file is in base64, without the zeros that pad it to its size.
-data OldFile { size: Size, lines: List<Text> }
-
-// It was then stopped by SIGTERM, so these have a snapshot.
-const stopped: List<OldFile> = [
-  OldFile {
-    size: 64,
-    lines: [
-      "Ci0tLS0tLS0tLS0tLS0tLS0tLS0tLS0tLS0tLS0tLS0tLS0tLS0tLS0tLS0tLS0tLS0tLS0tLS0tLS0tLS0tCg==",
-    ],
-  },
-  OldFile {
+const before_records = OldBuild {
+  snapshot: OldFile {
     size: 278,
     lines: [
       "CgoKCgoKCgoKCgoKCgoKCgoKCgoKCgoKCgoKCgoKCgoKCgoKCgoKCgoKCgoKCjIzNDAzOTcyMTcgIzIgMjc4Cgoy",
@@ -34,11 +54,7 @@ const stopped: List<OldFile> = [
       "MjE4NDIxMzQ5NiAxIAo=",
     ],
   },
-]
-
-// It was then killed, so these have a log of its commands.
-const killed: List<OldFile> = [
-  OldFile {
+  log: OldFile {
     size: 69_632,
     lines: [
       "CjIxODQyMTM0OTYgMSAKCjQxMzgyNDI0MjYgMTUgUsHn1QAKCjM0ODU1MTQ4OTggMzYgVGJ1aWxkfSlAoQGhkrkK",
@@ -51,33 +67,10 @@ const killed: List<OldFile> = [
       "TE5CUzIeKYgtcnpkBgoKMzY5MjYzNjMwMCA0NzYgRsJZzAJDYmVuCg==",
     ],
   },
-  OldFile {
-    size: 64,
-    lines: [
-      "Ci0tLS0tLS0tLS0tLS0tLS0tLS0tLS0tLS0tLS0tLS0tLS0tLS0tLS0tLS0tLS0tLS0tLS0tLS0tLS0tLS0tCg==",
-    ],
-  },
-]
-
-// Starts the server on each of an earlier build's two folders.
-fn with_folders(when_stopped: [OldFile], when_killed: [OldFile], scenario: fn()) {
-  scenarios.run(main.main, autostart: false, settings: settings, () => {
-    was_killed = each(false, true)
-    for index, file in (if was_killed { when_killed } else { when_stopped }) {
-      var contents = codec.from_base64(file.lines.join("")) else panic("that's valid base64")
-      contents.grow_to(file.size, 0)
-      write_file("data/state_machine.{index}", contents)
-    }
-
-    start(if was_killed { ["DATA_NEW_RULES=1"] } else { [] })
-    scenario()
-  })
 }
 
-fn with_old_data(scenario: fn()) { with_folders(stopped, killed, scenario) }
-
 test "old data opens with nothing lost, and its batch that's out is unstarted" {
-  with_old_data(() => {
+  with_data_from(before_records, () => {
     expect send("desk", "pending") == ["OK 1", "sample S5 ecoli expires 2027-03-01T15:00:00Z"]
     expect send("desk", "lapsed") == ["OK 1", "sample S4 ecoli lapsed 2026-03-02T00:00:00Z"]
     expect send("desk", "batches") == ["OK 1", "batch 2 ecoli ana expires 2027-03-01T15:00:00Z"]
@@ -95,7 +88,7 @@ test "old data opens with nothing lost, and its batch that's out is unstarted" {
 }
 
 test "an old bottle that's finished or cleared from now on leaves a record" {
-  with_old_data(() => {
+  with_data_from(before_records, () => {
     expect send("ana", "done 2 ana") == ["OK 0"]
     expect send("ana", "clear S4") == ["OK 0"]
     start([])
@@ -107,19 +100,19 @@ test "an old bottle that's finished or cleared from now on leaves a record" {
   })
 }
 
+test "it's too late to report a bottle that has no record" {
+  with_data_from(before_records, () => {
+    expect send("desk", "broken S1") == ["ERR too_late S1 isn't pending or out"]
+  })
+}
+
 // The last build that had no `broken` was sent these:
 // - for ecoli, the blank B1 (12:00) and the samples S1 (10:00) and S2 (11:00)
 // - `next ecoli 24 ana`
 // - for nitrate, the blanks B2 and B3 and the samples N1 to N3 (15:00), and the lapsed N4 and N5
 // - `next nitrate 3 ben`, `done 2 ben`, `next nitrate 3 ben`, `start 3 ben` and `clear N4`
-const stopped_with_records: List<OldFile> = [
-  OldFile {
-    size: 64,
-    lines: [
-      "Ci0tLS0tLS0tLS0tLS0tLS0tLS0tLS0tLS0tLS0tLS0tLS0tLS0tLS0tLS0tLS0tLS0tLS0tLS0tLS0tLS0tCg==",
-    ],
-  },
-  OldFile {
+const before_breakage = OldBuild {
+  snapshot: OldFile {
     size: 564,
     lines: [
       "CgoKCgoKCgoKCgoKCgoKCgoKCgoKCgoKCgoKCgoKCgoKCgoKCgoKCgoKCgoKCjI3MDgzNzg0NzkgIzIgNTY0Cgox",
@@ -133,10 +126,7 @@ const stopped_with_records: List<OldFile> = [
       "FEduaXRyYXRlQk41HgDAG2rkogUKCjIxODQyMTM0OTYgMSAK",
     ],
   },
-]
-
-const killed_with_records: List<OldFile> = [
-  OldFile {
+  log: OldFile {
     size: 69_632,
     lines: [
       "CjIxODQyMTM0OTYgMSAKCjQxMzgyNDI0MjYgMTUgUsHn1QAKCjcwOTIwMjE2MCAzNiBUYnVpbGSTPpg791nRhQoK",
@@ -151,16 +141,10 @@ const killed_with_records: List<OldFile> = [
       "MCBDwhOWQk40Hrd/YlZ7ZAYKCjM4MzE5NDQ2NzkgPTYxMgo=",
     ],
   },
-  OldFile {
-    size: 64,
-    lines: [
-      "Ci0tLS0tLS0tLS0tLS0tLS0tLS0tLS0tLS0tLS0tLS0tLS0tLS0tLS0tLS0tLS0tLS0tLS0tLS0tLS0tLS0tCg==",
-    ],
-  },
-]
+}
 
 test "data with records opens with nothing lost, and nothing in it is broken" {
-  with_folders(stopped_with_records, killed_with_records, () => {
+  with_data_from(before_breakage, () => {
     states = ["S1", "N1", "N2", "N3", "N4", "N5"].map(label => state_of(label))
     expect states == ["out", "run", "started", "pending", "cleared", "lapsed"]
     expect send("desk", "trace N1")[3..] == [
@@ -172,7 +156,7 @@ test "data with records opens with nothing lost, and nothing in it is broken" {
 }
 
 test "a sample that an earlier build put in a batch can be reported broken, and is skipped" {
-  with_folders(stopped_with_records, killed_with_records, () => {
+  with_data_from(before_breakage, () => {
     expect send("desk", "broken S1") == ["OK 0"]
     expect send("ana", "start 1 ana")[2..] == [
       "1 blank B1 expires 2027-03-01T12:00:00Z",
@@ -183,22 +167,10 @@ test "a sample that an earlier build put in a batch can be reported broken, and 
   })
 }
 
-test "it's too late to report a bottle that has no record" {
-  with_old_data(() => {
-    expect send("desk", "broken S1") == ["ERR too_late S1 isn't pending or out"]
-  })
-}
-
 // The last build that didn't keep a bottle's holding time was sent the sample S1 and the blank B1,
 // for ecoli. They expire 28 and 47 hours after the scene begins.
-const stopped_with_no_times: List<OldFile> = [
-  OldFile {
-    size: 64,
-    lines: [
-      "Ci0tLS0tLS0tLS0tLS0tLS0tLS0tLS0tLS0tLS0tLS0tLS0tLS0tLS0tLS0tLS0tLS0tLS0tLS0tLS0tLS0tCg==",
-    ],
-  },
-  OldFile {
+const before_holding_times = OldBuild {
+  snapshot: OldFile {
     size: 169,
     lines: [
       "CgoKCgoKCgoKCgoKCgoKCgoKCgoKCgoKCgoKCgoKCgoKCgoKCgoKCgoKCgoKCjIxNTc0NzY3NzQgIzIgMTY5Cgoy",
@@ -206,10 +178,7 @@ const stopped_with_no_times: List<OldFile> = [
       "wK5zAEVlY29saUJCMR4AICOjyGgGCgoyMTg0MjEzNDk2IDEgCg==",
     ],
   },
-]
-
-const killed_with_no_times: List<OldFile> = [
-  OldFile {
+  log: OldFile {
     size: 69_632,
     lines: [
       "CjIxODQyMTM0OTYgMSAKCjQxMzgyNDI0MjYgMTUgUsHn1QAKCjI1NDY2NDg3MTQgMzYgVGJ1aWxkpdBjEfTYi8IK",
@@ -217,16 +186,10 @@ const killed_with_no_times: List<OldFile> = [
       "ACAjo8hoBgo=",
     ],
   },
-  OldFile {
-    size: 64,
-    lines: [
-      "Ci0tLS0tLS0tLS0tLS0tLS0tLS0tLS0tLS0tLS0tLS0tLS0tLS0tLS0tLS0tLS0tLS0tLS0tLS0tLS0tLS0tCg==",
-    ],
-  },
-]
+}
 
 test "an earlier build's bottles need their test, though their holding time isn't known" {
-  with_folders(stopped_with_no_times, killed_with_no_times, () => {
+  with_data_from(before_holding_times, () => {
     send_sigterm()
     expect refused_start("nitrate=48h").contains("ecoli")
     start_with(each("ecoli=48h", "ecoli=8h"))
