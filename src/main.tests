@@ -1,10 +1,10 @@
 // Receiving deliveries, and the server's start and stop.
 import tasks
 import server/scenarios {
-  checkpoint, close, power_loss, run_command, send_sigterm, set_disk_fault, start, wait,
+  checkpoint, close, kill, power_loss, run_command, send_sigterm, set_disk_fault, start, wait,
   write_bytes,
 }
-import ./scene { deliver, delivery, next_batch, send, start_with, with_server }
+import ./scene { ask, deliver, delivery, next_batch, refused_start, send, start_with, with_server }
 
 with scenarios
 
@@ -36,6 +36,26 @@ test "a collection time at either end of the calendar is handled" {
       == ["OK 1", "sample E1 ecoli lapsed 0000-01-01T08:00:00Z"]
     expect send("desk", delivery(["sample E2 ecoli 9999-12-31T23:59:59Z"]))
       == ["ERR future E2 has a collection time in the future"]
+  })
+}
+
+test "times are kept to the microsecond, in any zone, and through a restart" {
+  with_server(() => {
+    listed: List<Text> = [
+      "OK 3",
+      "sample B ecoli lapsed 2020-01-01T08:00:00.000001Z",
+      "sample A ecoli lapsed 2020-01-01T08:00:00.000002Z",
+      "sample C ecoli lapsed 2020-01-01T08:00:00.5Z",
+    ]
+    request = delivery([
+      "sample A ecoli 2020-01-01T00:00:00.000002Z",
+      "sample B ecoli 2020-01-01T05:30:00.000001+05:30",
+      "sample C ecoli 2020-01-01T00:00:00.500Z",
+    ])
+    expect ask(request) == listed
+    kill()
+    start([])
+    expect ask("lapsed") == listed
   })
 }
 
@@ -76,6 +96,19 @@ test "a line that can't be read closes the connection, and the lines after it ar
     }
 
     expect send("desk", "pending") == ["OK 0"]
+  })
+}
+
+test "a line may have extra spaces and tabs and end with CR LF, but it can't be empty" {
+  with_server(() => {
+    expect send("desk", " receive\t1 \r\n\tsample  S1 \t ecoli\t2020-01-01T00:00:00Z\t\r")
+      == ["OK 1", "sample S1 ecoli lapsed 2020-01-01T08:00:00Z"]
+    expect send("desk", "\t trace  S1\t \r")
+      == ["OK 1", "sample S1 ecoli lapsed deadline 2020-01-01T08:00:00Z"]
+
+    reply = write_bytes("desk", "\r\n", 1s)
+    expect reply.bytes() == "ERR bad_request that isn't a request\n"
+    expect reply.is_closed()
   })
 }
 
@@ -161,5 +194,15 @@ test "the server doesn't start without one sound holding time for each test" {
   scenarios.run(main, autostart: false, () => {
     tests = each("", "--test ecoli", "--test ecoli=0s", "--test ecoli=8h --test ecoli=9h")
     expect run_command("--listen 127.0.0.1:8090 --data data {tests}").exit_code == 2
+  })
+}
+
+test "a holding time can be ten years, and no longer" {
+  with_server(() => {
+    start_with("metals=87600h")
+    expect ask(delivery(["sample M1 metals 2000-01-01T00:00:00Z"]))
+      == ["OK 1", "sample M1 metals lapsed 2009-12-29T00:00:00Z"]
+    send_sigterm()
+    expect refused_start("metals=87601h").contains("ten years at most")
   })
 }

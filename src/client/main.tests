@@ -68,6 +68,16 @@ test "a bottle is reported broken, once" {
   })
 }
 
+test "a label that reads as an option can be given after --" {
+  with_server(() => {
+    expect client("receive", input: "sample -S1 ecoli 2020-01-01T00:00:00Z").exit_code == 0
+    expect client("trace -S1").exit_code == 2
+    expect client("clear -- -S1") == CommandResult {}
+    expect client("trace -- -S1").stdout
+      == "sample -S1 ecoli cleared deadline 2020-01-01T08:00:00Z\n"
+  })
+}
+
 test "a refusal or a bad line is reported, and enters nothing" {
   with_server(() => {
     refused = client("done 7 ana")
