@@ -49,7 +49,7 @@ pub data Heading { number: BatchNumber, order: Order, expires: Moment, started: 
 pub type Role = blank | sample | skip | duplicate
 pub data Position { role: Role, bottle: Bottle }
 
-pub spec fn fits(bottle: Bottle, kind: Kind, test: Name, now: Moment) -> Bool {
+pub spec fn is_eligible(bottle: Bottle, kind: Kind, test: Name, now: Moment) -> Bool {
   bottle.kind == kind and bottle.test == test and bottle.is_good(now)
 }
 
@@ -58,8 +58,8 @@ pub spec fn fits(bottle: Bottle, kind: Kind, test: Name, now: Moment) -> Bool {
 pub fn form(order: Order, pending: [Bottle], now: Moment) -> Batch? {
   proved require has_no_label_twice(pending)
   claim (result is not none)
-    == (pending.any(bottle => fits(bottle, :sample, order.test, now))
-      and pending.any(bottle => fits(bottle, :blank, order.test, now)))
+    == (pending.any(bottle => is_eligible(bottle, :sample, order.test, now))
+      and pending.any(bottle => is_eligible(bottle, :blank, order.test, now)))
 
   claim if result is some(batch) {
     batch.order == order
@@ -72,7 +72,7 @@ pub fn form(order: Order, pending: [Bottle], now: Moment) -> Batch? {
   // A sample is only left out if the rack is full of samples that expire no later than it does.
   claim if result is some(batch) {
     every left in pending {
-      if fits(left, :sample, order.test, now) and not batch.samples.has(left) {
+      if is_eligible(left, :sample, order.test, now) and not batch.samples.has(left) {
         batch.samples.size == order.rack - 2
           and every sample in batch.samples { sample.expires <= left.expires }
       }
@@ -82,7 +82,7 @@ pub fn form(order: Order, pending: [Bottle], now: Moment) -> Batch? {
   // The blank is the one that expires soonest.
   claim if result is some(batch) {
     every other in pending {
-      if fits(other, :blank, order.test, now) { batch.blank.expires <= other.expires }
+      if is_eligible(other, :blank, order.test, now) { batch.blank.expires <= other.expires }
     }
   }
 

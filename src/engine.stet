@@ -109,7 +109,9 @@ fn may_grow(command: Command) -> Bool { command is :receive_timed(_, _) }
 fn refuse_misfits(state: Lab, command: Command, holding_times: HoldingTimes) {
   claim never panics
   claim succeeds == every _, entry in state.on_hand {
-    if time_of_use(command, entry) is some(now) { state.fits(entry, holding_times, now) }
+    if time_of_use(command, entry) is some(now) {
+      state.fits_holding_times(entry, holding_times, now)
+    }
   }
 
   // Whatever the clock has done, a bottle that may be used is younger than this server allows.
@@ -368,7 +370,7 @@ fn apply(edit state: Lab, command: Command) -> Answer {
     }
     :start_batch(number, analyst, now) => :started(number, state.start_batch(number, analyst, now))
     :finish_run(number, analyst, now) => {
-      state.finish_batch(number, analyst, now)
+      state.finish_run(number, analyst, now)
       :done
     }
     :return_batch(number, analyst) => :bottles(state.return_batch(number, analyst))
@@ -381,7 +383,7 @@ fn apply(edit state: Lab, command: Command) -> Answer {
       :done
     }
     :clear_bottle(label, now) => {
-      state.clear(label, now)
+      state.clear_bottle(label, now)
       :done
     }
     :finish_unrecorded(number, analyst) => {
@@ -451,7 +453,7 @@ pub proof fn a_broken_bottle_is_collected_again(state: Lab, label: Name, now: Mo
   }
 }
 
-// A report is accepted exactly when the bottle traces as pending or out.
+// A bottle can be reported broken exactly when it traces as pending or out.
 pub proof fn a_report_agrees_with_the_trace(state: Lab, label: Name, now: Moment) {
   claim is_allowed(state, :report_broken(label, now))
     == (answer(state, :trace(label)) is :trace(found)
@@ -478,7 +480,8 @@ fn answer(state: Lab, query: Query) -> Answer {
   }
 
   claim if query is :lapsed(now) {
-    result is :lapsed(list) and lists_exactly(list, state, entry => lab.is_reported(entry, now))
+    result is :lapsed(list)
+      and lists_exactly(list, state, entry => lab.is_on_lapsed_list(entry, now))
   }
 
   claim if query is :open_batches {
@@ -519,7 +522,7 @@ fn answer(state: Lab, query: Query) -> Answer {
   claim if query is :misfit(holding_times, now) {
     result is :misfit(found)
       and (found is none)
-        == every _, entry in state.on_hand { state.fits(entry, holding_times, now) }
+        == every _, entry in state.on_hand { state.fits_holding_times(entry, holding_times, now) }
   }
 
   claim if query is :outlook(now) {

@@ -104,15 +104,15 @@ fn labels_listed(request: Str) -> List<Text> {
   send("audit", request)[1..].map(line => Text(line.words().list()[1]))
 }
 
-// The labels of the bottles that are pending, on the report, or in a batch that's out. One that
-// is spoiled in a batch has to be on the report too, and is counted there.
+// The labels of the bottles that are pending, on the lapsed list, or in a batch that's out. One
+// that's spoiled in a batch has to be on that list too, and is counted there.
 fn labels_on_hand() -> List<Text> {
-  reported = labels_listed("lapsed")
-  var labels = labels_listed("pending") + reported
+  lapsed = labels_listed("lapsed")
+  var labels = labels_listed("pending") + lapsed
   for heading in send("audit", "batches")[1..] {
     for line in send("audit", "show {heading.words().list()[1]}") {
       [_, "sample" | "blank" | "skip", label, state, _] = line.words().list() else continue
-      if state is "lapsed" | "broken" { expect reported.has(label) } else { labels.push(label) }
+      if state is "lapsed" | "broken" { expect lapsed.has(label) } else { labels.push(label) }
     }
   }
 

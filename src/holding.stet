@@ -6,7 +6,8 @@ pub data Misfit { label: Name, test: Name, received_under: Duration? }
 
 // Returns the misfit that came under the longest holding time.
 pub fn Lab.longest_misfit(self, holding_times: HoldingTimes, now: Moment) -> Misfit? {
-  claim (result is none) == every _, entry in @on_hand { @fits(entry, holding_times, now) }
+  claim (result is none)
+    == every _, entry in @on_hand { @fits_holding_times(entry, holding_times, now) }
 
   var longest: Misfit? = none
   for _, entry in @on_hand {
@@ -19,7 +20,12 @@ pub fn Lab.longest_misfit(self, holding_times: HoldingTimes, now: Moment) -> Mis
   longest
 }
 
-pub spec fn Lab.fits(self, entry: Entry, holding_times: HoldingTimes, now: Moment) -> Bool {
+pub spec fn Lab.fits_holding_times(
+  self,
+  entry: Entry,
+  holding_times: HoldingTimes,
+  now: Moment,
+) -> Bool {
   if entry.place is :pending | :in_batch(_) and entry.bottle.is_good(now) {
     holding_times.get(entry.bottle.test) is some(allowed)
       and if @received_under.get(entry.bottle.label) is some(time) { time <= allowed }
@@ -27,7 +33,7 @@ pub spec fn Lab.fits(self, entry: Entry, holding_times: HoldingTimes, now: Momen
 }
 
 pub fn Lab.misfit(self, entry: Entry, holding_times: HoldingTimes, now: Moment) -> Misfit? {
-  claim (result is none) == @fits(entry, holding_times, now)
+  claim (result is none) == @fits_holding_times(entry, holding_times, now)
 
   if entry.place is :started(_) or entry.needs_recollection(now) { return none }
   Bottle { label, test, .. } = entry.bottle

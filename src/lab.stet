@@ -11,7 +11,7 @@ pub const max_on_hand = 50_000
 const max_labels = 1_000_000
 
 // A bottle is `in_batch` until its batch starts. One that's `pending` may be spoiled, and is then
-// on the re-collection report and not in the queue.
+// on the lapsed list and not in the queue.
 pub type Place = pending | in_batch(BatchNumber) | started(BatchNumber) | set_aside
 
 pub data Entry { bottle: Bottle, place: Place }
@@ -87,16 +87,16 @@ pub type Lab {
     every number, run in (old self).runs { @runs.get(number) == run }
   }
 
-  // A bottle is only gone once its batch has been run, or it's been cleared from the report.
+  // A bottle is only gone once its batch has been run, or it's been cleared from the lapsed list.
   claim every method except [
-    finish_batch,
+    finish_run,
     finish_unrecorded,
-    clear,
+    clear_bottle,
     clear_unrecorded,
     restore,
     restore_whole,
   ] { @retired == (old self).retired }
-  claim every method except [finish_batch, restore, restore_whole] { @runs == (old self).runs }
+  claim every method except [finish_run, restore, restore_whole] { @runs == (old self).runs }
 
   // Only a start or a return moves a bottle that's in a batch and leaves it on hand.
   claim every method except [start_batch, return_batch, restore, restore_whole] {
@@ -145,7 +145,7 @@ pub type Lab {
   // it breaks.
   claim every method except [
     start_batch,
-    finish_batch,
+    finish_run,
     finish_unrecorded,
     return_batch,
     report_broken,
@@ -187,10 +187,10 @@ pub proof fn no_bottle_is_run_twice(lab: Lab, number: BatchNumber, other: BatchN
 }
 
 pub spec fn is_waiting(entry: Entry, kind: Kind, test: Name, now: Moment) -> Bool {
-  entry.place is :pending and batches.fits(entry.bottle, kind, test, now)
+  entry.place is :pending and batches.is_eligible(entry.bottle, kind, test, now)
 }
 
-pub spec fn is_reported(entry: Entry, now: Moment) -> Bool {
+pub spec fn is_on_lapsed_list(entry: Entry, now: Moment) -> Bool {
   entry.place is :set_aside
     or (entry.place is :pending | :in_batch(_) and not entry.bottle.is_good(now))
 }
@@ -202,7 +202,9 @@ pub spec fn Lab.can_report_broken(self, label: Name, now: Moment) -> Bool {
 }
 
 pub spec fn Lab.can_clear(self, label: Name, now: Moment) -> Bool {
-  @on_hand.get(label) is some(entry) and is_reported(entry, now) and entry.place is not :in_batch(_)
+  @on_hand.get(label) is some(entry)
+    and is_on_lapsed_list(entry, now)
+    and entry.place is not :in_batch(_)
 }
 
 pub spec fn Lab.can_form_batch(self, test: Name, now: Moment) -> Bool {
@@ -407,19 +409,17 @@ pub fn Lab.start_batch(edit self, number: BatchNumber, analyst: Name, now: Momen
 }
 
 fn start_or_refuse(number: BatchNumber, loaded: Batch, now: Moment) -> Batch {
-  if loaded.has_broken_control() { fail Refusal.broken_control(number) }
-  loaded.started_at(now) else fail Refusal.too_late_to_start(number)
+  if loaded.has_broken_control() { fail Refusal.lapsed(number, :breakage) }
+  loaded.started_at(now) else fail Refusal.lapsed(number, :expiry)
 }
 
 // Records that a batch was run. The bottles that it holds are gone for good.
-pub fn Lab.finish_batch(edit self, number: BatchNumber, analyst: Name, now: Moment) {
+pub fn Lab.finish_run(edit self, number: BatchNumber, analyst: Name, now: Moment) {
   claim if fails { identical(self, old self) }
   claim succeeds == (old self).can_finish(number, analyst, now)
 
-  // These two refusals advise a start, so they're only given if one would succeed.
-  claim if fails :not_started(_) | :broken_in_batch(_) {
-    (old self).can_start(number, analyst, now)
-  }
+  // This refusal advises a start, so it's only given if one would succeed.
+  claim if fails :not_started(_, _) { (old self).can_start(number, analyst, now) }
 
   claim if succeeds {
     every label, entry in old @on_hand {
@@ -443,8 +443,7 @@ pub fn Lab.finish_batch(edit self, number: BatchNumber, analyst: Name, now: Mome
   loaded = @batch_held_by(number, analyst)
   batch = loaded.as_run(now) else {
     _ = start_or_refuse(number, loaded, now)
-    if loaded.has_broken() { fail Refusal.broken_in_batch(number) }
-    fail Refusal.not_started(number)
+    fail Refusal.not_started(number, if loaded.has_broken() { :breakage } else { :expiry })
   }
 
   held = batch.held()
@@ -534,7 +533,7 @@ pub fn Lab.set_aside_lapsed(edit self, now: Moment) {
   }
 }
 
-// Marks a bottle as broken for good, which puts it on the re-collection report. One that's in a
+// Marks a bottle as broken for good, which puts it on the lapsed list. One that's in a
 // batch stays there until the batch is started or returned.
 pub fn Lab.report_broken(edit self, label: Name, now: Moment) {
   claim if fails { identical(self, old self) }
@@ -568,8 +567,8 @@ pub fn Lab.report_broken(edit self, label: Name, now: Moment) {
   if entry.place is :in_batch(number) { @open_batches[number].mark_broken(label) }
 }
 
-// Takes a bottle off the re-collection report.
-pub fn Lab.clear(edit self, label: Name, now: Moment) {
+// Takes a bottle off the lapsed list.
+pub fn Lab.clear_bottle(edit self, label: Name, now: Moment) {
   claim if fails { identical(self, old self) }
   claim succeeds == (old self).can_clear(label, now)
   claim if succeeds {
@@ -637,11 +636,13 @@ pub fn Lab.pending(self, now: Moment) -> List<Bottle> {
 // Returns the bottles that lapsed or broke before they could be run, in no particular order.
 pub fn Lab.lapsed(self, now: Moment) -> List<Bottle> {
   claim every _, entry in @on_hand {
-    if is_reported(entry, now) { result.has(entry.bottle) }
+    if is_on_lapsed_list(entry, now) { result.has(entry.bottle) }
   }
 
   claim every bottle in result {
-    @on_hand.get(bottle.label) is some(entry) and entry.bottle == bottle and is_reported(entry, now)
+    @on_hand.get(bottle.label) is some(entry)
+      and entry.bottle == bottle
+      and is_on_lapsed_list(entry, now)
   }
 
   claim bottles.has_no_label_twice(result)

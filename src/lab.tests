@@ -124,9 +124,9 @@ fn Trial.begin(edit self, batch: Int) {
   } else if rack.is_empty() {
     expect @lab.start_batch(number, "ana", now) fails :not_open(_)
   } else if controls_of(rack).any(row => row.is_broken) {
-    expect @lab.start_batch(number, "ana", now) fails :broken_control(_)
+    expect @lab.start_batch(number, "ana", now) fails :lapsed(_, :breakage)
   } else if is_too_late(rack, @hour) {
-    expect @lab.start_batch(number, "ana", now) fails :too_late_to_start(_)
+    expect @lab.start_batch(number, "ana", now) fails :lapsed(_, :expiry)
   } else {
     expect @lab.start_batch(number, "ana", now).started == now
     for edit row in @rows {
@@ -142,17 +142,17 @@ fn Trial.finish(edit self, batch: Int) {
   now = moment(@hour)
   rack = @rows.filter(row => row.status == :out(batch))
   if controls_of(rack).any(row => row.is_broken) {
-    expect @lab.finish_batch(number, "ana", now) fails :broken_control(_)
+    expect @lab.finish_run(number, "ana", now) fails :lapsed(_, :breakage)
   } else if not rack.is_empty() and is_too_late(rack, @hour) {
-    expect @lab.finish_batch(number, "ana", now) fails :too_late_to_start(_)
+    expect @lab.finish_run(number, "ana", now) fails :lapsed(_, :expiry)
   } else if rack.any(row => row.is_broken) {
-    expect @lab.finish_batch(number, "ana", now) fails :broken_in_batch(_)
+    expect @lab.finish_run(number, "ana", now) fails :not_started(_, :breakage)
   } else if rack.any(row => row.expires <= @hour) {
-    expect @lab.finish_batch(number, "ana", now) fails :not_started(_)
+    expect @lab.finish_run(number, "ana", now) fails :not_started(_, :expiry)
   } else if @move_rows(:out(batch), :run(batch)) or @move_rows(:running(batch), :run(batch)) {
-    @lab.finish_batch(number, "ana", now)
+    @lab.finish_run(number, "ana", now)
   } else {
-    expect @lab.finish_batch(number, "ana", now) fails :not_open(_)
+    expect @lab.finish_run(number, "ana", now) fails :not_open(_)
   }
 }
 
@@ -169,12 +169,12 @@ fn Trial.give_back(edit self, batch: Int) {
 fn Trial.clear(edit self, index: Int) {
   edit row = @rows.get(index) else return
   if row.status is :waiting and row.is_lost(@hour) {
-    @lab.clear(row.label, moment(@hour))
+    @lab.clear_bottle(row.label, moment(@hour))
     row.status = :cleared
   } else if row.status is :out(_) and row.is_lost(@hour) {
-    expect @lab.clear(row.label, moment(@hour)) fails :still_in_batch(_, _)
+    expect @lab.clear_bottle(row.label, moment(@hour)) fails :still_in_batch(_, _)
   } else {
-    expect @lab.clear(row.label, moment(@hour)) fails :not_lapsed(_)
+    expect @lab.clear_bottle(row.label, moment(@hour)) fails :not_lapsed(_)
   }
 }
 

@@ -178,7 +178,7 @@ fn Model.record_start(edit self, number: Int, at: Str) {
 fn Model.finish(edit self, pick: Pick) {
   (number, text) = @pick_batch(pick, "done") else return
   rows = @rows_where(row => row.status == :out(number))
-  if rows.any(row => @is_on_report(row)) {
+  if rows.any(row => @is_on_lapsed_list(row)) {
     reason = if rows.any(row => row.is_broken) { "is broken" } else { "has lapsed" }
     line = @why_return(number)
       else "ERR not_started a bottle in batch {number} {reason}, so start it or return it"
@@ -303,14 +303,14 @@ fn Model.compare_line(edit self, sent_to_newcomer: [Text]) {
   }
 }
 
-fn Model.is_on_report(self, row: Row) -> Bool {
+fn Model.is_on_lapsed_list(self, row: Row) -> Bool {
   row.is_lost(@hour)
     and (row.status is :waiting or (row.status is :out(number) and not @started.has(number)))
 }
 
 fn Model.compare_lists(self) {
   expect ask("pending") == @listing(row => row.status is :waiting and not row.is_lost(@hour))
-  expect ask("lapsed") == @listing(row => @is_on_report(row))
+  expect ask("lapsed") == @listing(row => @is_on_lapsed_list(row))
   expect ask("batches") == reply_of(@open_batches().map(number => @batch_lines(number)[0]))
   for number in @open_batches() {
     expect ask("show {number}") == reply_of(@batch_lines(number))
@@ -319,7 +319,7 @@ fn Model.compare_lists(self) {
 
 fn Model.trace_lines(self, row: Row) -> List<Text> {
   (state, batch): (Str, List<Text>) = match row.status {
-    _ if @is_on_report(row) => (if row.is_broken { "broken" } else { "lapsed" }, [])
+    _ if @is_on_lapsed_list(row) => (if row.is_broken { "broken" } else { "lapsed" }, [])
     :waiting => ("pending", [])
     :cleared => ("cleared", [])
     :out(number) => (if @started.has(number) { "started" } else { "out" }, @batch_lines(number))

@@ -13,11 +13,12 @@ pub type Refusal =
   | not_open(BatchNumber)
   | not_yours(BatchNumber)
   | already_started(BatchNumber)
-  | not_started(BatchNumber)
-  | too_late_to_start(BatchNumber)
-  | broken_in_batch(BatchNumber)
-  | broken_control(BatchNumber)
+  | not_started(BatchNumber, Cause)  // A sample is spoiled, so `done` needs a `start` first.
+  | lapsed(BatchNumber, Cause)       // Its blank or its duplicated sample is spoiled.
   | too_late_to_report(label: Name)
   | unknown_label(Name)
   | not_lapsed(label: Name)
   | still_in_batch(label: Name, BatchNumber)
+
+// What spoiled a bottle. A client gets the same word for both, and only the explanation differs.
+pub type Cause = expiry | breakage

@@ -54,13 +54,13 @@ pub fn refused(refusal: Refusal) -> Text {
     :not_open(number) => "not_open batch {Int(number)} isn't out with an analyst"
     :not_yours(number) => "not_yours batch {Int(number)} is out with another analyst"
     :already_started(number) => "started batch {Int(number)} has already started"
-    :not_started(number) =>
+    :not_started(number, :expiry) =>
       "not_started a bottle in batch {Int(number)} has lapsed, so start it or return it"
-    :too_late_to_start(number) =>
-      "lapsed the blank or every sample of batch {Int(number)} has lapsed, so return it"
-    :broken_in_batch(number) =>
+    :not_started(number, :breakage) =>
       "not_started a bottle in batch {Int(number)} is broken, so start it or return it"
-    :broken_control(number) =>
+    :lapsed(number, :expiry) =>
+      "lapsed the blank or every sample of batch {Int(number)} has lapsed, so return it"
+    :lapsed(number, :breakage) =>
       "lapsed the blank or the duplicated sample of batch {Int(number)} is broken, so return it"
     :too_late_to_report(label) => "too_late {label} isn't pending or out"
     :unknown_label(label) => "unknown_label the lab never received {label}"

@@ -12,14 +12,14 @@ pub type Request =
   | receive(DeliverySize)  // That many lines follow, each with an Arrival.
   | next(Order)
   | start_batch(BatchNumber, analyst: Name)
-  | finish_batch(BatchNumber, analyst: Name)
+  | finish_run(BatchNumber, analyst: Name)
   | return_batch(BatchNumber, analyst: Name)
   | show(BatchNumber)
   | open_batches
   | pending
   | lapsed
-  | broken(label: Name)
-  | clear(label: Name)
+  | report_broken(label: Name)
+  | clear_bottle(label: Name)
   | trace(label: Name)
 
 pub fn parse(line: [u8]) -> Request? {
@@ -31,14 +31,14 @@ pub fn parse(line: [u8]) -> Request? {
       analyst: try Name.of(analyst),
     })
     ["start", number, analyst] => :start_batch(try parse_number(number), try Name.of(analyst))
-    ["done", number, analyst] => :finish_batch(try parse_number(number), try Name.of(analyst))
+    ["done", number, analyst] => :finish_run(try parse_number(number), try Name.of(analyst))
     ["return", number, analyst] => :return_batch(try parse_number(number), try Name.of(analyst))
     ["show", number] => :show(try parse_number(number))
     ["batches"] => :open_batches
     ["pending"] => :pending
     ["lapsed"] => :lapsed
-    ["broken", label] => :broken(try Name.of(label))
-    ["clear", label] => :clear(try Name.of(label))
+    ["broken", label] => :report_broken(try Name.of(label))
+    ["clear", label] => :clear_bottle(try Name.of(label))
     ["trace", label] => :trace(try Name.of(label))
     else => none
   }

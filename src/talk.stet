@@ -94,7 +94,7 @@ fn serve_request(edit connection: listener.Connection, holding_times: HoldingTim
       timing = starts.begin(number)
       engine.execute(:start_batch(number, analyst, timing.start.at))
     }
-    :finish_batch(number, analyst) => {
+    :finish_run(number, analyst) => {
       timing = starts.begin(number)
       engine.execute(:finish_run(number, analyst, timing.start.at))
     }
@@ -112,8 +112,8 @@ fn serve_request(edit connection: listener.Connection, holding_times: HoldingTim
       connection.reserve_memory(list_sizes().lapsed * memory_per_line)
       engine.look_up(:lapsed(Clock.now()))
     }
-    :broken(label) => engine.execute(:report_broken(label, Clock.now()))
-    :clear(label) => engine.execute(:clear_bottle(label, Clock.now()))
+    :report_broken(label) => engine.execute(:report_broken(label, Clock.now()))
+    :clear_bottle(label) => engine.execute(:clear_bottle(label, Clock.now()))
     :trace(label) => engine.look_up(:trace(label))
   }
 
