@@ -2,7 +2,7 @@
 // Nothing here waits or reads the clock. A change isn't rolled back if it fails, so each one makes
 // all of its checks before its first edit.
 part lab/receiving, lab/dispatching, lab/running, lab/spoiling, lab/lists
-part lab/snapshots, holding, unrecorded
+part lab/snapshots, lab/earlier_builds, holding
 
 import ./batches { Batch, BatchNumber, Order, Run }
 import ./bottles { Bottle, Kind, Name }
@@ -157,6 +157,8 @@ pub type Lab {
     }
   }
 
+pub fn Lab.new() -> Lab { Lab {} }
+
 spec fn is_at(on_hand: Map<Name, Entry>, bottle: Bottle, place: Place) -> Bool {
   on_hand.get(bottle.label) is some(entry) and entry.bottle == bottle and entry.place == place
 }
@@ -180,8 +182,6 @@ pub proof fn no_bottle_is_run_twice(lab: Lab, number: BatchNumber, other: BatchN
       and if lab.open_batches.get(other) is some(batch) { not batch.holds_label(bottle.label) }
   }
 }
-
-pub fn Lab.new() -> Lab { Lab {} }
 
 spec fn are_labels_unique(list: [Bottle]) -> Bool {
   every one in list {

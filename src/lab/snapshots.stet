@@ -17,36 +17,6 @@ pub type SavedRow =
 
 pub SavedRow is Bytes
 
-// A snapshot from a build that saved the Lab whole. The Lab itself mustn't have a line for Bytes,
-// or it would be saved that way again.
-type WholeLab {
-  on_hand: Map<Name, Entry> = Map(),
-  open_batches: Map<BatchNumber, Batch> = Map(),
-  batch_count: Int = 0,
-  retired: Set<Name> = Set(),
-}
-  // These were the Lab's rules. A snapshot that breaks one can't be read.
-  claim every label, entry in @on_hand { entry.bottle.label == label and not @retired.has(label) }
-  claim every number, _ in @open_batches { Int(number) <= @batch_count }
-  claim every number, batch in @open_batches {
-    is_in_batch(@on_hand, batch.blank, number)
-      and every sample in batch.samples { is_in_batch(@on_hand, sample, number) }
-  }
-  claim every _, entry in @on_hand {
-    if entry.place is :in_batch(number) {
-      @open_batches.get(number) is some(batch)
-        and (batch.blank == entry.bottle or batch.samples.has(entry.bottle))
-    }
-  }
-
-WholeLab is Bytes
-
-fn is_in_batch(on_hand: Map<Name, Entry>, bottle: Bottle, number: BatchNumber) -> Bool {
-  on_hand.get(bottle.label) is some(entry)
-    and entry.bottle == bottle
-    and entry.place == :in_batch(number)
-}
-
 pub Lab is state_machine.InRows {
   fn each_row(self, save: fn(take SavedRow)) {
     save(:batch_count(@batch_count))
@@ -107,15 +77,8 @@ pub Lab is state_machine.InRows {
   }
 
   fn restore_whole(edit self, saved: [u8]) -> Bool {
-    WholeLab { on_hand, open_batches, batch_count, retired } =
-      bytes.try_decode<WholeLab>(saved) else return false
-    @restore(:batch_count(batch_count))
-    for label in take retired { @restore(:retired(label)) }
-    for number, batch in open_batches { @restore(:batch(number, batch)) }
-    for _, entry in on_hand {
-      if entry.own_row() is some(row) { @restore(row) }
-    }
-
+    whole = bytes.try_decode<WholeLab>(saved) else return false
+    whole.into_rows(row => @restore(row))
     true
   }
 }
