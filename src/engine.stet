@@ -5,8 +5,9 @@ import error
 import server/state_machine
 import ./batches { Batch, BatchNumber, Heading, Order }
 import ./bottles { Bottle, Name }
+import ./holding { Misfit }
 import ./intake { HoldingTimes }
-import ./lab { Entry, Lab, ListSizes, Misfit, Place, Subject }
+import ./lab { Entry, Lab, ListSizes, Place, Subject }
 import ./refusal { Refusal }
 import ./traces { Trace }
 
@@ -73,7 +74,7 @@ pub fn run(folder: Path, holding_times: HoldingTimes, serve: concurrent fn() fai
     apply,
     answer,
     serve,
-    precheck: (state, command) => refuse_misfits(state, command, holding_times),
+    precheck: (state, command) => holding.refuse_misfits(state, command, holding_times),
     keys: state_machine.Keys<Query, Answer> { changed_by: no_keys, read_by: key_read_by },
   )
 }
@@ -103,46 +104,6 @@ pub fn look_up(take query: Query) -> Answer { state_machine.look_up(Engine, quer
 
 // When memory is short, only deliveries are refused, so the queue can still be worked off.
 fn may_grow(command: Command) -> Bool { command is :receive_timed(_, _) }
-
-// The server doesn't start with a misfit, but one that had lapsed is back if the clock is put back.
-// This isn't part of `apply`, since the log may be run again under other holding times.
-fn refuse_misfits(state: Lab, command: Command, holding_times: HoldingTimes) {
-  claim never panics
-  claim succeeds == every _, entry in state.on_hand {
-    if time_of_use(command, entry) is some(now) {
-      state.fits_holding_times(entry, holding_times, now)
-    }
-  }
-
-  // Whatever the clock has done, a bottle that may be used is younger than this server allows.
-  claim if succeeds {
-    every label, entry in state.on_hand {
-      if time_of_use(command, entry) is some(now)
-          and entry.bottle.is_good(now)
-          and state.received_under.get(label) is some(time) {
-        collected = entry.bottle.expires.micros() - time.micros()
-        holding_times.get(entry.bottle.test) is some(allowed)
-          and now.micros() - collected < allowed.micros()
-      }
-    }
-  }
-
-  if command is not :dispatch(_, _) | :start_batch(_, _, _) | :finish_run(_, _, _) { return }
-  for label, entry in state.on_hand {
-    now = time_of_use(command, entry) else continue
-    if state.misfit(entry, holding_times, now) is not none { fail Refusal.misfit(label) }
-  }
-}
-
-// Returns when the command would dispatch or start this bottle, or none if it couldn't.
-fn time_of_use(command: Command, entry: Entry) -> Moment? {
-  match command {
-    :dispatch(order, now) if entry.place is :pending and entry.bottle.test == order.test => now
-    :start_batch(number, _, now) | :finish_run(number, _, now)
-      if entry.place == :in_batch(number) => now
-    else => none
-  }
-}
 
 spec fn is_allowed(state: Lab, command: Command) -> Bool {
   match command {
@@ -334,7 +295,7 @@ fn apply(edit state: Lab, command: Command) -> Answer {
     if is_used
         and state.on_hand.get(label)?.place != before.place
         and before.place is not :started(_) {
-      time_of_use(command, before) is some(now) and before.bottle.is_good(now)
+      holding.time_of_use(command, before) is some(now) and before.bottle.is_good(now)
     }
   }
 
@@ -522,7 +483,7 @@ fn answer(state: Lab, query: Query) -> Answer {
   claim if query is :misfit(holding_times, now) {
     result is :misfit(found)
       and (found is none)
-        == every _, entry in state.on_hand { state.fits_holding_times(entry, holding_times, now) }
+        == every _, entry in state.on_hand { holding.fits(state, entry, holding_times, now) }
   }
 
   claim if query is :outlook(now) {
@@ -542,7 +503,7 @@ fn answer(state: Lab, query: Query) -> Answer {
     :list_sizes(now) => :list_sizes(state.list_sizes(now))
     :outlook(now) =>
       :outlook(Outlook { ready_tests: state.ready_tests(now), has_overdue: state.has_overdue(now) })
-    :misfit(holding_times, now) => :misfit(state.longest_misfit(holding_times, now))
+    :misfit(holding_times, now) => :misfit(holding.longest_misfit(state, holding_times, now))
     :moved_on(subjects, starting, _) =>
       :moved_on(subjects.filter(subject => state.may_have_moved_on(subject, starting)))
   }

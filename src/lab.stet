@@ -2,7 +2,7 @@
 // Nothing here waits or reads the clock. A change isn't rolled back if it fails, so each one makes
 // all of its checks before its first edit.
 part lab/receiving, lab/dispatching, lab/running, lab/spoiling, lab/lists
-part lab/snapshots, lab/earlier_builds, holding
+part lab/snapshots, lab/earlier_builds
 
 import ./batches { Batch, BatchNumber, Order, Run }
 import ./bottles { Bottle, Kind, Name }
@@ -241,7 +241,7 @@ pub fn Lab.may_have_moved_on(self, subject: Subject, starting: [BatchNumber]) ->
 
 fn Entry.is_usable(self, now: Moment) -> Bool { @place is :pending and not @bottle.is_spoiled(now) }
 
-fn Entry.needs_recollection(self, now: Moment) -> Bool {
+pub fn Entry.needs_recollection(self, now: Moment) -> Bool {
   match @place {
     :pending | :in_batch(_) => @bottle.is_spoiled(now)
     :started(_) => false

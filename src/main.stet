@@ -5,13 +5,12 @@ import net
 import serving
 import system
 import tasks
-import server/config
 import server/listener
 import server/state_machine
 import ./bottles { Name }
 import ./engine { Engine }
+import ./holding
 import ./intake { HoldingTimes }
-import ./lab { Misfit }
 import ./lapses
 import ./lobby { Lines, Lobby }
 import ./replies
@@ -37,7 +36,9 @@ claim before engine.execute(command) inside talk.serve_request, upkeep.catch_up 
   }
 }
 
-claim before engine.look_up(query) inside talk.serve_request, upkeep.catch_up, check_holding_times {
+claim before engine.look_up(query) inside talk.serve_request,
+    upkeep.catch_up,
+    holding.check_at_start {
   if query is :pending(now) | :lapsed(now) | :list_sizes(now) | :outlook(now) | :misfit(_, now) {
     last Clock.now returned now
   }
@@ -79,7 +80,7 @@ pub fn run(limits: listener.Options) {
 
 fn serve(address: net.Address, limits: listener.Options, holding_times: HoldingTimes) {
   check_memory()
-  check_holding_times(holding_times)
+  holding.check_at_start(holding_times)
   has_listened = listener.serve(
     address.host,
     address.port,
@@ -98,18 +99,4 @@ fn check_memory() {
   if serving.lasts_past(80, 0) {
     fail error.other("the server needs more memory for this data than it has (see STET_MEMORY)")
   }
-}
-
-// There's no telling whether these options are the mistake, or those that a bottle came under.
-fn check_holding_times(holding_times: HoldingTimes) {
-  :misfit(found) =
-    engine.look_up(:misfit(holding_times, Clock.now())) else panic("that query has one answer")
-  Misfit { label, test, received_under } = found else return
-  time = received_under
-    else fail config.invalid("--test", "it needs {test} while {label} is pending or out")
-  written = if time % 1h == 0s { "{time / 1h}h" } else { "{time}" }
-  fail config.invalid(
-    "--test",
-    "it needs {test}={written} or longer while {label} is pending or out",
-  )
 }
