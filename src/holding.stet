@@ -2,7 +2,8 @@
 // be shorter than the one that it came under.
 import server/config
 import ./bottles { Bottle, Name }
-import ./engine { Command }
+import ./commands { Command }
+import ./engine
 import ./intake { HoldingTimes }
 import ./lab { Entry, Lab }
 import ./refusal { Refusal }

@@ -1,7 +1,8 @@
 // Decides what a reply calls lapsed. An answer has to wait for the disk, and a bottle that expires
 // meanwhile may have started just in time.
+import ./answers { Answer }
 import ./bottles { Name }
-import ./engine { Answer }
+import ./engine
 import ./lab { Subject }
 import ./replies
 import ./starts { Start, Starts }

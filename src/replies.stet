@@ -1,9 +1,9 @@
 // Writes what clients are sent: `OK n` and then n lines, or one line of `ERR word explanation`.
 import error
 import time
+import ./answers { Answer }
 import ./batches { Batch, BatchNumber, Heading, Position }
 import ./bottles { Bottle, Name }
-import ./engine { Answer }
 import ./refusal { Refusal }
 import ./traces { Trace }
 
