@@ -4,13 +4,14 @@ import server/state_machine
 import ./answers { Answer }
 import ./batches { Batch, BatchNumber, Order }
 import ./commands { Command }
-import ./holding
+import ./holding { Misfit }
 import ./intake { HoldingTimes }
-import ./lab { Lab }
-import ./queries { Query }
+import ./lab { Lab, ListSizes, Subject }
+import ./queries { Finding, Outlook, Query }
 import ./refusal { Refusal }
+import ./requests { Question }
 
-pub shared port Engine = state_machine.Machine<Lab, Command, Query, Answer, Refusal, Answer>
+pub shared port Engine = state_machine.Machine<Lab, Command, Query, Answer, Refusal, Finding>
 
 // Loads the Lab from `folder`, and keeps it there for as long as `serve` runs.
 pub fn run(folder: Path, holding_times: HoldingTimes, serve: concurrent fn() fails error.Error) {
@@ -21,12 +22,15 @@ pub fn run(folder: Path, holding_times: HoldingTimes, serve: concurrent fn() fai
     Lab.new,
     config,
     commands.apply,
-    queries.answer,
+    queries.look_up,
     serve,
     precheck: (state, command) => holding.refuse_misfits(state, command, holding_times),
     keys: state_machine.Keys<Query, Answer> { changed_by: no_keys, read_by: key_read_by },
   )
 }
+
+// When memory is short, only deliveries are refused, so the queue can still be worked off.
+fn may_grow(command: Command) -> Bool { command is :receive_timed(_, _) }
 
 // A query that reads a key only waits for the commands that change it, and no command changes one.
 fn key_read_by(query: Query) -> Text? {
@@ -49,7 +53,40 @@ pub fn dispatch(order: Order, now: Moment) -> (BatchNumber, Batch) {
   (number, batch)
 }
 
-pub fn look_up(take query: Query) -> Answer { state_machine.look_up(Engine, query) }
+pub fn ask(take question: Question) -> Answer {
+  match take look_up(:question(question, Clock.now())) {
+    :answer(answer) => answer
+    :refusal(refusal) => fail refusal
+    else => wrong_finding()
+  }
+}
 
-// When memory is short, only deliveries are refused, so the queue can still be worked off.
-fn may_grow(command: Command) -> Bool { command is :receive_timed(_, _) }
+pub fn list_sizes() -> ListSizes {
+  :list_sizes(sizes) = look_up(:list_sizes(Clock.now())) else wrong_finding()
+  sizes
+}
+
+pub fn outlook() -> Outlook {
+  :outlook(found) = look_up(:outlook(Clock.now())) else wrong_finding()
+  found
+}
+
+pub fn longest_misfit(holding_times: HoldingTimes) -> Misfit? {
+  :misfit(found) = look_up(:misfit(holding_times, Clock.now())) else wrong_finding()
+  found
+}
+
+pub fn moved_on(
+  subjects: [Subject],
+  starting: [BatchNumber],
+  waits_for_disk: Bool,
+) -> List<Subject> {
+  :moved_on(found) = look_up(:moved_on(subjects, starting, waits_for_disk)) else wrong_finding()
+  found
+}
+
+fn look_up(take query: Query) -> Finding { state_machine.look_up(Engine, query) }
+
+fn wrong_finding() -> never {
+  panic("`queries.look_up` gives each query its own kind of finding")
+}

@@ -34,9 +34,7 @@ fn misfit(state: Lab, entry: Entry, holding_times: HoldingTimes, now: Moment) ->
 // Fails if there's a misfit. There's no telling whether these options are the mistake, or those
 // that the bottle came under.
 pub fn check_at_start(holding_times: HoldingTimes) {
-  :misfit(found) =
-    engine.look_up(:misfit(holding_times, Clock.now())) else panic("that query has one answer")
-  Misfit { label, test, received_under } = found else return
+  Misfit { label, test, received_under } = engine.longest_misfit(holding_times) else return
   time = received_under
     else fail config.invalid("--test", "it needs {test} while {label} is pending or out")
   written = if time % 1h == 0s { "{time / 1h}h" } else { "{time}" }

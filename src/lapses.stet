@@ -22,9 +22,9 @@ pub fn reply(take answer: Answer, known_until: Moment) -> Text {
 
     starts.wait_for(open)
     match latest {
-      :batch(number, _) => latest = engine.look_up(:show(number))
-      :batches(_) => latest = engine.look_up(:open_batches)
-      :trace(:pending(bottle) | :out(bottle, _, _)) => latest = engine.look_up(:trace(bottle.label))
+      :batch(number, _) => latest = engine.ask(:show(number))
+      :batches(_) => latest = engine.ask(:open_batches)
+      :trace(:pending(bottle) | :out(bottle, _, _)) => latest = engine.ask(:trace(bottle.label))
       // A delivery or a return can't be asked again, so a list keeps its bottles.
       else => for subject in moved_on(doubts, [], waits_for_disk: true) {
         if subject is :bottle(label) { started.add(label) }
@@ -51,8 +51,5 @@ fn expiring(answer: Answer, is_wanted: fn(Moment) -> Bool) -> List<Subject> {
 }
 
 fn moved_on(subjects: [Subject], open: [Start], waits_for_disk: Bool) -> List<Subject> {
-  :moved_on(found) = engine.look_up(
-    :moved_on(subjects, open.map(start => start.number), waits_for_disk)
-  ) else panic("that query has one answer")
-  found
+  engine.moved_on(subjects, open.map(start => start.number), waits_for_disk)
 }

@@ -110,10 +110,7 @@ pub fn wait_for_batch(edit connection: listener.Connection, order: Order) -> Tex
 }
 
 // This asks the Lab, since `ready` may be behind, and a dispatch that's refused is still saved.
-fn is_ready(test: Name) -> Bool {
-  :outlook(outlook) = engine.look_up(:outlook(Clock.now())) else panic("that query has one answer")
-  outlook.ready_tests.has(test)
-}
+fn is_ready(test: Name) -> Bool { engine.outlook().ready_tests.has(test) }
 
 // Returns none if the analyst should go on waiting.
 fn try_dispatch(order: Order) -> Attempt? {

@@ -39,7 +39,7 @@ claim before engine.execute(command) inside talk.serve_request, upkeep.catch_up 
 claim before engine.look_up(query) inside talk.serve_request,
     upkeep.catch_up,
     holding.check_at_start {
-  if query is :pending(now) | :lapsed(now) | :list_sizes(now) | :outlook(now) | :misfit(_, now) {
+  if query is :question(_, now) | :list_sizes(now) | :outlook(now) | :misfit(_, now) {
     last Clock.now returned now
   }
 }

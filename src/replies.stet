@@ -28,13 +28,9 @@ pub fn answered(answer: Answer, now: Moment, started: Set<Name> = Set()) -> Text
       .filter(bottle => not started.has(bottle.label))
       .map(bottle => bottle_line(bottle, bottle.expires))
     :batch(number, batch) | :started(number, batch) => batch_lines(number, batch, now)
-    :no_batch(number) => return refused(:not_open(number))
     :trace(found) => trace_lines(found.as_of(now), now)
-    :no_trace(label) => return refused(:unknown_label(label))
     :batches(list) =>
       list.sorted_by(heading => Int(heading.number)).map(heading => heading_line(heading, now))
-    :list_sizes(_) | :outlook(_) | :misfit(_) | :moved_on(_) =>
-      panic("no request is answered with that")
   }
 
   var reply = "OK {lines.size}\n"

@@ -14,13 +14,12 @@ pub type Request =
   | start_batch(BatchNumber, analyst: Name)
   | finish_run(BatchNumber, analyst: Name)
   | return_batch(BatchNumber, analyst: Name)
-  | show(BatchNumber)
-  | open_batches
-  | pending
-  | lapsed
   | report_broken(label: Name)
   | clear_bottle(label: Name)
-  | trace(label: Name)
+  | question(Question)
+
+// A request that changes nothing.
+pub type Question = show(BatchNumber) | open_batches | pending | lapsed | trace(label: Name)
 
 pub fn parse(line: [u8]) -> Request? {
   match (try line.utf8()).words().list() {
@@ -33,13 +32,13 @@ pub fn parse(line: [u8]) -> Request? {
     ["start", number, analyst] => :start_batch(try parse_number(number), try Name.of(analyst))
     ["done", number, analyst] => :finish_run(try parse_number(number), try Name.of(analyst))
     ["return", number, analyst] => :return_batch(try parse_number(number), try Name.of(analyst))
-    ["show", number] => :show(try parse_number(number))
-    ["batches"] => :open_batches
-    ["pending"] => :pending
-    ["lapsed"] => :lapsed
+    ["show", number] => :question(:show(try parse_number(number)))
+    ["batches"] => :question(:open_batches)
+    ["pending"] => :question(:pending)
+    ["lapsed"] => :question(:lapsed)
     ["broken", label] => :report_broken(try Name.of(label))
     ["clear", label] => :clear_bottle(try Name.of(label))
-    ["trace", label] => :trace(try Name.of(label))
+    ["trace", label] => :question(:trace(try Name.of(label)))
     else => none
   }
 }

@@ -6,12 +6,12 @@ import server/listener
 import ./bottles { Bottle }
 import ./engine
 import ./intake { Arrival, HoldingTimes }
-import ./lab { ListSizes }
+import ./lab
 import ./lapses
 import ./lobby
 import ./refusal { Refusal }
 import ./replies
-import ./requests { DeliverySize, max_line_size }
+import ./requests { DeliverySize, Question, max_line_size }
 import ./starts
 
 // Roughly the bytes that it takes to make one line of a list, with the longest names.
@@ -99,22 +99,12 @@ fn serve_request(edit connection: listener.Connection, holding_times: HoldingTim
       engine.execute(:finish_run(number, analyst, timing.start.at))
     }
     :return_batch(number, analyst) => engine.execute(:return_batch(number, analyst))
-    :show(number) => engine.look_up(:show(number))
-    :open_batches => {
-      connection.reserve_memory(list_sizes().batches * memory_per_line)
-      engine.look_up(:open_batches)
-    }
-    :pending => {
-      connection.reserve_memory(list_sizes().pending * memory_per_line)
-      engine.look_up(:pending(Clock.now()))
-    }
-    :lapsed => {
-      connection.reserve_memory(list_sizes().lapsed * memory_per_line)
-      engine.look_up(:lapsed(Clock.now()))
-    }
     :report_broken(label) => engine.execute(:report_broken(label, Clock.now()))
     :clear_bottle(label) => engine.execute(:clear_bottle(label, Clock.now()))
-    :trace(label) => engine.look_up(:trace(label))
+    :question(question) => {
+      reserve_memory_for(edit connection, question)
+      engine.ask(question)
+    }
   }
 
   lapses.reply(answer, settled) catch error.Error(failure) {
@@ -127,13 +117,18 @@ fn serve_request(edit connection: listener.Connection, holding_times: HoldingTim
 // The Lab is only asked how many those are if it could matter.
 fn has_memory_for_records() -> Bool {
   config.has_memory_for_growth(lab.max_on_hand * memory_per_record)
-    or config.has_memory_for_growth(list_sizes().on_hand * memory_per_record)
+    or config.has_memory_for_growth(engine.list_sizes().on_hand * memory_per_record)
 }
 
-fn list_sizes() -> ListSizes {
-  :list_sizes(sizes) =
-    engine.look_up(:list_sizes(Clock.now())) else panic("that query has one answer")
-  sizes
+fn reserve_memory_for(edit connection: listener.Connection, question: Question) {
+  line_count = match question {
+    :open_batches => engine.list_sizes().batches
+    :pending => engine.list_sizes().pending
+    :lapsed => engine.list_sizes().lapsed
+    :show(_) | :trace(_) => return
+  }
+
+  connection.reserve_memory(line_count * memory_per_line)
 }
 
 fn read_arrivals(edit connection: listener.Connection, size: DeliverySize) -> List<Arrival> {

@@ -26,7 +26,7 @@ fn catch_up() {
     Lobby.set_ready(outlook.ready_tests) called
   }
 
-  :outlook(outlook) = engine.look_up(:outlook(Clock.now())) else panic("that query has one answer")
+  outlook = engine.outlook()
   Lobby.set_ready(outlook.ready_tests)
   if outlook.has_overdue {
     _ = engine.execute(:set_aside_lapsed(Clock.now()))
