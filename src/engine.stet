@@ -3,10 +3,12 @@ import error
 import server/state_machine
 import ./answers { Answer }
 import ./batches { Batch, BatchNumber, Order }
+import ./bottles { Name }
 import ./commands { Command }
 import ./holding { Misfit }
 import ./intake { HoldingTimes }
-import ./lab { Lab, ListSizes, Subject }
+import ./lab { Lab, ListSizes }
+import ./lapses { Doubts }
 import ./queries { Finding, Outlook, Query }
 import ./refusal { Refusal }
 import ./requests { Question }
@@ -25,16 +27,18 @@ pub fn run(folder: Path, holding_times: HoldingTimes, serve: concurrent fn() fai
     queries.look_up,
     serve,
     precheck: (state, command) => holding.refuse_misfits(state, command, holding_times),
-    keys: state_machine.Keys<Query, Answer> { changed_by: no_keys, read_by: key_read_by },
+    keys: state_machine.Keys<Query, Answer> { changed_by: no_keys, read_by: key_of_a_peek },
   )
 }
 
 // When memory is short, only deliveries are refused, so the queue can still be worked off.
 fn may_grow(command: Command) -> Bool { command is :receive_timed(_, _) }
 
-// A query that reads a key only waits for the commands that change it, and no command changes one.
-fn key_read_by(query: Query) -> Text? {
-  if query is :moved_on(_, _, false) { "unsaved" } else { none }
+// A query waits until all earlier commands are saved. The library's only way round that is to name
+// a key that the query reads, and it then waits for the commands that change that key. So a peek
+// reads a key that none changes.
+fn key_of_a_peek(query: Query) -> Text? {
+  if query is :peek_for_starts(_, _) { "peek" } else { none }
 }
 
 fn no_keys(_answer: Answer) -> List<Text> { [] }
@@ -76,12 +80,14 @@ pub fn longest_misfit(holding_times: HoldingTimes) -> Misfit? {
   found
 }
 
-pub fn moved_on(
-  subjects: [Subject],
-  starting: [BatchNumber],
-  waits_for_disk: Bool,
-) -> List<Subject> {
-  :moved_on(found) = look_up(:moved_on(subjects, starting, waits_for_disk)) else wrong_finding()
+// This is the one query that doesn't wait for the disk, so no client may be told what it found.
+pub fn peek_for_starts(doubts: Doubts, take starting: List<BatchNumber>) -> Bool {
+  :may_have_started(found) = look_up(:peek_for_starts(doubts, starting)) else wrong_finding()
+  found
+}
+
+pub fn started_among(labels: [Name]) -> List<Name> {
+  :started(found) = look_up(:started_among(labels)) else wrong_finding()
   found
 }
 

@@ -18,13 +18,10 @@ pub data Entry { bottle: Bottle, place: Place }
 // What became of a bottle that's gone. There can be a million of these, so they're kept small.
 pub type Fate = run(BatchNumber) | cleared(Box<Bottle>) | unrecorded
 
-// What a reply can call lapsed.
-pub type Subject = bottle(label: Name) | batch(BatchNumber)
-
 pub type Lab {
   pub readonly on_hand: Map<Name, Entry> = Map(),
   pub readonly open_batches: Map<BatchNumber, Batch> = Map(),
-  batch_count: Int = 0,
+  pub readonly batch_count: Int = 0,
   // The labels of bottles that are gone. If a delivery were entered again, they'd be run twice.
   pub readonly retired: Map<Name, Fate> = Map(),
   pub readonly runs: Map<BatchNumber, Run> = Map(),
@@ -219,23 +216,6 @@ fn retire_all(
   for bottle in list {
     on_hand.swap_remove(bottle.label)
     retired[bottle.label] = fate
-  }
-}
-
-// Whether a bottle has started, or a batch that was unstarted has been started or closed. It's also
-// true if that could come of starting the batches in `starting`, of which one may not be formed
-// yet.
-pub fn Lab.may_have_moved_on(self, subject: Subject, starting: [BatchNumber]) -> Bool {
-  if starting.any(number => Int(number) > @batch_count) { return true }
-  match subject {
-    :bottle(label) => match @on_hand.get(label)?.place {
-      some(:started(_)) => true
-      some(:in_batch(number)) => starting.has(number)
-      some(:pending | :set_aside) => false
-      none => @retired.get(label) is some(:run(_))
-    }
-    :batch(number) => starting.has(number)
-      or not (@open_batches.get(number) is some(batch) and batch.started is none)
   }
 }
 

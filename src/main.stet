@@ -11,10 +11,9 @@ import ./bottles { Name }
 import ./engine { Engine }
 import ./holding
 import ./intake { HoldingTimes }
-import ./lapses
+import ./lapses { Starts, StartsUnderWay }
 import ./lobby { Lines, Lobby }
 import ./replies
-import ./starts { OpenStarts, Starts }
 import ./talk
 import ./upkeep
 
@@ -69,7 +68,7 @@ pub fn run(limits: listener.Options) {
   options = cli.read<Options>("holding-queue")
   holding_times: HoldingTimes =
     Map.of(options.tests, ((name, holding_time)) => (name, holding_time))
-  with Engine = state_machine.new(), Lobby = Lines.new(limits), Starts = OpenStarts.new() {
+  with Engine = state_machine.new(), Lobby = Lines.new(limits), Starts = StartsUnderWay.new() {
     engine.run(
       options.data.path(),
       holding_times,

@@ -7,7 +7,8 @@ import ./bottles { Bottle, Name }
 import ./commands
 import ./holding { Misfit }
 import ./intake { HoldingTimes }
-import ./lab { Entry, Lab, ListSizes, Subject }
+import ./lab { Entry, Lab, ListSizes }
+import ./lapses { Doubts }
 import ./refusal { Refusal }
 import ./requests { Question }
 import ./traces
@@ -18,7 +19,8 @@ pub type Query =
   | list_sizes(now: Moment)
   | outlook(now: Moment)
   | misfit(HoldingTimes, now: Moment)
-  | moved_on(List<Subject>, starting: List<BatchNumber>, waits_for_disk: Bool)
+  | peek_for_starts(Doubts, starting: List<BatchNumber>)
+  | started_among(labels: List<Name>)
 
 // The library takes one type for the results of all queries. Each has a function in engine.stet
 // that unwraps its own, so no other code sees this.
@@ -28,7 +30,8 @@ pub type Finding =
   | list_sizes(ListSizes)
   | outlook(Outlook)
   | misfit(Misfit?)
-  | moved_on(List<Subject>)
+  | may_have_started(Bool)
+  | started(labels: List<Name>)
 
 // What the background work needs to know.
 pub data Outlook { ready_tests: Set<Name>, has_overdue: Bool }
@@ -65,8 +68,9 @@ pub fn look_up(state: Lab, query: Query) -> Finding {
     :outlook(now) =>
       :outlook(Outlook { ready_tests: state.ready_tests(now), has_overdue: state.has_overdue(now) })
     :misfit(holding_times, now) => :misfit(holding.longest_misfit(state, holding_times, now))
-    :moved_on(subjects, starting, _) =>
-      :moved_on(subjects.filter(subject => state.may_have_moved_on(subject, starting)))
+    :peek_for_starts(doubts, starting) =>
+      :may_have_started(lapses.may_have_started(state, doubts, starting))
+    :started_among(labels) => :started(lapses.started_among(state, labels))
   }
 }
 

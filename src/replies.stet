@@ -17,16 +17,18 @@ pub fn bad_arrival(number: Int) -> Text {
 }
 
 // `started` has any bottles of a list that have started since it was made, and so no longer lapse.
+// lapses.stet works that out, and chooses `now`.
 pub fn answered(answer: Answer, now: Moment, started: Set<Name> = Set()) -> Text {
   lines = match answer {
     :done => List<Text>()
     :bottles(list) => bottles.by_expiry(list).map(bottle => {
-      bottle_line(bottle, if started.has(bottle.label) { bottle.expires - 1us } else { now })
+      bottle_line(
+        bottle,
+        if started.has(bottle.label) { :expires } else { deadline_at(bottle.expires, now) },
+      )
     })
-    // Each is shown as of its expiry, so that it reads as lapsed even if the clock was put back.
-    :lapsed(list) => bottles.by_expiry(list)
-      .filter(bottle => not started.has(bottle.label))
-      .map(bottle => bottle_line(bottle, bottle.expires))
+    // These read as lapsed even if the clock was put back.
+    :lapsed(list) => bottles.by_expiry(list).map(bottle => bottle_line(bottle, :lapsed))
     :batch(number, batch) | :started(number, batch) => batch_lines(number, batch, now)
     :trace(found) => trace_lines(found.as_of(now), now)
     :batches(list) =>
@@ -105,7 +107,9 @@ fn batch_lines(number: BatchNumber, batch: Batch, now: Moment) -> List<Text> {
   for index, Position { role, bottle } in batch.positions() {
     // A holding time stops at the start, so a started batch reads the same for good.
     as_of = batch.started else now
-    lines.push("{index + 1} {role.name} {bottle.label} {condition(bottle, as_of)}")
+    lines.push(
+      "{index + 1} {role.name} {bottle.label} {condition(bottle, deadline_at(bottle.expires, as_of))}"
+    )
   }
 
   lines
@@ -116,22 +120,23 @@ fn heading_line(heading: Heading, now: Moment) -> Text {
   state = if started is some(at) {
     "started {time.Timestamp.of(at)}"
   } else {
-    deadline(expires, now)
+    "{deadline_at(expires, now).name} {time.Timestamp.of(expires)}"
   }
 
   "batch {Int(number)} {order.test} {order.analyst} {state}"
 }
 
-fn bottle_line(bottle: Bottle, now: Moment) -> Text {
-  "{bottle.kind.name} {bottle.label} {bottle.test} {condition(bottle, now)}"
+fn bottle_line(bottle: Bottle, deadline: Deadline) -> Text {
+  "{bottle.kind.name} {bottle.label} {bottle.test} {condition(bottle, deadline)}"
 }
 
-fn condition(bottle: Bottle, now: Moment) -> Text {
-  if bottle.is_broken { return "broken {time.Timestamp.of(bottle.expires)}" }
-  deadline(bottle.expires, now)
+fn condition(bottle: Bottle, deadline: Deadline) -> Text {
+  "{if bottle.is_broken { "broken" } else { deadline.name }} {time.Timestamp.of(bottle.expires)}"
 }
 
-fn deadline(expires: Moment, now: Moment) -> Text {
-  state = if bottles.has_lapsed(expires, now) { "lapsed" } else { "expires" }
-  "{state} {time.Timestamp.of(expires)}"
+// The word that comes before an expiry.
+type Deadline = expires | lapsed
+
+fn deadline_at(expires: Moment, now: Moment) -> Deadline {
+  if bottles.has_lapsed(expires, now) { :lapsed } else { :expires }
 }

@@ -12,7 +12,6 @@ import ./lobby
 import ./refusal { Refusal }
 import ./replies
 import ./requests { DeliverySize, Question, max_line_size }
-import ./starts
 
 // Roughly the bytes that it takes to make one line of a list, with the longest names.
 const memory_per_line = 900
@@ -73,7 +72,7 @@ fn serve_request(edit connection: listener.Connection, holding_times: HoldingTim
 
   line = connection.read_line(max_line_size)
   request = requests.parse(line) else fail BadInput { reply: replies.bad_request }
-  settled = starts.settled_until()
+  known_until = lapses.known_until()
   answer = match request {
     :receive(size) => {
       arrivals = read_arrivals(edit connection, size)
@@ -90,14 +89,10 @@ fn serve_request(edit connection: listener.Connection, holding_times: HoldingTim
       if not holding_times.has(order.test) { fail Refusal.unknown_test(order.test) }
       return lobby.wait_for_batch(edit connection, order)
     }
-    :start_batch(number, analyst) => {
-      timing = starts.begin(number)
-      engine.execute(:start_batch(number, analyst, timing.start.at))
-    }
-    :finish_run(number, analyst) => {
-      timing = starts.begin(number)
-      engine.execute(:finish_run(number, analyst, timing.start.at))
-    }
+    :start_batch(number, analyst) =>
+      lapses.time_start(number, now => engine.execute(:start_batch(number, analyst, now)))
+    :finish_run(number, analyst) =>
+      lapses.time_start(number, now => engine.execute(:finish_run(number, analyst, now)))
     :return_batch(number, analyst) => engine.execute(:return_batch(number, analyst))
     :report_broken(label) => engine.execute(:report_broken(label, Clock.now()))
     :clear_bottle(label) => engine.execute(:clear_bottle(label, Clock.now()))
@@ -107,7 +102,7 @@ fn serve_request(edit connection: listener.Connection, holding_times: HoldingTim
     }
   }
 
-  lapses.reply(answer, settled) catch error.Error(failure) {
+  lapses.reply(answer, known_until) catch error.Error(failure) {
     is_saved = request is :receive(_) | :return_batch(_, _)
     fail if is_saved { failure.as_partly_done() } else { failure }
   }
