@@ -8,6 +8,7 @@ pub type Refusal =
   | label_in_use(label: Name)
   | too_many_on_hand
   | too_many_labels
+  | out_of_memory
   | nothing_to_dispatch
   | misfit(label: Name)
   | not_open(BatchNumber)

@@ -47,6 +47,7 @@ pub fn refused(refusal: Refusal) -> Text {
     :label_in_use(label) => "label_in_use another bottle has the label {label}"
     :too_many_on_hand => "full the lab has too many bottles on hand"
     :too_many_labels => "full the lab has no room for more labels"
+    :out_of_memory => return unavailable
     :misfit(label) =>
       "unavailable the clock was put back, and {label} doesn't fit this server's holding times"
     :not_open(number) => "not_open batch {Int(number)} isn't out with an analyst"

@@ -8,7 +8,7 @@ test "a rack has 3 to 2,000 positions" {
 
 test "a name is 1 to 64 letters, digits or - _ . /" {
   for name in ["a", "azAZ09-_./", "x".repeat(64)] {
-    expect parse("clear {name}") is some(:clear_bottle(label)) and label == name
+    expect parse("clear {name}") is some(:change(:clear_bottle(label))) and label == name
   }
 
   expect parse("clear {each("x".repeat(65), "a,b", "a:b", "é", "a\u{1b}[2J")}") is none

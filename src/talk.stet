@@ -3,6 +3,7 @@ import error
 import net
 import server/config
 import server/listener
+import ./answers { Answer }
 import ./bottles { Bottle }
 import ./engine
 import ./intake { Arrival, HoldingTimes }
@@ -11,7 +12,7 @@ import ./lapses
 import ./lobby
 import ./refusal { Refusal }
 import ./replies
-import ./requests { DeliverySize, Question, max_line_size }
+import ./requests { Change, DeliverySize, Question, max_line_size }
 
 // Roughly the bytes that it takes to make one line of a list, with the longest names.
 const memory_per_line = 900
@@ -52,6 +53,32 @@ pub fn handle_connection(edit connection: listener.Connection, holding_times: Ho
 }
 
 fn serve_request(edit connection: listener.Connection, holding_times: HoldingTimes) -> Text {
+  line = connection.read_line(max_line_size)
+  request = requests.parse(line) else fail BadInput { reply: replies.bad_request }
+  known_until = lapses.known_until()
+  match request {
+    :next(order) => {
+      if not holding_times.has(order.test) { fail Refusal.unknown_test(order.test) }
+      lobby.wait_for_batch(edit connection, order)
+    }
+    :question(question) => {
+      reserve_memory_for(edit connection, question)
+      lapses.reply(engine.ask(question), known_until)
+    }
+    :change(change) => {
+      answer = make_change(edit connection, change, holding_times)
+
+      // The change is saved by now, so a failure mustn't say that nothing was changed.
+      lapses.reply(answer, known_until) catch error.Error(failure) { fail failure.as_partly_done() }
+    }
+  }
+}
+
+fn make_change(
+  edit connection: listener.Connection,
+  change: Change,
+  holding_times: HoldingTimes,
+) -> Answer {
   // A delivery is saved as it was read, and each bottle's holding time runs from its collection.
   claim before engine.execute(command) {
     if command is :receive_timed(delivery, received_under) {
@@ -70,24 +97,17 @@ fn serve_request(edit connection: listener.Connection, holding_times: HoldingTim
     }
   }
 
-  line = connection.read_line(max_line_size)
-  request = requests.parse(line) else fail BadInput { reply: replies.bad_request }
-  known_until = lapses.known_until()
-  answer = match request {
+  match change {
     :receive(size) => {
       arrivals = read_arrivals(edit connection, size)
       now = Clock.now()
       delivery = arrivals.map(arrival => arrival.to_bottle(holding_times, now))
       if not has_memory_for_records() {
         Log.line("a delivery was refused, since memory is full")
-        return replies.unavailable
+        fail Refusal.out_of_memory
       }
 
       engine.execute(:receive_timed(delivery, holding_times))
-    }
-    :next(order) => {
-      if not holding_times.has(order.test) { fail Refusal.unknown_test(order.test) }
-      return lobby.wait_for_batch(edit connection, order)
     }
     :start_batch(number, analyst) =>
       lapses.time_start(number, now => engine.execute(:start_batch(number, analyst, now)))
@@ -96,15 +116,6 @@ fn serve_request(edit connection: listener.Connection, holding_times: HoldingTim
     :return_batch(number, analyst) => engine.execute(:return_batch(number, analyst))
     :report_broken(label) => engine.execute(:report_broken(label, Clock.now()))
     :clear_bottle(label) => engine.execute(:clear_bottle(label, Clock.now()))
-    :question(question) => {
-      reserve_memory_for(edit connection, question)
-      engine.ask(question)
-    }
-  }
-
-  lapses.reply(answer, known_until) catch error.Error(failure) {
-    is_saved = request is :receive(_) | :return_batch(_, _)
-    fail if is_saved { failure.as_partly_done() } else { failure }
   }
 }
 
