@@ -28,13 +28,7 @@ pub type Lines {
 }
   claim @seated.size <= @seat_count
 
-// It takes a delivery to end a wait, so a quarter of the connections is kept for everyone else. The
-// listener would give them half of the memory too, which the Lab may need, so each is counted high.
-pub fn Lines.new(limits: listener.Options) -> Lines {
-  connection_count =
-    listener.Options { ..limits, memory_per_connection: 128 << 10 }.effective_max_connections()
-  Lines { seat_count: connection_count * 3 / 4 }
-}
+pub fn Lines.new(seat_count: Size) -> Lines { Lines { seat_count } }
 
 type Admission = seated | walk_in | refused
 

@@ -2,7 +2,6 @@
 import cli
 import error
 import net
-import serving
 import system
 import tasks
 import server/listener
@@ -13,6 +12,7 @@ import ./holding
 import ./intake { HoldingTimes }
 import ./lapses { Starts, StartsUnderWay }
 import ./lobby { Lines, Lobby }
+import ./memory
 import ./replies
 import ./talk
 import ./upkeep
@@ -68,7 +68,9 @@ pub fn run(limits: listener.Options) {
   options = cli.read<Options>("holding-queue")
   holding_times: HoldingTimes =
     Map.of(options.tests, ((name, holding_time)) => (name, holding_time))
-  with Engine = state_machine.new(), Lobby = Lines.new(limits), Starts = StartsUnderWay.new() {
+  with Engine = state_machine.new(),
+      Lobby = Lines.new(memory.seat_count(limits)),
+      Starts = StartsUnderWay.new() {
     engine.run(
       options.data.path(),
       holding_times,
@@ -78,7 +80,7 @@ pub fn run(limits: listener.Options) {
 }
 
 fn serve(address: net.Address, limits: listener.Options, holding_times: HoldingTimes) {
-  check_memory()
+  memory.check_at_start()
   holding.check_at_start(holding_times)
   has_listened = listener.serve(
     address.host,
@@ -90,12 +92,4 @@ fn serve(address: net.Address, limits: listener.Options, holding_times: HoldingT
     background: () => _ = tasks.all(upkeep.run, lobby.usher),
   )
   if not has_listened { fail error.other("the server couldn't listen") }
-}
-
-// Deliveries stop at 70% of the memory, and the engine undoes a command that takes it past 80%. So
-// a Lab that has filled its memory passes this. Not far above that, every request would be stopped.
-fn check_memory() {
-  if serving.lasts_past(80, 0) {
-    fail error.other("the server needs more memory for this data than it has (see STET_MEMORY)")
-  }
 }

@@ -1,24 +1,17 @@
 // Handles one connection: it reads each request, carries it out, and sends the reply.
 import error
 import net
-import server/config
 import server/listener
 import ./answers { Answer }
 import ./bottles { Bottle }
 import ./engine
 import ./intake { Arrival, HoldingTimes }
-import ./lab
 import ./lapses
 import ./lobby
+import ./memory
 import ./refusal { Refusal }
 import ./replies
-import ./requests { Change, DeliverySize, Question, max_line_size }
-
-// Roughly the bytes that it takes to make one line of a list, with the longest names.
-const memory_per_line = 900
-
-// Roughly the most by which a bottle's record is larger than the bottle was while it waited.
-const memory_per_record = 350
+import ./requests { Change, DeliverySize, max_line_size }
 
 pub const options: listener.Options = listener.Options {
   request_read_timeout: 30s,
@@ -62,7 +55,7 @@ fn serve_request(edit connection: listener.Connection, holding_times: HoldingTim
       lobby.wait_for_batch(edit connection, order)
     }
     :question(question) => {
-      reserve_memory_for(edit connection, question)
+      memory.reserve_for_reply(edit connection, question)
       lapses.reply(engine.ask(question), known_until)
     }
     :change(change) => {
@@ -102,11 +95,7 @@ fn make_change(
       arrivals = read_arrivals(edit connection, size)
       now = Clock.now()
       delivery = arrivals.map(arrival => arrival.to_bottle(holding_times, now))
-      if not has_memory_for_records() {
-        Log.line("a delivery was refused, since memory is full")
-        fail Refusal.out_of_memory
-      }
-
+      memory.check_room_for_delivery()
       engine.execute(:receive_timed(delivery, holding_times))
     }
     :start_batch(number, analyst) =>
@@ -117,24 +106,6 @@ fn make_change(
     :report_broken(label) => engine.execute(:report_broken(label, Clock.now()))
     :clear_bottle(label) => engine.execute(:clear_bottle(label, Clock.now()))
   }
-}
-
-// Working off the queue takes memory, so a delivery mustn't use what the bottles on hand will need.
-// The Lab is only asked how many those are if it could matter.
-fn has_memory_for_records() -> Bool {
-  config.has_memory_for_growth(lab.max_on_hand * memory_per_record)
-    or config.has_memory_for_growth(engine.list_sizes().on_hand * memory_per_record)
-}
-
-fn reserve_memory_for(edit connection: listener.Connection, question: Question) {
-  line_count = match question {
-    :open_batches => engine.list_sizes().batches
-    :pending => engine.list_sizes().pending
-    :lapsed => engine.list_sizes().lapsed
-    :show(_) | :trace(_) => return
-  }
-
-  connection.reserve_memory(line_count * memory_per_line)
 }
 
 fn read_arrivals(edit connection: listener.Connection, size: DeliverySize) -> List<Arrival> {
