@@ -35,7 +35,7 @@ pub fn reply(take answer: Answer, known_until: Moment) -> Text {
     under_way = Starts.under_way()
     if engine.peek_for_starts(doubts, under_way.map(start => start.number)) {
       wait_for(under_way)
-      draft.catch_up(doubts)
+      draft.refresh(doubts)
     }
 
     draft.known_until = now
@@ -64,7 +64,7 @@ fn doubts_in(answer: Answer, is_in_doubt: fn(Moment) -> Bool) -> Doubts {
   }
 }
 
-fn Draft.catch_up(edit self, doubts: Doubts) {
+fn Draft.refresh(edit self, doubts: Doubts) {
   match edit @answer {
     :batch(number, _) => @answer = engine.ask(:show(number))
     :batches(_) => @answer = engine.ask(:open_batches)
@@ -144,7 +144,7 @@ pub fn time_start(
   Starts.add(under_way.start)
   wait_for(earlier)
   answer = execute(under_way.start.at)
-  _ = take under_way
+  _ = take under_way  // The start ends here, and mustn't end before the Lab has answered.
   answer
 }
 

@@ -22,10 +22,8 @@ pub fn answered(answer: Answer, now: Moment, started: Set<Name> = Set()) -> Text
   lines = match answer {
     :done => List<Text>()
     :bottles(list) => bottles.by_expiry(list).map(bottle => {
-      bottle_line(
-        bottle,
-        if started.has(bottle.label) { :expires } else { deadline_at(bottle.expires, now) },
-      )
+      if started.has(bottle.label) { return bottle_line(bottle, :expires) }
+      bottle_line(bottle, deadline_at(bottle.expires, now))
     })
     // These read as lapsed even if the clock was put back.
     :lapsed(list) => bottles.by_expiry(list).map(bottle => bottle_line(bottle, :lapsed))
