@@ -57,6 +57,8 @@ pub fn Lab.finish_unrecorded(edit self, number: BatchNumber, analyst: Name) {
     }
   }
 
+  claim every label, _ in @retired { (old @retired).has(label) or (old @on_hand).has(label) }
+
   finished = @unstarted_batch_held_by(number, analyst).bottles()
   retire_all(edit @on_hand, edit @retired, finished, :unrecorded)
   @open_batches.swap_remove(number)

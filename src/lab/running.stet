@@ -94,6 +94,7 @@ pub fn Lab.finish_run(edit self, number: BatchNumber, analyst: Name, now: Moment
   }
 
   claim every other, _ in @runs { other == number or (old @runs).has(other) }
+  claim every label, _ in @retired { (old @retired).has(label) or (old @on_hand).has(label) }
 
   loaded = @batch_held_by(number, analyst)
   batch = loaded.as_run(now) else {
